@@ -1,0 +1,20 @@
+# Notes
+
+## Open questions about the spec
+- **Does a watermark that equals a window's end plus lateness "pass" it?** Here it doesn't: it has to be greater. Sealing can't be undone, so this is the safer reading.
+- **Are windows kept for each sensor?** The spec gives a reading only a timestamp, so here a server has one stream, and a window covers all of its readings. Run a server for each series that needs its own reports.
+- **Whose watermark counts?** There's one, the largest that any producer has sent. So a fast producer can make a slow one's readings late, and a watermark sent by mistake from far in the future makes every reading late, for good.
+- **What of a reading that's late for only some of its sliding windows?** Here it goes into those that are still open, and counts once in the late tally.
+- **Should a reading that's sent twice count once?** Readings have no ids, so it counts twice. A producer that got no reply can't tell whether its reading was kept.
+
+## Rules that must always hold
+1. A reading goes into the windows that contain its timestamp and no others, and there are exactly size ÷ slide of them.
+2. The watermark never moves backward.
+3. No window is handed out before the watermark has passed its end plus lateness, and its contents never change after that. A reading that comes too late is tallied.
+4. A window is out with at most one consumer at a time.
+5. A window is acknowledged at most once, and is never offered after that, even after a restart.
+6. No window is lost. If its consumer disconnects or misses the deadline, or the server restarts, it's offered again, ahead of newer windows.
+7. What the server has confirmed survives a crash or a power failure.
+
+## Other rules
+- A window that has no readings is never offered. It's sealed like any other, so a reading for it can still be late.

@@ -1,0 +1,49 @@
+// Reads the options, and starts the server. README.md describes them and the protocol.
+import cli
+import net
+import system
+import tasks
+import server/listener
+import ./shape { Length, Shape, max_overlap }
+import ./state { Shared, State }
+import ./talk
+
+// Cuts readings into time windows, and hands each sealed window to one consumer.
+data Options is cli.Cli {
+  listen: net.Address,  // where producers and consumers connect
+  size: Duration,       // the length of a window
+  slide: Duration?,     // the time between two windows' starts (--size by default)
+}
+
+fn Options.shape(self) -> Shape {
+  size = length_of(@size) else fail invalid("--size has to be whole milliseconds, above 0")
+  slide =
+    length_of(@slide else @size) else fail invalid("--slide has to be whole milliseconds, above 0")
+  if size % slide != 0 { fail invalid("--size has to be a multiple of --slide") }
+  if size / slide > max_overlap { fail invalid("--size can be at most {max_overlap} slides") }
+  Shape { size, slide }
+}
+
+fn length_of(duration: Duration) -> Length? {
+  if Duration.from_ms(duration.ms()) == duration { Length.of(duration.ms()) } else { none }
+}
+
+fn invalid(message: LogLine) -> cli.Error { cli.invalid("handoff", message) }
+
+// The exit code is 2 for a bad option, and 1 for any other failure.
+fn main() {
+  system.private_file_modes()  // so that this machine's other users can't read what it saves
+  options = cli.read<Options>("handoff")
+  address = options.listen
+  with Shared = State(options.shape()) {
+    has_listened = listener.serve(
+      address.host,
+      address.port,
+      talk.options,
+      port => Console.line("listening on {address.line_with_port(port)}"),
+      connection => talk.handle_connection(edit connection),
+      talk.send_goodbye,
+    )
+    if not has_listened { tasks.quit(1) }
+  }
+}

@@ -1,0 +1,49 @@
+// How time is cut into windows. All times are in milliseconds, and a window is named by its start.
+must not panic
+
+// The largest number of 15 digits. It leaves room to add times and lengths without overflow.
+const max_ms = 999_999_999_999_999
+
+// A reading updates each of its windows, so this bounds the work that one request can cause.
+pub const max_overlap = 100_000
+
+pub type Time = Int where -max_ms <= it <= max_ms
+pub type Length = Int where 1 <= it <= max_ms
+
+// The earliest windows begin before the earliest Time.
+pub type Start = Int where -2 * max_ms <= it <= max_ms
+
+// A window begins at each multiple of `slide`. Windows are fixed if that equals `size`.
+pub data Shape { size: Length, slide: Length }
+  where size % slide == 0 and size / slide <= max_overlap
+
+// A window's end is the first time that's outside it.
+pub fn Shape.end_of(self, start: Start) -> Int { start + @size }
+
+// Whether a window begins at `start`, and `time` is inside it.
+pub spec fn Shape.covers(self, start: Int, time: Int) -> Bool {
+  start.floor_mod(@slide) == 0 and start <= time < start + @size
+}
+
+// Returns the starts of the windows that contain `time`, oldest first.
+pub fn Shape.windows_of(self, time: Time) -> List<Start> {
+  claim result.size == @size / @slide
+  claim every start: Start { result.has(start) == @covers(start, time) }
+  claim every i in 0..result.size, j in 0..i { result[j] < result[i] }
+
+  count = @size / @slide
+  first = time.floor_div(@slide) - count + 1
+  starts = List.filled_by(count, i => Start((first + i) * @slide))
+  prove every start: Start {
+    if @covers(start, time) { starts.has(start) }
+  } by {
+    if @covers(start, time) {
+      spec slides = start.floor_div(@slide)
+      prove start == slides * @slide
+      prove first <= slides < first + count
+      prove starts[slides - first] == start
+    }
+  }
+
+  starts
+}

@@ -1,0 +1,46 @@
+// Handles one connection: it reads each line, parses it, and sends the reply.
+import net
+import tasks
+import server/listener
+import ./protocol { Request }
+import ./state { Shared }
+
+pub const options: listener.Options = listener.Options {
+  files_per_connection: 0,
+  idle_timeout: 5m,
+  request_read_timeout: 30s,
+  shutdown_timeout: 4s,
+  limits: tasks.Limits { cpu: :per_slice(10s), memory: 4 << 20 },
+}
+
+pub fn handle_connection(edit connection: listener.Connection) {
+  loop {
+    connection.mark_idle()  // A shutdown doesn't wait for a connection that is between requests.
+
+    // A bad line closes the connection, since the client may be speaking some other protocol.
+    request = read_request(edit connection) else return connection.send("ERR bad_request\n")
+    connection.send("{respond(request)}\n")
+  }
+}
+
+fn read_request(edit connection: listener.Connection) -> Request? {
+  line = connection.read_line(protocol.max_line_size) catch :too_long { return none }
+  protocol.parse(line)
+}
+
+fn respond(request: Request) -> Text {
+  match request {
+    :reading(time, value) => {
+      Shared.add_reading(time, value)
+      "OK"
+    }
+  }
+}
+
+// The listener calls this whenever a connection ends, unless handle_connection returned normally.
+pub fn send_goodbye(socket: net.Conn, reason: listener.EndReason) {
+  match reason {
+    :full => _ = Net.write(socket, "ERR busy\n")
+    :draining | :idle | :too_long | :stopped(_) | :closed | :aborted => {}
+  }
+}

@@ -4,28 +4,33 @@ import net
 import system
 import tasks
 import server/listener
-import ./shape { Length, Shape, max_overlap }
+import ./shape { Lateness, Length, Shape, max_overlap }
 import ./state { Shared, State }
 import ./talk
 
 // Cuts readings into time windows, and hands each sealed window to one consumer.
 data Options is cli.Cli {
-  listen: net.Address,  // where producers and consumers connect
-  size: Duration,       // the length of a window
-  slide: Duration?,     // the time between two windows' starts (--size by default)
+  listen: net.Address,      // where producers and consumers connect
+  size: Duration,           // the length of a window
+  slide: Duration?,         // the time between two windows' starts (--size by default)
+  lateness: Duration = 0s,  // how long after its end a window still takes readings
 }
 
 fn Options.shape(self) -> Shape {
-  size = length_of(@size) else fail invalid("--size has to be whole milliseconds, above 0")
-  slide =
-    length_of(@slide else @size) else fail invalid("--slide has to be whole milliseconds, above 0")
+  size = Length.of(whole_ms(@size)) else fail invalid("--size is out of range")
+  slide = Length.of(whole_ms(@slide else @size)) else fail invalid("--slide is out of range")
+  lateness = Lateness.of(whole_ms(@lateness)) else fail invalid("--lateness is out of range")
   if size % slide != 0 { fail invalid("--size has to be a multiple of --slide") }
   if size / slide > max_overlap { fail invalid("--size can be at most {max_overlap} slides") }
-  Shape { size, slide }
+  Shape { size, slide, lateness }
 }
 
-fn length_of(duration: Duration) -> Length? {
-  if Duration.from_ms(duration.ms()) == duration { Length.of(duration.ms()) } else { none }
+fn whole_ms(duration: Duration) -> Int {
+  if Duration.from_ms(duration.ms()) != duration {
+    fail invalid("--size, --slide and --lateness have to be whole milliseconds")
+  }
+
+  duration.ms()
 }
 
 fn invalid(message: LogLine) -> cli.Error { cli.invalid("handoff", message) }

@@ -11,5 +11,7 @@ test "a number that doesn't fit is refused, and never rounded" {
 }
 
 test "other lines aren't requests" {
-  expect parse(each("", "READING", "READING 1", "READING 1 2 3", "reading 1 2")) is none
+  expect parse(
+    each("", "READING", "READING 1", "READING 1 2 3", "reading 1 2", "WATERMARK", "STATS 1")
+  ) is none
 }

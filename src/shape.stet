@@ -9,16 +9,33 @@ pub const max_overlap = 100_000
 
 pub type Time = Int where -max_ms <= it <= max_ms
 pub type Length = Int where 1 <= it <= max_ms
+pub type Lateness = Int where 0 <= it <= max_ms
 
 // The earliest windows begin before the earliest Time.
-pub type Start = Int where -2 * max_ms <= it <= max_ms
+const min_start = -2 * max_ms
+pub type Start = Int where min_start <= it <= max_ms
 
 // A window begins at each multiple of `slide`. Windows are fixed if that equals `size`.
-pub data Shape { size: Length, slide: Length }
+pub data Shape { size: Length, slide: Length, lateness: Lateness = 0 }
   where size % slide == 0 and size / slide <= max_overlap
 
 // A window's end is the first time that's outside it.
 pub fn Shape.end_of(self, start: Start) -> Int { start + @size }
+
+// Whether `watermark` has passed a window's end plus the lateness. It's none until one is sent.
+pub fn Shape.is_sealed(self, start: Start, watermark: Time?) -> Bool {
+  claim result == (watermark is some(time) and time > start + @size + @lateness)
+
+  watermark is some(time) and time - @lateness > @end_of(start)
+}
+
+// Returns the least start that `watermark` hasn't sealed. It needn't be a multiple of the slide.
+pub fn Shape.first_open(self, watermark: Time?) -> Start {
+  claim every start: Start { @is_sealed(start, watermark) == (start < result) }
+
+  time = watermark else return min_start
+  max(time - @lateness - @size, min_start)
+}
 
 // Whether a window begins at `start`, and `time` is inside it.
 pub spec fn Shape.covers(self, start: Int, time: Int) -> Bool {

@@ -21,3 +21,10 @@ test "the longest window fits at either end of time" {
   expect longest.windows_of(-max_ms)[0] == -max_ms / 3 * 5
   expect longest.windows_of(max_ms)[2] == max_ms
 }
+
+test "the watermark has to pass the end plus the lateness, and not just reach it" {
+  shape = Shape { size: 10, slide: 10, lateness: 5 }
+  expect not shape.is_sealed(0, none)
+  expect not shape.is_sealed(0, 15)
+  expect shape.is_sealed(0, 16)
+}

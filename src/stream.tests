@@ -2,8 +2,8 @@ fn sliding() -> Stream { Stream(Shape { size: 20, slide: 10 }) }
 
 test "a reading is added to each window that contains it" {
   var stream = sliding()
-  stream.add(15, 7)
-  stream.add(5, -2)
+  expect stream.add(15, 7) == 0
+  expect stream.add(5, -2) == 0
   expect stream.windows.keys() == [-10, 0, 10]
   expect stream.windows.values() == [
     Aggregate { count: 1, sum: -2, min: -2, max: -2 },
@@ -14,6 +14,24 @@ test "a reading is added to each window that contains it" {
 
 test "a sum can grow past 64 bits" {
   var stream = sliding()
-  for _ in 0..100 { stream.add(0, 900_000_000_000_000_000) }
+  for _ in 0..100 { _ = stream.add(0, 900_000_000_000_000_000) }
   expect stream.windows.get(0)?.sum == i128(900_000_000_000_000_000) * 100
+}
+
+test "a smaller watermark is ignored" {
+  var stream = sliding()
+  stream.advance(-5)
+  stream.advance(-6)
+  expect stream.watermark == -5
+}
+
+test "a late reading is tallied once, and only goes into the windows that are still open" {
+  var stream = sliding()
+  expect stream.add(15, 7) == 0
+  stream.advance(21)
+  expect stream.add(15, 1) == 1
+  expect stream.add(5, 1) == 2
+  expect stream.late_count == 2 and stream.sealed_count() == 1
+  expect stream.windows.keys() == [0, 10]
+  expect stream.windows.values().map(window => window.sum) == [7, 8]
 }

@@ -2,7 +2,7 @@
 import net
 import tasks
 import server/listener
-import ./protocol { Request }
+import ./protocol { Reply, Request }
 import ./state { Shared }
 
 pub const options: listener.Options = listener.Options {
@@ -18,8 +18,9 @@ pub fn handle_connection(edit connection: listener.Connection) {
     connection.mark_idle()  // A shutdown doesn't wait for a connection that is between requests.
 
     // A bad line closes the connection, since the client may be speaking some other protocol.
-    request = read_request(edit connection) else return connection.send("ERR bad_request\n")
-    connection.send("{respond(request)}\n")
+    request =
+      read_request(edit connection) else return connection.send(Reply.error(:bad_request).line())
+    connection.send(respond(request).line())
   }
 }
 
@@ -28,19 +29,18 @@ fn read_request(edit connection: listener.Connection) -> Request? {
   protocol.parse(line)
 }
 
-fn respond(request: Request) -> Text {
+fn respond(request: Request) -> Reply {
   match request {
-    :reading(time, value) => {
-      Shared.add_reading(time, value)
-      "OK"
-    }
+    :reading(time, value) => Shared.add_reading(time, value)
+    :watermark(time) => Shared.advance(time)
+    :stats => :stats(Shared.stats())
   }
 }
 
 // The listener calls this whenever a connection ends, unless handle_connection returned normally.
 pub fn send_goodbye(socket: net.Conn, reason: listener.EndReason) {
   match reason {
-    :full => _ = Net.write(socket, "ERR busy\n")
+    :full => _ = Net.write(socket, Reply.error(:busy).line())
     :draining | :idle | :too_long | :stopped(_) | :closed | :aborted => {}
   }
 }

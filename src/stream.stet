@@ -9,22 +9,30 @@ import ./shape { Shape, Start, Time }
 pub type Stream {
   pub readonly shape: Shape,
   pub readonly watermark: Time? = none,
-  // The windows that have a reading, whether they're open or sealed.
+  // The windows that have a reading, from then until they're acknowledged.
   pub readonly windows: SortedMap<Start, Aggregate> = SortedMap.new(),
   // How many readings came after one or more of their windows had been sealed.
   pub readonly late_count: u64 = 0,
+  pub readonly acknowledged_count: u64 = 0,
 }
   claim @windows.is_valid()
   claim every method { continues(old self, self) }
+  claim every method except [acknowledge] {
+    every start: Start {
+      if (old @windows).has(start) { @windows.has(start) }
+    }
+  }
 
 // What no change to a stream may do, whatever its purpose.
 pub spec fn continues(before: Stream, after: Stream) -> Bool {
   after.shape == before.shape
     // The watermark never moves backward.
     and (if before.watermark is some(was) { after.watermark is some(now) and now >= was })
-    // A sealed window's contents never change.
+    // A sealed window's contents never change. It can only go, and then it never comes back.
     and every start: Start {
-      if before.is_sealed(start) { after.windows.get(start) == before.windows.get(start) }
+      if before.is_sealed(start) and after.windows.has(start) {
+        after.windows.get(start) == before.windows.get(start)
+      }
     }
 }
 
@@ -61,10 +69,7 @@ pub fn Stream.add(edit self, time: Time, value: Value) -> Size {
   }
 
   missed = starts.count(start => @is_sealed(start))
-  if missed > 0 {
-    @late_count = @late_count.checked_add(1) else panic("there are under 2^64 readings")
-  }
-
+  if missed > 0 { @late_count = one_more(@late_count) }
   missed
 }
 
@@ -75,6 +80,37 @@ pub fn Stream.advance(edit self, time: Time) {
 
   if @watermark is some(current) and current >= time { return }
   @watermark = time
+}
+
+// Removes a sealed window.
+pub fn Stream.acknowledge(edit self, start: Start) {
+  proved require @is_sealed(start) and @windows.has(start)
+  claim @watermark == old @watermark
+  claim every other: Start {
+    @windows.get(other) == if other == start { none } else { (old @windows).get(other) }
+  }
+
+  _ = @windows.remove(start)
+  @acknowledged_count = one_more(@acknowledged_count)
+}
+
+fn one_more(count: u64) -> u64 { count.checked_add(1) else panic("a count stays under 2^64") }
+
+// Returns the oldest window that's newer than `bound`, or with no bound, the oldest of all.
+pub fn Stream.oldest_after(self, bound: Start?) -> Start? {
+  claim if result is some(start) {
+    @windows.has(start) and if bound is some(after) { start > after }
+  }
+
+  claim every other: Start {
+    if @windows.has(other) and (if bound is some(after) { other > after }) {
+      result is some(start) and start <= other
+    }
+  }
+
+  after = bound else return @windows.first()?.key
+  var newer = @windows.iter().greater_than(after)
+  newer.next()?.key
 }
 
 pub fn Stream.sealed_count(self) -> Size {

@@ -1,0 +1,91 @@
+// The rules for handing sealed windows to consumers. Nothing here waits or uses a port.
+must only panic explicitly
+
+import ./aggregate { Aggregate, Value }
+import ./leases { Consumer, Lease, Leases }
+import ./shape { Start, Time }
+import ./stream { Stream, continues }
+
+// A sealed window, as a consumer gets it.
+pub data Window { start: Start, end: Int, aggregate: Aggregate }
+
+pub type Handoff {
+  pub readonly stream: Stream,
+  pub readonly leases: Leases = Leases.new(),
+  // Windows are first offered in order, so none that's newer than this has been out.
+  newest_offered: Start? = none,
+}
+  claim if @newest_offered is some(start) { @stream.is_sealed(start) }
+  claim every start: Start {
+    @leases.held.has(start)
+      == (@stream.windows.has(start) and @newest_offered is some(newest) and start <= newest)
+  }
+  claim every method { continues(old @stream, @stream) }
+  // A window never passes straight from one consumer to another.
+  claim every method {
+    every start, lease in old @leases.held {
+      @leases.held.get(start) is none or @leases.held.get(start) == lease
+    }
+  }
+
+pub fn Handoff.new(take stream: Stream) -> Handoff { Handoff { stream } }
+
+// Whether a window is waiting for a consumer.
+pub spec fn Handoff.is_ready(self, start: Start) -> Bool {
+  @stream.windows.has(start) and @stream.is_sealed(start) and not @leases.held.has(start)
+}
+
+// ## Producers
+
+pub fn Handoff.add(edit self, time: Time, value: Value) -> Size { @stream.add(time, value) }
+
+pub fn Handoff.advance(edit self, time: Time) { @stream.advance(time) }
+
+// ## Consumers
+
+pub fn Handoff.oldest_ready(self) -> Start? {
+  claim if result is some(start) { @is_ready(start) }
+  claim every other: Start {
+    if @is_ready(other) { result is some(start) and start <= other }
+  }
+
+  start = try @stream.oldest_after(@newest_offered)
+  if @stream.is_sealed(start) { start } else { none }
+}
+
+// Puts the oldest ready window out with a consumer.
+pub fn Handoff.offer(edit self, lease: Lease) -> Window? {
+  claim result?.start == (old self).oldest_ready()
+  claim identical(@stream, old @stream)
+  claim if result is some(window) {
+    window.end == window.start + @stream.shape.size
+      and @stream.windows.get(window.start) == window.aggregate
+  }
+
+  claim every start: Start {
+    @leases.held.get(start)
+      == if result?.start == start { lease } else { (old @leases.held).get(start) }
+  }
+
+  start = try @oldest_ready()
+  aggregate = @stream.windows.get(start) else panic("a ready window has a reading")
+  @leases.grant(start, lease)
+  @newest_offered = start
+  Window { start, end: @stream.shape.end_of(start), aggregate }
+}
+
+pub fn Handoff.is_out_with(self, start: Start, consumer: Consumer) -> Bool {
+  claim result == (@leases.held.get(start)?.consumer == consumer)
+
+  @leases.held.get(start) is some(lease) and lease.consumer == consumer
+}
+
+// Forgets a window, which can then never be offered or acknowledged again.
+pub fn Handoff.acknowledge(edit self, start: Start, consumer: Consumer) {
+  proved require @is_out_with(start, consumer)
+  claim (old @stream.windows).has(start) and not @stream.windows.has(start)
+  claim @stream.is_sealed(start)
+
+  @leases.end(start)
+  @stream.acknowledge(start)
+}

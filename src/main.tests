@@ -1,5 +1,6 @@
 // These tests run the real main on a simulated network, disk and clock.
-import server/scenarios { checkpoint, run_command, send_sigterm, write_bytes }
+import tasks
+import server/scenarios { checkpoint, close, run_command, send_sigterm, wait, write_bytes }
 
 with scenarios
 
@@ -14,6 +15,22 @@ fn send(connection: Str, lines: Str) -> Text {
   write_bytes(connection, "{lines}\n", 1s).bytes().utf8_lossy().trim_end()
 }
 
+// Returns what has arrived on the connection, or arrives within 10 ms.
+fn receive(connection: Str) -> Text {
+  write_bytes(connection, "", 10ms).bytes().utf8_lossy().trim_end()
+}
+
+// Seals the windows at 0, 10 and so on, each with one reading.
+fn seal_windows(count: Size) {
+  for i in 0..count { expect send("producer", "READING {i * 10} 1") == "OK" }
+  expect send("producer", "WATERMARK {count * 10 + 1}") == "OK {count * 10 + 1}"
+}
+
+// The reply that hands out one of the windows from `seal_windows`.
+fn window(start: Int) -> Text { "WINDOW {start} {start + 10} count=1 sum=1 min=1 max=1" }
+
+// ## Producers
+
 test "readings are accepted" {
   with_server(() => {
     expect send("producer", "READING 1 20.5\nREADING 2 21\r") == "OK\nOK"
@@ -22,10 +39,12 @@ test "readings are accepted" {
 
 test "a window takes readings until the watermark passes its end plus the lateness" {
   with_server("--size 10ms --lateness 5ms", () => {
-    expect send("producer", "STATS") == "STATS watermark=none late=0 open=0 ready=0"
+    expect send("producer", "STATS")
+      == "STATS watermark=none late=0 open=0 ready=0 out=0 acknowledged=0"
     expect send("producer", "WATERMARK 15\nREADING 9 1") == "OK 15\nOK"
     expect send("producer", "WATERMARK 16\nREADING 9 1\nREADING 10 1") == "OK 16\nLATE 1\nOK"
-    expect send("producer", "STATS") == "STATS watermark=16 late=1 open=1 ready=1"
+    expect send("producer", "STATS")
+      == "STATS watermark=16 late=1 open=1 ready=1 out=0 acknowledged=0"
   })
 }
 
@@ -35,6 +54,49 @@ test "a smaller watermark is ignored, whoever sends it" {
     expect send("slow", "WATERMARK 5\nREADING 5 1") == "OK 50\nLATE 1"
   })
 }
+
+// ## Consumers
+
+test "a waiting consumer gets a window when it's sealed, and acknowledges it once" {
+  with_server(() => {
+    expect send("producer", "READING 1 20.5\nREADING 9 -3\nWATERMARK 10") == "OK\nOK\nOK 10"
+    expect send("ann", "NEXT") == ""
+    wait(1h)  // This is long enough to end the producer's idle connection, but not a wait.
+    expect send("another producer", "WATERMARK 11") == "OK 11"
+    expect receive("ann") == "WINDOW 0 10 count=2 sum=17.5 min=-3 max=20.5"
+    expect send("ann", "ACK 0\nACK 0\nNEXT 0") == "OK\nERR not_held\nNONE"
+    expect send("ann", "STATS") == "STATS watermark=11 late=0 open=0 ready=0 out=0 acknowledged=1"
+  })
+}
+
+test "a consumer can only acknowledge a window that's out with it" {
+  with_server(() => {
+    seal_windows(2)
+    expect send("ann", "NEXT") == window(0)
+    expect send("bo", "ACK 0\nACK 10\nACK 7") == "ERR not_held\nERR not_held\nERR not_held"
+    expect send("bo", "STATS") == "STATS watermark=21 late=0 open=0 ready=1 out=1 acknowledged=0"
+  })
+}
+
+test "consumers are served in the order that they began to wait" {
+  with_server(() => {
+    for name in ["ann", "gone", "bo", "cy", "di"] { expect send(name, "NEXT") == "" }
+    close("gone")
+    simulate(only: [], () => seal_windows(3))
+    expect ["ann", "bo", "cy", "di"].map(name => receive(name))
+      == [window(0), window(10), window(20), ""]
+  })
+}
+
+test "consumers that ask at once get different windows" {
+  with_server(() => {
+    seal_windows(2)
+    replies = simulate(only: [], () => tasks.map_index(3, i => send("consumer-{i}", "NEXT 100")))
+    expect replies.sorted() == ["NONE", window(0), window(10)]
+  })
+}
+
+// ## Starting, stopping and strangers
 
 test "a bad line closes the connection, and the lines after it aren't run" {
   bad = each("HELLO", "READING 1 {"0".repeat(2_000)}")
@@ -67,5 +129,15 @@ test "a shutdown doesn't wait for an idle client" {
     send_sigterm()
     expect since.exit_codes() == [0]
     expect checkpoint().at - since.at < 1000
+  })
+}
+
+test "a shutdown tells a waiting consumer that there's no window" {
+  with_server(() => {
+    expect send("ann", "NEXT") == ""
+    since = checkpoint()
+    send_sigterm()
+    expect since.exit_codes() == [0]
+    expect receive("ann") == "NONE"
   })
 }

@@ -3,22 +3,36 @@ must only panic explicitly
 
 import decimal
 import ./aggregate { Value, decimal_places }
-import ./shape { Time }
+import ./handoff { Window }
+import ./shape { Start, Time }
 
 pub const max_line_size = 1_024
 
-pub type Request = reading(time: Time, value: Value) | watermark(Time) | stats
+// `next` waits for a window, and a command is carried out at once.
+pub type Request = next(timeout: Duration) | command(Command)
+pub type Command = reading(time: Time, value: Value) | watermark(Time) | ack(Start) | stats
 
-pub data Stats { watermark: Time?, late: u64, open: Int, ready: Int }
+pub data Stats { watermark: Time?, late: u64, open: Int, ready: Int, out: Int, acknowledged: u64 }
 
-pub type Reply = ok | late(missed: Size) | watermark(Time) | stats(Stats) | error(Refusal)
-pub type Refusal = bad_request | busy
+pub type Reply =
+  | ok
+  | late(missed: Size)
+  | watermark(Time)
+  | window(Window)
+  | no_window
+  | stats(Stats)
+  | error(Refusal)
+
+pub type Refusal = bad_request | not_held | busy
 
 pub fn parse(line: [u8]) -> Request? {
   match (try line.utf8()).words().list() {
-    ["READING", time, value] => :reading(try parse_time(time), try parse_value(value))
-    ["WATERMARK", time] => :watermark(try parse_time(time))
-    ["STATS"] => :stats
+    ["READING", time, value] => :command(:reading(try parse_time(time), try parse_value(value)))
+    ["WATERMARK", time] => :command(:watermark(try parse_time(time)))
+    ["NEXT"] => :next(forever)
+    ["NEXT", ms] => :next(Duration.from_ms(try ms.parse_digits(10)))
+    ["ACK", start] => :command(:ack(try Start.of(try start.to_int())))
+    ["STATS"] => :command(:stats)
     else => none
   }
 }
@@ -32,12 +46,25 @@ pub fn Reply.line(self) -> Text {
     :ok => "OK\n"
     :late(missed) => "LATE {missed}\n"
     :watermark(time) => "OK {time}\n"
+    :window(window) => "WINDOW {window_fields(window)}\n"
+    :no_window => "NONE\n"
     :stats(stats) => "STATS {stats.fields()}\n"
     :error(refusal) => "ERR {refusal.name}\n"
   }
 }
 
+fn window_fields(window: Window) -> Text {
+  totals = window.aggregate
+  "{window.start} {window.end} count={totals.count} sum={value_text(totals.sum)}"
+    + " min={value_text(totals.min)} max={value_text(totals.max)}"
+}
+
+fn value_text(millionths: i128) -> Text {
+  decimal.text(millionths, decimal_places).without_trailing_zeros()
+}
+
 fn Stats.fields(self) -> Text {
   watermark = if @watermark is some(time) { "{time}" } else { "none" }
-  "watermark={watermark} late={@late} open={@open} ready={@ready}"
+  "watermark={watermark} late={@late} open={@open} ready={@ready} out={@out}"
+    + " acknowledged={@acknowledged}"
 }

@@ -1,8 +1,10 @@
+import ./aggregate { Aggregate }
+
 test "a reading has a time and an exact value" {
-  expect parse("READING 1500 21.5") == :reading(1500, 21_500_000)
-  expect parse("READING -1 -0.000001") == :reading(-1, -1)
+  expect parse("READING 1500 21.5") == :command(:reading(1500, 21_500_000))
+  expect parse("READING -1 -0.000001") == :command(:reading(-1, -1))
   expect parse("READING 999999999999999 999999999999.999999")
-    == :reading(999_999_999_999_999, 999_999_999_999_999_999)
+    == :command(:reading(999_999_999_999_999, 999_999_999_999_999_999))
 }
 
 test "a number that doesn't fit is refused, and never rounded" {
@@ -12,6 +14,22 @@ test "a number that doesn't fit is refused, and never rounded" {
 
 test "other lines aren't requests" {
   expect parse(
-    each("", "READING", "READING 1", "READING 1 2 3", "reading 1 2", "WATERMARK", "STATS 1")
+    each(
+      "",
+      "READING",
+      "READING 1",
+      "READING 1 2 3",
+      "reading 1 2",
+      "WATERMARK",
+      "STATS 1",
+      "NEXT -1",
+      "ACK",
+    )
   ) is none
+}
+
+test "a window's values are written with no more places than they need" {
+  totals = Aggregate { count: 3, sum: 100_000_000, min: -500_000, max: 0 }
+  expect Reply.window(Window { start: -10, end: 0, aggregate: totals }).line()
+    == "WINDOW -10 0 count=3 sum=100 min=-0.5 max=0\n"
 }

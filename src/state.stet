@@ -2,34 +2,83 @@
 // they have to be proved not to overflow.
 must only panic explicitly
 
+import server/waiters { Waiters }
 import ./aggregate { Value }
-import ./protocol { Reply, Stats }
-import ./shape { Shape, Time }
+import ./handoff { Handoff, Window }
+import ./leases { Consumer, Lease }
+import ./protocol { Command, Reply, Stats }
+import ./shape { Shape, Start, Time }
 import ./stream { Stream }
 
-pub shared port Shared = State { add_reading, advance, stats }
+// All consumers wait in one queue.
+pub const queue_name = "windows"
 
-pub type State { stream: Stream }
+pub shared port Shared = State { join, run, offer, answer_waiter }
 
-pub fn State.new(shape: Shape) -> State { State { stream: Stream(shape) } }
+pub type State { handoff: Handoff, waiting: Waiters = Waiters.new(), joined_count: u64 = 0 }
+
+pub fn State.new(shape: Shape) -> State { State { handoff: Handoff(Stream(shape)) } }
+
+fn State.join(edit self) -> Consumer {
+  @joined_count = @joined_count.checked_add(1) else panic("there are under 2^64 connections")
+  Consumer(@joined_count)
+}
+
+// ## Commands
+
+fn State.run(edit self, command: Command, consumer: Consumer) -> Reply {
+  match command {
+    :reading(time, value) => @add_reading(time, value)
+    :watermark(time) => @advance(time)
+    :ack(start) => @acknowledge(start, consumer)
+    :stats => :stats(@stats())
+  }
+}
 
 fn State.add_reading(edit self, time: Time, value: Value) -> Reply {
-  missed = @stream.add(time, value)
+  missed = @handoff.add(time, value)
   if missed == 0 { :ok } else { :late(missed) }
 }
 
 fn State.advance(edit self, time: Time) -> Reply {
-  if @stream.watermark is some(current) and current >= time { return :watermark(current) }
-  @stream.advance(time)
+  if @handoff.stream.watermark is some(current) and current >= time { return :watermark(current) }
+  @handoff.advance(time)
+  @wake_waiter()
   :watermark(time)
 }
 
+fn State.acknowledge(edit self, start: Start, consumer: Consumer) -> Reply {
+  if not @handoff.is_out_with(start, consumer) { return :error(:not_held) }
+  @handoff.acknowledge(start, consumer)
+  :ok
+}
+
 fn State.stats(self) -> Stats {
-  sealed = @stream.sealed_count()
+  stream = @handoff.stream
+  sealed = stream.sealed_count()
+  out = @handoff.leases.held.size
   Stats {
-    watermark: @stream.watermark,
-    late: @stream.late_count,
-    open: @stream.windows.size - sealed,
-    ready: sealed,
+    watermark: stream.watermark,
+    late: stream.late_count,
+    open: stream.windows.size - sealed,
+    ready: sealed - out,
+    out,
+    acknowledged: stream.acknowledged_count,
   }
 }
+
+// ## Waiting for a window
+
+// How many waiters may go ahead. It's never over 1, so that the first gets the oldest window.
+fn State.available(self) -> Size {
+  if @handoff.oldest_ready() is none { 0 } else { 1 }
+}
+
+fn State.wake_waiter(edit self) { @waiting.wake(queue_name, @available()) }
+
+fn State.answer_waiter(edit self, query: waiters.Query) -> waiters.Reply {
+  available = @available()
+  @waiting.answer(query, _ => available)
+}
+
+fn State.offer(edit self, consumer: Consumer) -> Window? { @handoff.offer(Lease { consumer }) }

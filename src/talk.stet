@@ -2,6 +2,8 @@
 import net
 import tasks
 import server/listener
+import server/waiters
+import ./leases { Consumer }
 import ./protocol { Reply, Request }
 import ./state { Shared }
 
@@ -14,13 +16,17 @@ pub const options: listener.Options = listener.Options {
 }
 
 pub fn handle_connection(edit connection: listener.Connection) {
+  consumer = Shared.join()
   loop {
     connection.mark_idle()  // A shutdown doesn't wait for a connection that is between requests.
 
     // A bad line closes the connection, since the client may be speaking some other protocol.
     request =
       read_request(edit connection) else return connection.send(Reply.error(:bad_request).line())
-    connection.send(respond(request).line())
+    match request {
+      :command(command) => connection.send(Shared.run(command, consumer).line())
+      :next(timeout) => send_next_window(edit connection, consumer, timeout)
+    }
   }
 }
 
@@ -29,12 +35,17 @@ fn read_request(edit connection: listener.Connection) -> Request? {
   protocol.parse(line)
 }
 
-fn respond(request: Request) -> Reply {
-  match request {
-    :reading(time, value) => Shared.add_reading(time, value)
-    :watermark(time) => Shared.advance(time)
-    :stats => :stats(Shared.stats())
-  }
+fn send_next_window(edit connection: listener.Connection, consumer: Consumer, timeout: Duration) {
+  offered = waiters.wait_in_queue(
+    edit connection,
+    [state.queue_name],
+    timeout,
+    waiters.WaitOptions {},
+    query => Shared.answer_waiter(query),
+    _ => Shared.offer(consumer),
+  )
+  reply: Reply = if offered is some(window) { :window(window) } else { :no_window }
+  connection.send(reply.line())
 }
 
 // The listener calls this whenever a connection ends, unless handle_connection returned normally.

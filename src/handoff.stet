@@ -1,6 +1,7 @@
 // The rules for handing sealed windows to consumers. Nothing here waits or uses a port.
 must only panic explicitly
 
+import sorted { SortedMap }
 import ./aggregate { Aggregate, Value }
 import ./leases { Consumer, Lease, Leases }
 import ./shape { Start, Time }
@@ -14,12 +15,17 @@ pub type Handoff {
   pub readonly leases: Leases = Leases.new(),
   // Windows are first offered in order, so none that's newer than this has been out.
   newest_offered: Start? = none,
+  // The windows that came back unacknowledged, and are waiting to be offered again.
+  returned: SortedMap<Start, ()> = SortedMap.new(),
 }
   claim if @newest_offered is some(start) { @stream.is_sealed(start) }
+  claim @returned.is_valid()
+  // Until it's acknowledged, a window that has been offered is either out or returned.
   claim every start: Start {
-    @leases.held.has(start)
+    (@leases.held.has(start) or @returned.has(start))
       == (@stream.windows.has(start) and @newest_offered is some(newest) and start <= newest)
   }
+  claim every start: Start { not (@leases.held.has(start) and @returned.has(start)) }
   claim every method { continues(old @stream, @stream) }
   // A window never passes straight from one consumer to another.
   claim every method {
@@ -49,6 +55,7 @@ pub fn Handoff.oldest_ready(self) -> Start? {
     if @is_ready(other) { result is some(start) and start <= other }
   }
 
+  if @returned.first() is some(entry) { return entry.key }
   start = try @stream.oldest_after(@newest_offered)
   if @stream.is_sealed(start) { start } else { none }
 }
@@ -70,7 +77,7 @@ pub fn Handoff.offer(edit self, lease: Lease) -> Window? {
   start = try @oldest_ready()
   aggregate = @stream.windows.get(start) else panic("a ready window has a reading")
   @leases.grant(start, lease)
-  @newest_offered = start
+  if @returned.remove(start) is none { @newest_offered = start }
   Window { start, end: @stream.shape.end_of(start), aggregate }
 }
 
@@ -88,4 +95,31 @@ pub fn Handoff.acknowledge(edit self, start: Start, consumer: Consumer) {
 
   @leases.end(start)
   @stream.acknowledge(start)
+}
+
+// ## Windows that come back
+
+// Takes back every window that's out with a consumer who has gone.
+pub fn Handoff.release(edit self, consumer: Consumer) {
+  claim identical(@stream, old @stream)
+  claim every start: Start {
+    @leases.held.get(start)
+      == if (old self).is_out_with(start, consumer) { none } else { (old @leases.held).get(start) }
+  }
+
+  while @leases.any_held_by(consumer) is some(start) {
+    invariant every other: Start {
+      @leases.held.get(other) == (old @leases.held).get(other)
+        or (not @leases.held.has(other) and (old self).is_out_with(other, consumer))
+    }
+
+    @take_back(start)
+  }
+}
+
+fn Handoff.take_back(edit self, start: Start) {
+  proved require @leases.held.has(start)
+
+  @leases.end(start)
+  _ = @returned.put(start, ())
 }

@@ -27,3 +27,12 @@ test "a late reading doesn't bring back an acknowledged window" {
   expect not handoff.is_out_with(0, ann)
   expect handoff.stream.windows.keys() == [10, 20, 30]
 }
+
+test "a consumer's windows come back when it goes, ahead of newer ones" {
+  var handoff = three_sealed()
+  expect [ann, bo].map(consumer => handoff.offer_to(consumer)) == [0, 10]
+  handoff.release(bo)
+  expect handoff.is_out_with(0, ann)
+  handoff.release(ann)
+  expect [bo, bo, bo, bo].map(consumer => handoff.offer_to(consumer)) == [0, 10, 20, none]
+}

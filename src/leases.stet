@@ -1,14 +1,21 @@
 // Which consumer each window is out with.
 must only panic explicitly
 
-import ./shape { Start }
+import sorted { SortedMap }
+import ./shape { Start, min_start }
 
 // One connection. Its number is never given to another.
 pub type Consumer = distinct u64
 
 pub data Lease { consumer: Consumer }
 
-pub type Leases { pub readonly held: Map<Start, Lease> = Map() }
+pub type Leases {
+  pub readonly held: Map<Start, Lease> = Map(),
+  by_consumer: SortedMap<(Consumer, Start), ()> = SortedMap.new(),
+}
+  claim @by_consumer.is_valid()
+  claim every start, lease in @held { @by_consumer.has((lease.consumer, start)) }
+  claim every entry in @by_consumer.entries() { @held.get(entry.key.1)?.consumer == entry.key.0 }
 
 pub fn Leases.new() -> Leases { Leases {} }
 
@@ -20,6 +27,7 @@ pub fn Leases.grant(edit self, start: Start, lease: Lease) {
   }
 
   @held[start] = lease
+  _ = @by_consumer.put((lease.consumer, start), ())
 }
 
 pub fn Leases.end(edit self, start: Start) {
@@ -27,5 +35,18 @@ pub fn Leases.end(edit self, start: Start) {
     @held.get(other) == if other == start { none } else { (old @held).get(other) }
   }
 
-  @held.swap_remove(start)
+  lease = @held.swap_remove(start) else return
+  _ = @by_consumer.remove((lease.consumer, start))
+}
+
+// Returns one of the windows that are out with a consumer, or none if it has none.
+pub fn Leases.any_held_by(self, consumer: Consumer) -> Start? {
+  claim if result is some(start) { @held.get(start)?.consumer == consumer }
+  claim if result is none {
+    every _, lease in @held { lease.consumer != consumer }
+  }
+
+  var entries = @by_consumer.iter().at_least((consumer, min_start))
+  (holder, start) = (try entries.next()).key
+  if holder == consumer { start } else { none }
 }

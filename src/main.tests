@@ -96,6 +96,28 @@ test "consumers that ask at once get different windows" {
   })
 }
 
+test "a window whose consumer disconnects goes to the next waiter" {
+  with_server(() => {
+    seal_windows(2)
+    expect send("ann", "NEXT\nNEXT\nNEXT") == "{window(0)}\n{window(10)}"
+    for name in ["bo", "cy"] { expect send(name, "NEXT") == "" }
+    close("ann")
+    expect receive("bo") == window(0) and receive("cy") == window(10)
+    expect send("ann", "ACK 0") == "ERR not_held"
+    expect send("bo", "ACK 0") == "OK"
+  })
+}
+
+test "a window that comes back goes ahead of newer ones, without the readings that came since" {
+  with_server(() => {
+    seal_windows(2)
+    expect send("ann", "NEXT") == window(0)
+    expect send("producer", "READING 0 99") == "LATE 1"
+    expect send("ann", "nonsense") == "ERR bad_request"
+    expect send("bo", "NEXT") == window(0)
+  })
+}
+
 // ## Starting, stopping and strangers
 
 test "a bad line closes the connection, and the lines after it aren't run" {

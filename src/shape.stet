@@ -12,7 +12,7 @@ pub type Length = Int where 1 <= it <= max_ms
 pub type Lateness = Int where 0 <= it <= max_ms
 
 // The earliest windows begin before the earliest Time.
-const min_start = -2 * max_ms
+pub const min_start = -2 * max_ms
 pub type Start = Int where min_start <= it <= max_ms
 
 // A window begins at each multiple of `slide`. Windows are fixed if that equals `size`.

@@ -13,7 +13,7 @@ import ./stream { Stream }
 // All consumers wait in one queue.
 pub const queue_name = "windows"
 
-pub shared port Shared = State { join, run, offer, answer_waiter }
+pub shared port Shared = State { join, leave, run, offer, answer_waiter }
 
 pub type State { handoff: Handoff, waiting: Waiters = Waiters.new(), joined_count: u64 = 0 }
 
@@ -22,6 +22,11 @@ pub fn State.new(shape: Shape) -> State { State { handoff: Handoff(Stream(shape)
 fn State.join(edit self) -> Consumer {
   @joined_count = @joined_count.checked_add(1) else panic("there are under 2^64 connections")
   Consumer(@joined_count)
+}
+
+fn State.leave(edit self, consumer: Consumer) {
+  @handoff.release(consumer)
+  @wake_waiter()
 }
 
 // ## Commands

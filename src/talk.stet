@@ -15,8 +15,11 @@ pub const options: listener.Options = listener.Options {
   limits: tasks.Limits { cpu: :per_slice(10s), memory: 4 << 20 },
 }
 
+// However a connection ends, its Session is dropped, and its windows are then offered again.
+unique type Session { consumer: Consumer } cleanup Shared.leave(consumer)
+
 pub fn handle_connection(edit connection: listener.Connection) {
-  consumer = Shared.join()
+  session = Session { consumer: Shared.join() }
   loop {
     connection.mark_idle()  // A shutdown doesn't wait for a connection that is between requests.
 
@@ -24,8 +27,8 @@ pub fn handle_connection(edit connection: listener.Connection) {
     request =
       read_request(edit connection) else return connection.send(Reply.error(:bad_request).line())
     match request {
-      :command(command) => connection.send(Shared.run(command, consumer).line())
-      :next(timeout) => send_next_window(edit connection, consumer, timeout)
+      :command(command) => connection.send(Shared.run(command, session.consumer).line())
+      :next(timeout) => send_next_window(edit connection, session.consumer, timeout)
     }
   }
 }

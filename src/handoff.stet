@@ -117,6 +117,28 @@ pub fn Handoff.release(edit self, consumer: Consumer) {
   }
 }
 
+// Takes back every window whose deadline has come.
+pub fn Handoff.expire(edit self, now: MonotonicTime) {
+  claim identical(@stream, old @stream)
+  claim every start: Start {
+    @leases.held.get(start)
+      == if (old self).is_overdue(start, now) { none } else { (old @leases.held).get(start) }
+  }
+
+  while @leases.soonest() is some((deadline, start)) and deadline <= now {
+    invariant every other: Start {
+      @leases.held.get(other) == (old @leases.held).get(other)
+        or (not @leases.held.has(other) and (old self).is_overdue(other, now))
+    }
+
+    @take_back(start)
+  }
+}
+
+pub spec fn Handoff.is_overdue(self, start: Start, now: MonotonicTime) -> Bool {
+  @leases.held.get(start) is some(lease) and lease.deadline <= now
+}
+
 fn Handoff.take_back(edit self, start: Start) {
   proved require @leases.held.has(start)
 

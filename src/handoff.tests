@@ -11,7 +11,9 @@ fn three_sealed() -> Handoff {
   handoff
 }
 
-fn Handoff.offer_to(edit self, consumer: Consumer) -> Start? { @offer(Lease { consumer })?.start }
+fn Handoff.offer_to(edit self, consumer: Consumer, timeout: Duration = 1s) -> Start? {
+  @offer(Lease { consumer, deadline: Clock.monotonic() + timeout })?.start
+}
 
 test "sealed windows go out oldest first, each to one consumer" {
   var handoff = three_sealed()
@@ -35,4 +37,14 @@ test "a consumer's windows come back when it goes, ahead of newer ones" {
   expect handoff.is_out_with(0, ann)
   handoff.release(ann)
   expect [bo, bo, bo, bo].map(consumer => handoff.offer_to(consumer)) == [0, 10, 20, none]
+}
+
+test "a window comes back at its deadline, and not before" {
+  var handoff = three_sealed()
+  now = Clock.monotonic()
+  expect handoff.offer_to(ann, 2s) == 0 and handoff.offer_to(ann, 1s) == 10
+  handoff.expire(now + 999ms)
+  expect handoff.oldest_ready() == 20
+  handoff.expire(now + 1s)
+  expect handoff.oldest_ready() == 10 and handoff.is_out_with(0, ann)
 }

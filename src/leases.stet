@@ -1,4 +1,4 @@
-// Which consumer each window is out with.
+// Which consumer each window is out with, and until when.
 must only panic explicitly
 
 import sorted { SortedMap }
@@ -7,15 +7,20 @@ import ./shape { Start, min_start }
 // One connection. Its number is never given to another.
 pub type Consumer = distinct u64
 
-pub data Lease { consumer: Consumer }
+// The window has to be acknowledged before the deadline.
+pub data Lease { consumer: Consumer, deadline: MonotonicTime }
 
 pub type Leases {
   pub readonly held: Map<Start, Lease> = Map(),
   by_consumer: SortedMap<(Consumer, Start), ()> = SortedMap.new(),
+  by_deadline: SortedMap<(MonotonicTime, Start), ()> = SortedMap.new(),
 }
   claim @by_consumer.is_valid()
   claim every start, lease in @held { @by_consumer.has((lease.consumer, start)) }
   claim every entry in @by_consumer.entries() { @held.get(entry.key.1)?.consumer == entry.key.0 }
+  claim @by_deadline.is_valid()
+  claim every start, lease in @held { @by_deadline.has((lease.deadline, start)) }
+  claim every entry in @by_deadline.entries() { @held.get(entry.key.1)?.deadline == entry.key.0 }
 
 pub fn Leases.new() -> Leases { Leases {} }
 
@@ -28,6 +33,7 @@ pub fn Leases.grant(edit self, start: Start, lease: Lease) {
 
   @held[start] = lease
   _ = @by_consumer.put((lease.consumer, start), ())
+  _ = @by_deadline.put((lease.deadline, start), ())
 }
 
 pub fn Leases.end(edit self, start: Start) {
@@ -37,6 +43,7 @@ pub fn Leases.end(edit self, start: Start) {
 
   lease = @held.swap_remove(start) else return
   _ = @by_consumer.remove((lease.consumer, start))
+  _ = @by_deadline.remove((lease.deadline, start))
 }
 
 // Returns one of the windows that are out with a consumer, or none if it has none.
@@ -49,4 +56,12 @@ pub fn Leases.any_held_by(self, consumer: Consumer) -> Start? {
   var entries = @by_consumer.iter().at_least((consumer, min_start))
   (holder, start) = (try entries.next()).key
   if holder == consumer { start } else { none }
+}
+
+// Returns the earliest deadline, and the window that has it.
+pub fn Leases.soonest(self) -> (MonotonicTime, Start)? {
+  claim if result is some((deadline, start)) { @held.get(start)?.deadline == deadline }
+  claim every _, lease in @held { result is some((deadline, _)) and deadline <= lease.deadline }
+
+  @by_deadline.first()?.key
 }

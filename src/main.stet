@@ -10,11 +10,12 @@ import ./talk
 
 // Cuts readings into time windows, and hands each sealed window to one consumer.
 data Options is cli.Cli {
-  listen: net.Address,      // where producers and consumers connect
-  size: Duration,           // the length of a window
-  slide: Duration?,         // the time between two windows' starts (--size by default)
-  lateness: Duration = 0s,  // how long after its end a window still takes readings
-}
+  listen: net.Address,          // where producers and consumers connect
+  size: Duration,               // the length of a window
+  slide: Duration?,             // the time between two windows' starts (--size by default)
+  lateness: Duration = 0s,      // how long after its end a window still takes readings
+  ack_timeout: Duration = 30s,  // how long a consumer has to acknowledge a window
+} where ack_timeout >= 1ms, "--ack-timeout has to be at least 1ms"
 
 fn Options.shape(self) -> Shape {
   size = Length.of(whole_ms(@size)) else fail invalid("--size is out of range")
@@ -40,14 +41,15 @@ fn main() {
   system.private_file_modes()  // so that this machine's other users can't read what it saves
   options = cli.read<Options>("handoff")
   address = options.listen
-  with Shared = State(options.shape()) {
+  with Shared = State(options.shape(), options.ack_timeout) {
     has_listened = listener.serve(
       address.host,
       address.port,
       talk.options,
       port => Console.line("listening on {address.line_with_port(port)}"),
-      connection => talk.handle_connection(edit connection),
+      connection => talk.handle_connection(edit connection, options.ack_timeout),
       talk.send_goodbye,
+      background: state.enforce_deadlines,
     )
     if not has_listened { tasks.quit(1) }
   }

@@ -118,6 +118,32 @@ test "a window that comes back goes ahead of newer ones, without the readings th
   })
 }
 
+test "a window whose deadline is missed goes to the next waiter, and can't be acknowledged late" {
+  with_server("--size 10ms --ack-timeout 10s", () => {
+    seal_windows(1)
+    wait(3s)
+    expect send("ann", "NEXT") == window(0)
+    expect send("bo", "NEXT") == ""
+    wait(8800ms)  // The two sends took 1.1 s.
+    expect receive("bo") == ""
+    wait(100ms)
+    expect receive("bo") == window(0)
+    expect send("ann", "ACK 0") == "ERR not_held"
+    close("ann")
+    expect send("bo", "ACK 0") == "OK"
+    expect send("bo", "NEXT 0") == "NONE"
+  })
+}
+
+test "a consumer can be silent for as long as its deadline allows" {
+  with_server("--size 10ms --ack-timeout 1h", () => {
+    seal_windows(1)
+    expect send("ann", "NEXT") == window(0)
+    wait(59m)
+    expect send("ann", "ACK 0") == "OK"
+  })
+}
+
 // ## Starting, stopping and strangers
 
 test "a bad line closes the connection, and the lines after it aren't run" {
@@ -129,7 +155,7 @@ test "a bad line closes the connection, and the lines after it aren't run" {
   })
 }
 
-test "options that don't make whole windows are refused" {
+test "options that make no sense are refused" {
   (flags, complaint) = each(
     ("--size 0s", "--size is out of range"),
     ("--size 1500us", "whole milliseconds"),
@@ -137,6 +163,7 @@ test "options that don't make whole windows are refused" {
     ("--size 10s --slide 3s", "a multiple of --slide"),
     ("--size 10s --slide 20s", "a multiple of --slide"),
     ("--size 100001ms --slide 1ms", "at most 100000 slides"),
+    ("--size 1s --ack-timeout 0s", "at least 1ms"),
   )
   scenarios.run(main, autostart: false, () => {
     outcome = run_command("--listen 127.0.0.1:8090 {flags}")

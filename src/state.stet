@@ -2,6 +2,7 @@
 // they have to be proved not to overflow.
 must only panic explicitly
 
+import tasks
 import server/waiters { Waiters }
 import ./aggregate { Value }
 import ./handoff { Handoff, Window }
@@ -13,11 +14,18 @@ import ./stream { Stream }
 // All consumers wait in one queue.
 pub const queue_name = "windows"
 
-pub shared port Shared = State { join, leave, run, offer, answer_waiter }
+pub shared port Shared = State { join, leave, run, offer, answer_waiter, expire }
 
-pub type State { handoff: Handoff, waiting: Waiters = Waiters.new(), joined_count: u64 = 0 }
+pub type State {
+  handoff: Handoff,
+  ack_timeout: Duration,
+  waiting: Waiters = Waiters.new(),
+  joined_count: u64 = 0,
+}
 
-pub fn State.new(shape: Shape) -> State { State { handoff: Handoff(Stream(shape)) } }
+pub fn State.new(shape: Shape, ack_timeout: Duration) -> State {
+  State { handoff: Handoff(Stream(shape)), ack_timeout }
+}
 
 fn State.join(edit self) -> Consumer {
   @joined_count = @joined_count.checked_add(1) else panic("there are under 2^64 connections")
@@ -53,6 +61,7 @@ fn State.advance(edit self, time: Time) -> Reply {
 }
 
 fn State.acknowledge(edit self, start: Start, consumer: Consumer) -> Reply {
+  _ = @expire()  // A missed deadline counts even if the timer hasn't run yet.
   if not @handoff.is_out_with(start, consumer) { return :error(:not_held) }
   @handoff.acknowledge(start, consumer)
   :ok
@@ -86,4 +95,23 @@ fn State.answer_waiter(edit self, query: waiters.Query) -> waiters.Reply {
   @waiting.answer(query, _ => available)
 }
 
-fn State.offer(edit self, consumer: Consumer) -> Window? { @handoff.offer(Lease { consumer }) }
+fn State.offer(edit self, consumer: Consumer) -> Window? {
+  _ = @expire()
+  @handoff.offer(Lease { consumer, deadline: Clock.monotonic() + @ack_timeout })
+}
+
+// ## Deadlines
+
+// Takes back the overdue windows, and returns how long it is until another could be overdue.
+fn State.expire(edit self) -> Duration {
+  now = Clock.monotonic()
+  @handoff.expire(now)
+  @wake_waiter()
+  if @handoff.leases.soonest() is some((deadline, _)) { deadline - now } else { @ack_timeout }
+}
+
+// Runs until it's canceled. Every lease is as long as the others, so a new one can't end before
+// this wakes.
+pub fn enforce_deadlines() {
+  while tasks.sleep(Shared.expire()) is :woke {}
+}

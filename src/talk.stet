@@ -18,7 +18,7 @@ pub const options: listener.Options = listener.Options {
 // However a connection ends, its Session is dropped, and its windows are then offered again.
 unique type Session { consumer: Consumer } cleanup Shared.leave(consumer)
 
-pub fn handle_connection(edit connection: listener.Connection) {
+pub fn handle_connection(edit connection: listener.Connection, ack_timeout: Duration) {
   session = Session { consumer: Shared.join() }
   loop {
     connection.mark_idle()  // A shutdown doesn't wait for a connection that is between requests.
@@ -28,7 +28,11 @@ pub fn handle_connection(edit connection: listener.Connection) {
       read_request(edit connection) else return connection.send(Reply.error(:bad_request).line())
     match request {
       :command(command) => connection.send(Shared.run(command, session.consumer).line())
-      :next(timeout) => send_next_window(edit connection, session.consumer, timeout)
+      :next(timeout) => {
+        // A consumer is silent while it writes a report, and mustn't be cut off for that.
+        connection.idle_timeout = options.idle_timeout + ack_timeout
+        send_next_window(edit connection, session.consumer, timeout)
+      }
     }
   }
 }
@@ -49,6 +53,7 @@ fn send_next_window(edit connection: listener.Connection, consumer: Consumer, ti
   )
   reply: Reply = if offered is some(window) { :window(window) } else { :no_window }
   connection.send(reply.line())
+  connection.flush()  // The deadline is already running.
 }
 
 // The listener calls this whenever a connection ends, unless handle_connection returned normally.

@@ -4,13 +4,17 @@ import net
 import system
 import tasks
 import server/listener
+import server/wal
+import ./journal
 import ./shape { Lateness, Length, Shape, max_overlap }
 import ./state { Shared, State }
+import ./stream { Stream }
 import ./talk
 
 // Cuts readings into time windows, and hands each sealed window to one consumer.
 data Options is cli.Cli {
   listen: net.Address,          // where producers and consumers connect
+  data: cli.File?,              // the folder that holds the log (data by default)
   size: Duration,               // the length of a window
   slide: Duration?,             // the time between two windows' starts (--size by default)
   lateness: Duration = 0s,      // how long after its end a window still takes readings
@@ -36,21 +40,49 @@ fn whole_ms(duration: Duration) -> Int {
 
 fn invalid(message: LogLine) -> cli.Error { cli.invalid("handoff", message) }
 
-// The exit code is 2 for a bad option, and 1 for any other failure.
+fn serve(address: net.Address, ack_timeout: Duration) -> Bool {
+  listener.serve(
+    address.host,
+    address.port,
+    talk.options,
+    port => Console.line("listening on {address.line_with_port(port)}"),
+    connection => talk.handle_connection(edit connection, ack_timeout),
+    talk.send_goodbye,
+    background: () => {
+      _ = tasks.all(state.enforce_deadlines, state.release_saved_windows)
+    },
+  )
+}
+
+// The exit code is 2 for a bad option, 3 if the data is in use, 4 if it's damaged, and 1 for any
+// other failure.
 fn main() {
   system.private_file_modes()  // so that this machine's other users can't read what it saves
   options = cli.read<Options>("handoff")
-  address = options.listen
-  with Shared = State(options.shape(), options.ack_timeout) {
-    has_listened = listener.serve(
-      address.host,
-      address.port,
-      talk.options,
-      port => Console.line("listening on {address.line_with_port(port)}"),
-      connection => talk.handle_connection(edit connection, options.ack_timeout),
-      talk.send_goodbye,
-      background: state.enforce_deadlines,
+  shape = options.shape()
+  folder: Path = options.data?.path() else "data"
+  var restored: Stream? = none
+  var log = wal.open(
+    folder,
+    "windows",
+    encoded => journal.decode(encoded) is some(record) and journal.replay(edit restored, record),
+  )
+  log.disable_checkpoints()
+
+  // Under another shape, the saved windows would have other ends, and sealed ones could reopen.
+  if restored?.shape is some(saved) and saved != shape {
+    fail invalid(
+      "the data needs --size {saved.size}ms --slide {saved.slide}ms --lateness {saved.lateness}ms"
     )
-    if not has_listened { tasks.quit(1) }
+  }
+
+  with wal.Wal = edit log {
+    with Shared = State(shape, restored, options.ack_timeout) {
+      has_listened = tasks.cancel_when(
+        () => serve(options.listen, options.ack_timeout),
+        () => wal.run_writer(_ => false, _ => true),
+      )
+      if not has_listened { tasks.quit(1) }
+    }
   }
 }

@@ -1,6 +1,9 @@
 // These tests run the real main on a simulated network, disk and clock.
 import tasks
-import server/scenarios { checkpoint, close, run_command, send_sigterm, wait, write_bytes }
+import server/scenarios {
+  checkpoint, close, kill, power_loss, run_command, send_sigterm, set_disk_fault, start, wait,
+  write_bytes,
+}
 
 with scenarios
 
@@ -141,6 +144,79 @@ test "a consumer can be silent for as long as its deadline allows" {
     expect send("ann", "NEXT") == window(0)
     wait(59m)
     expect send("ann", "ACK 0") == "OK"
+  })
+}
+
+// ## Restarts and a bad disk
+
+test "a restart offers the windows that weren't acknowledged, and keeps the rest of the stream" {
+  stop = each("power failure", "kill", "shutdown")
+  with_server(() => {
+    seal_windows(4)
+    expect send("producer", "READING 45 2\nREADING 5 1") == "OK\nLATE 1"
+    expect send("ann", "NEXT\nNEXT\nNEXT\nACK 10") == "{window(0)}\n{window(10)}\n{window(20)}\nOK"
+    match stop {
+      "power failure" => power_loss()
+      "kill" => kill()
+      else => send_sigterm()
+    }
+
+    start([])
+    expect send("bo", "STATS") == "STATS watermark=41 late=1 open=1 ready=3 out=0 acknowledged=1"
+    expect send("bo", "NEXT 0\nNEXT 0\nNEXT 0\nNEXT 0")
+      == "{window(0)}\n{window(20)}\n{window(30)}\nNONE"
+    expect send("bo", "READING 46 3\nWATERMARK 51\nNEXT 0")
+      == "OK\nOK 51\nWINDOW 40 50 count=2 sum=5 min=2 max=3"
+  })
+}
+
+test "a window isn't offered until its seal is on disk" {
+  with_server(() => {
+    expect send("producer", "READING 0 1") == "OK"
+    set_disk_fault(:slow(5s))
+    expect send("producer", "WATERMARK 11") == ""
+    expect send("ann", "NEXT") == ""
+    wait(4s)
+    expect receive("ann") == window(0) and receive("producer") == "OK 11"
+  })
+}
+
+test "a seal that couldn't be confirmed takes effect when the disk recovers" {
+  with_server(() => {
+    expect send("producer", "READING 0 1") == "OK"
+    set_disk_fault(:error)
+    expect write_bytes("producer", "WATERMARK 11\n", 1m).bytes() == "ERR unconfirmed\n"
+    expect send("ann", "NEXT") == ""
+    set_disk_fault(:ok)
+    wait(10s)
+    expect receive("ann") == window(0)
+  })
+}
+
+test "a full disk refuses changes, and a consumer can try its acknowledgement again" {
+  with_server(() => {
+    seal_windows(1)
+    set_disk_fault(:full)
+    refused = write_bytes("producer", "READING 15 1\nWATERMARK 99\n", 1s)
+    expect refused.bytes() == "ERR not_saved\n" and refused.is_closed()
+    expect send("ann", "NEXT\nACK 0\nWATERMARK 99") == "{window(0)}\nERR not_saved\nERR not_saved"
+
+    set_disk_fault(:ok)
+    wait(5s)
+    expect send("ann", "ACK 0\nSTATS")
+      == "OK\nSTATS watermark=11 late=0 open=0 ready=0 out=0 acknowledged=1"
+  })
+}
+
+test "saved data can't be opened with other windows, or by a second server" {
+  flags = each("--size 20ms", "--size 10ms --slide 5ms", "--size 10ms --lateness 1s")
+  with_server(() => {
+    seal_windows(1)
+    expect run_command("--listen 127.0.0.1:8091 --size 10ms").exit_code == 3
+    send_sigterm()
+    outcome = run_command("--listen 127.0.0.1:8090 {flags}")
+    expect outcome.exit_code == 2
+    expect outcome.stderr.contains("needs --size 10ms --slide 10ms --lateness 0ms")
   })
 }
 

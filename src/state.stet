@@ -4,8 +4,10 @@ must only panic explicitly
 
 import tasks
 import server/waiters { Waiters }
+import server/wal
 import ./aggregate { Value }
 import ./handoff { Handoff, Window }
+import ./journal { Record }
 import ./leases { Consumer, Lease }
 import ./protocol { Command, Reply, Stats }
 import ./shape { Shape, Start, Time }
@@ -14,17 +16,35 @@ import ./stream { Stream }
 // All consumers wait in one queue.
 pub const queue_name = "windows"
 
-pub shared port Shared = State { join, leave, run, offer, answer_waiter, expire }
+const watermark_moved = tasks.Notify.new()
+
+pub shared port Shared = State {
+  join,
+  leave,
+  run,
+  offer,
+  answer_waiter,
+  expire,
+  watermark,
+  saved_watermark,
+  mark_saved,
+}
 
 pub type State {
   handoff: Handoff,
   ack_timeout: Duration,
+  // The log gets its first record along with the first change, so a start never has to write.
+  is_log_empty: Bool,
+  // Only the windows that this has sealed are offered. A power failure could reopen the others.
+  saved: Time? = none,
   waiting: Waiters = Waiters.new(),
   joined_count: u64 = 0,
 }
 
-pub fn State.new(shape: Shape, ack_timeout: Duration) -> State {
-  State { handoff: Handoff(Stream(shape)), ack_timeout }
+// `restored` is what the log held, if anything.
+pub fn State.new(shape: Shape, take restored: Stream?, ack_timeout: Duration) -> State {
+  is_log_empty = restored is none
+  State { handoff: Handoff(restored else Stream(shape)), ack_timeout, is_log_empty }
 }
 
 fn State.join(edit self) -> Consumer {
@@ -39,6 +59,7 @@ fn State.leave(edit self, consumer: Consumer) {
 
 // ## Commands
 
+// The reply mustn't be sent until `wait_until_saved` has returned true.
 fn State.run(edit self, command: Command, consumer: Consumer) -> Reply {
   match command {
     :reading(time, value) => @add_reading(time, value)
@@ -49,20 +70,23 @@ fn State.run(edit self, command: Command, consumer: Consumer) -> Reply {
 }
 
 fn State.add_reading(edit self, time: Time, value: Value) -> Reply {
+  if not @log(:reading(time, value)) { return :error(:not_saved) }
   missed = @handoff.add(time, value)
   if missed == 0 { :ok } else { :late(missed) }
 }
 
 fn State.advance(edit self, time: Time) -> Reply {
   if @handoff.stream.watermark is some(current) and current >= time { return :watermark(current) }
+  if not @log(:watermark(time)) { return :error(:not_saved) }
   @handoff.advance(time)
-  @wake_waiter()
+  watermark_moved.wake_all()
   :watermark(time)
 }
 
 fn State.acknowledge(edit self, start: Start, consumer: Consumer) -> Reply {
   _ = @expire()  // A missed deadline counts even if the timer hasn't run yet.
   if not @handoff.is_out_with(start, consumer) { return :error(:not_held) }
+  if not @log(:ack(start)) { return :error(:not_saved) }
   @handoff.acknowledge(start, consumer)
   :ok
 }
@@ -81,11 +105,51 @@ fn State.stats(self) -> Stats {
   }
 }
 
+// ## Saving
+
+// Returns false if the log refused the record. Otherwise, apply the change in the same method.
+fn State.log(edit self, record: Record) -> Bool {
+  if @is_log_empty {
+    journal.write(:shape(@handoff.stream.shape)) catch _ { return false }
+    @is_log_empty = false
+  }
+
+  journal.write(record) catch _ { return false }
+  true
+}
+
+fn State.watermark(self) -> Time? { @handoff.stream.watermark }
+
+fn State.saved_watermark(self) -> Time? { @saved }
+
+fn State.mark_saved(edit self, watermark: Time) {
+  @saved = max(@saved else watermark, watermark)
+  @wake_waiter()
+}
+
+// Waits until every change so far is on disk, and then lets the windows that they sealed go out.
+// If it returns false, a restart may or may not have those changes.
+pub fn wait_until_saved() -> Bool {
+  watermark = Shared.watermark()
+  if not wal.wait_synced(wal.last_seq()) { return false }
+  if watermark is some(time) { Shared.mark_saved(time) }
+  true
+}
+
+// Runs until it's canceled. It releases the windows that no connection is waiting to save, as after
+// a restart, or when a producer's wait for the disk has failed.
+pub fn release_saved_windows() {
+  while watermark_moved.wait_until(() => Shared.saved_watermark() != Shared.watermark()) {
+    if not wait_until_saved() and tasks.sleep(100ms) is not :woke { return }
+  }
+}
+
 // ## Waiting for a window
 
 // How many waiters may go ahead. It's never over 1, so that the first gets the oldest window.
 fn State.available(self) -> Size {
-  if @handoff.oldest_ready() is none { 0 } else { 1 }
+  start = @handoff.oldest_ready() else return 0
+  if @handoff.stream.shape.is_sealed(start, @saved) { 1 } else { 0 }
 }
 
 fn State.wake_waiter(edit self) { @waiting.wake(queue_name, @available()) }
@@ -97,6 +161,7 @@ fn State.answer_waiter(edit self, query: waiters.Query) -> waiters.Reply {
 
 fn State.offer(edit self, consumer: Consumer) -> Window? {
   _ = @expire()
+  if @available() == 0 { return none }
   @handoff.offer(Lease { consumer, deadline: Clock.monotonic() + @ack_timeout })
 }
 

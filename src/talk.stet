@@ -27,7 +27,14 @@ pub fn handle_connection(edit connection: listener.Connection, ack_timeout: Dura
     request =
       read_request(edit connection) else return connection.send(Reply.error(:bad_request).line())
     match request {
-      :command(command) => connection.send(Shared.run(command, session.consumer).line())
+      :command(command) => {
+        reply = Shared.run(command, session.consumer)
+        if not state.wait_until_saved() { return connection.send(Reply.error(:unconfirmed).line()) }
+        connection.send(reply.line())
+
+        // A watermark that's next in the input would seal a refused reading's windows without it.
+        if command is :reading(_, _) and reply is :error(_) { return }
+      }
       :next(timeout) => {
         // A consumer is silent while it writes a report, and mustn't be cut off for that.
         connection.idle_timeout = options.idle_timeout + ack_timeout

@@ -41,6 +41,9 @@ fn whole_ms(duration: Duration) -> Int {
 fn invalid(message: LogLine) -> cli.Error { cli.invalid("handoff", message) }
 
 fn serve(address: net.Address, ack_timeout: Duration) -> Bool {
+  // Without this, a server that keeps being killed would have a longer log to replay each time.
+  if wal.is_checkpoint_due() { _ = wal.checkpoint_now() }
+
   listener.serve(
     address.host,
     address.port,
@@ -67,7 +70,6 @@ fn main() {
     "windows",
     encoded => journal.decode(encoded) is some(record) and journal.replay(edit restored, record),
   )
-  log.disable_checkpoints()
 
   // Under another shape, the saved windows would have other ends, and sealed ones could reopen.
   if restored?.shape is some(saved) and saved != shape {
@@ -78,10 +80,8 @@ fn main() {
 
   with wal.Wal = edit log {
     with Shared = State(shape, restored, options.ack_timeout) {
-      has_listened = tasks.cancel_when(
-        () => serve(options.listen, options.ack_timeout),
-        () => wal.run_writer(_ => false, _ => true),
-      )
+      has_listened =
+        tasks.cancel_when(() => serve(options.listen, options.ack_timeout), state.run_log_writer)
       if not has_listened { tasks.quit(1) }
     }
   }

@@ -1,8 +1,9 @@
 // These tests run the real main on a simulated network, disk and clock.
+import bytes
 import tasks
 import server/scenarios {
-  checkpoint, close, kill, power_loss, run_command, send_sigterm, set_disk_fault, start, wait,
-  write_bytes,
+  checkpoint, close, kill, power_loss, read_file_bytes, run_command, send_sigterm, set_disk_fault,
+  start, wait, write_bytes,
 }
 
 with scenarios
@@ -168,6 +169,27 @@ test "a restart offers the windows that weren't acknowledged, and keeps the rest
     expect send("bo", "READING 46 3\nWATERMARK 51\nNEXT 0")
       == "OK\nOK 51\nWINDOW 40 50 count=2 sum=5 min=2 max=3"
   })
+}
+
+test "a checkpoint keeps the windows that are out, and the changes after it are kept too" {
+  with_server("--size 10ms --ack-timeout 3h", () => {
+    seal_windows(3)
+    expect send("ann", "NEXT\nNEXT\nACK 0") == "{window(0)}\n{window(10)}\nOK"
+    expect is_in_log(:ack(0))
+    wait(2h)  // The log makes a checkpoint within an hour of any change.
+    expect not is_in_log(:ack(0))
+    expect send("ann", "NEXT\nACK 20") == "{window(20)}\nOK"
+
+    power_loss()
+    start([])
+    expect send("bo", "NEXT 0\nNEXT 0") == "{window(10)}\nNONE"
+    expect send("bo", "STATS") == "STATS watermark=31 late=0 open=0 ready=0 out=1 acknowledged=2"
+  })
+}
+
+fn is_in_log(record: journal.Record) -> Bool {
+  encoded = bytes.encode(record)
+  [0, 1].any(n => read_file_bytes("data/windows.{n}") is some(file) and file.contains(encoded))
 }
 
 test "a window isn't offered until its seal is on disk" {

@@ -28,6 +28,7 @@ pub shared port Shared = State {
   watermark,
   saved_watermark,
   mark_saved,
+  dump,
 }
 
 pub type State {
@@ -116,6 +117,23 @@ fn State.log(edit self, record: Record) -> Bool {
 
   journal.write(record) catch _ { return false }
   true
+}
+
+fn State.dump(self, checkpoint: wal.Checkpoint) {
+  if not @is_log_empty {
+    journal.dump(@handoff.stream, encoded => checkpoint.put(encoded))
+  }
+}
+
+// Syncs the log and makes its checkpoints, until it's canceled.
+pub fn run_log_writer() {
+  wal.run_writer(
+    checkpoint => {
+      Shared.dump(checkpoint)
+      true
+    },
+    encoded => journal.decode(encoded) is not none,
+  )
 }
 
 fn State.watermark(self) -> Time? { @handoff.stream.watermark }

@@ -116,3 +116,17 @@ pub fn Stream.oldest_after(self, bound: Start?) -> Start? {
 pub fn Stream.sealed_count(self) -> Size {
   @windows.iter().less_than(@shape.first_open(@watermark)).count()
 }
+
+// ## Loading a checkpoint
+
+// Returns false, and does nothing, if the window is already there or has been sealed.
+pub fn Stream.restore_window(edit self, start: Start, totals: Aggregate) -> Bool {
+  if @is_sealed(start) or @windows.has(start) { return false }
+  _ = @windows.put(start, totals)
+  true
+}
+
+pub fn Stream.restore_counts(edit self, late: u64, acknowledged: u64) {
+  @late_count = late
+  @acknowledged_count = acknowledged
+}

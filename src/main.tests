@@ -203,6 +203,28 @@ test "a window isn't offered until its seal is on disk" {
   })
 }
 
+test "commands that arrive together share a sync" {
+  with_server(() => {
+    set_disk_fault(:slow(1s))
+    replies = write_bytes("producer", "READING 1 1\n".repeat(50) + "READ", 3s)
+    expect replies.bytes() == "OK\n".repeat(50).bytes
+  })
+}
+
+test "a shutdown confirms the changes that are being saved" {
+  with_server(() => {
+    set_disk_fault(:slow(1s))
+    (replies, _) = tasks.all(
+      () => write_bytes("producer", "READING 1 1\nWATERMARK 11\n", 10s).bytes(),
+      () => {
+        wait(100ms)
+        send_sigterm()
+      },
+    )
+    expect replies == "OK\nOK 11\n"
+  })
+}
+
 test "a seal that couldn't be confirmed takes effect when the disk recovers" {
   with_server(() => {
     expect send("producer", "READING 0 1") == "OK"

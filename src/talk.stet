@@ -7,6 +7,8 @@ import ./leases { Consumer }
 import ./protocol { Reply, Request }
 import ./state { Shared }
 
+const max_batch_size = 4_096
+
 pub const options: listener.Options = listener.Options {
   files_per_connection: 0,
   idle_timeout: 5m,
@@ -18,29 +20,57 @@ pub const options: listener.Options = listener.Options {
 // However a connection ends, its Session is dropped, and its windows are then offered again.
 unique type Session { consumer: Consumer } cleanup Shared.leave(consumer)
 
+// What a connection does once it has answered a batch of commands.
+type AfterBatch = read_more | wait_for_window(timeout: Duration) | close
+
 pub fn handle_connection(edit connection: listener.Connection, ack_timeout: Duration) {
   session = Session { consumer: Shared.join() }
   loop {
     connection.mark_idle()  // A shutdown doesn't wait for a connection that is between requests.
+    var replies = List<Reply>()
+    after = run_batch(edit connection, session.consumer, edit replies)
+    if not replies.is_empty() {
+      if not state.wait_until_saved() { return connection.send(Reply.error(:unconfirmed).line()) }
+      for reply in replies { connection.send(reply.line()) }
+      connection.flush()
+    }
 
-    // A bad line closes the connection, since the client may be speaking some other protocol.
-    request =
-      read_request(edit connection) else return connection.send(Reply.error(:bad_request).line())
-    match request {
-      :command(command) => {
-        reply = Shared.run(command, session.consumer)
-        if not state.wait_until_saved() { return connection.send(Reply.error(:unconfirmed).line()) }
-        connection.send(reply.line())
-
-        // A watermark that's next in the input would seal a refused reading's windows without it.
-        if command is :reading(_, _) and reply is :error(_) { return }
-      }
-      :next(timeout) => {
+    match after {
+      :read_more => {}
+      :wait_for_window(timeout) => {
         // A consumer is silent while it writes a report, and mustn't be cut off for that.
         connection.idle_timeout = options.idle_timeout + ack_timeout
         send_next_window(edit connection, session.consumer, timeout)
       }
+      :close => return
     }
+  }
+}
+
+// Waits for a request, and runs the commands that have arrived, so that they can share one sync.
+fn run_batch(
+  edit connection: listener.Connection,
+  consumer: Consumer,
+  edit replies: List<Reply>,
+) -> AfterBatch {
+  loop {
+    // A bad line closes the connection, since the client may be speaking some other protocol.
+    request = read_request(edit connection) else {
+      replies.push(:error(:bad_request))
+      return :close
+    }
+
+    command = match request {
+      :next(timeout) => return :wait_for_window(timeout)
+      :command(given) => given
+    }
+
+    reply = Shared.run(command, consumer)
+    replies.push(reply)
+
+    // A watermark that's next in the input would seal a refused reading's windows without it.
+    if command is :reading(_, _) and reply is :error(_) { return :close }
+    if replies.size == max_batch_size or not connection.buffered().has('\n') { return :read_more }
   }
 }
 

@@ -23,7 +23,7 @@ pub type Reply =
   | stats(Stats)
   | error(Refusal)
 
-pub type Refusal = bad_request | not_held | busy | not_saved | unconfirmed
+pub type Refusal = bad_request | not_held | busy | full | not_saved | unconfirmed
 
 pub fn parse(line: [u8]) -> Request? {
   match (try line.utf8()).words().list() {

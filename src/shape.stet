@@ -19,6 +19,9 @@ pub type Start = Int where min_start <= it <= max_ms
 pub data Shape { size: Length, slide: Length, lateness: Lateness = 0 }
   where size % slide == 0 and size / slide <= max_overlap
 
+// How many windows contain any one time.
+pub fn Shape.overlap(self) -> Size { @size / @slide }
+
 // A window's end is the first time that's outside it.
 pub fn Shape.end_of(self, start: Start) -> Int { start + @size }
 
@@ -48,7 +51,7 @@ pub fn Shape.windows_of(self, time: Time) -> List<Start> {
   claim every start: Start { result.has(start) == @covers(start, time) }
   claim every i in 0..result.size, j in 0..i { result[j] < result[i] }
 
-  count = @size / @slide
+  count = @overlap()
   first = time.floor_div(@slide) - count + 1
   starts = List.filled_by(count, i => Start((first + i) * @slide))
   prove every start: Start {

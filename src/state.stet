@@ -3,6 +3,7 @@
 must only panic explicitly
 
 import tasks
+import server/config
 import server/waiters { Waiters }
 import server/wal
 import ./aggregate { Value }
@@ -15,6 +16,12 @@ import ./stream { Stream }
 
 // All consumers wait in one queue.
 pub const queue_name = "windows"
+
+// Windows are still offered when memory is short, since that's how it gets freed. This bounds the
+// memory that their leases take.
+const max_windows_out = 100_000
+
+const max_bytes_per_window = 128  // This allows for the spare room in a SortedMap.
 
 const watermark_moved = tasks.Notify.new()
 
@@ -71,6 +78,11 @@ fn State.run(edit self, command: Command, consumer: Consumer) -> Reply {
 }
 
 fn State.add_reading(edit self, time: Time, value: Value) -> Reply {
+  shape = @handoff.stream.shape
+  if not config.has_memory_for_growth(shape.overlap() * max_bytes_per_window) {
+    return :error(:full)
+  }
+
   if not @log(:reading(time, value)) { return :error(:not_saved) }
   missed = @handoff.add(time, value)
   if missed == 0 { :ok } else { :late(missed) }
@@ -89,6 +101,7 @@ fn State.acknowledge(edit self, start: Start, consumer: Consumer) -> Reply {
   if not @handoff.is_out_with(start, consumer) { return :error(:not_held) }
   if not @log(:ack(start)) { return :error(:not_saved) }
   @handoff.acknowledge(start, consumer)
+  @wake_waiter()
   :ok
 }
 
@@ -166,6 +179,7 @@ pub fn release_saved_windows() {
 
 // How many waiters may go ahead. It's never over 1, so that the first gets the oldest window.
 fn State.available(self) -> Size {
+  if @handoff.leases.held.size >= max_windows_out { return 0 }
   start = @handoff.oldest_ready() else return 0
   if @handoff.stream.shape.is_sealed(start, @saved) { 1 } else { 0 }
 }

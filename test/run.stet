@@ -1,27 +1,130 @@
-// Runs the built server on real sockets, with many clients at once.
+// Runs the built server, for what a simulation can't show: real sockets, large sizes and memory.
 import exec
 import net
 import settings
-import unix
+import tasks
+import server/listener { Connection }
 
 fn main() {
+  many_clients_share_the_windows()
+  the_largest_overlap_survives_a_kill()
+  a_full_server_refuses_readings_until_it_is_drained()
+}
+
+fn many_clients_share_the_windows() {
+  server = start(["--data", "many", "--size", "10ms"])
+  tasks.each_index(20, _ => with_connection(producer => {
+    for batch in 0..5 {
+      readings = List.filled_by(2_000, i => "READING {batch * 2_000 + i} 0.5")
+      check(ask_all(edit producer, readings).all(reply => reply == "OK"), "readings are accepted")
+    }
+  }))
+
+  with_connection(producer => check(ask(edit producer, "WATERMARK 10001") == "OK 10001", "a seal"))
+  reports = tasks.map_index(100, _ => with_connection(consumer => drain(edit consumer)))
+  expected =
+    List.filled_by(1_000, i => "WINDOW {i * 10} {i * 10 + 10} count=200 sum=100 min=0.5 max=0.5")
+  check(reports.flat_map(each => each).sorted() == expected.sorted(), "each window goes out once")
+  check(exec.stop(server, :term, 10s) is :exited(0), "the server stops cleanly")
+}
+
+fn the_largest_overlap_survives_a_kill() {
+  flags: List<Text> = [
+    "--data", "overlap", "--size", "100s", "--slide", "1ms", "--ack-timeout", "10m",
+  ]
+  killed = start(flags)
+  with_connection(client => {
+    replies = ask_all(edit client, ["READING 0 1", "READING 100000 1", "WATERMARK 999999"])
+    check(replies == ["OK", "OK", "OK 999999"], "two readings make 200,000 windows")
+    for _ in 0..100 {
+      windows = ask_all(edit client, List.filled(1_000, "NEXT 0"))
+      check(windows.all(reply => reply.starts_with("WINDOW")), "100,000 windows can be out")
+    }
+
+    check(ask(edit client, "NEXT 0") == "NONE", "no more can be out")
+    check(ask(edit client, "ACK -99999") == "OK", "the oldest is acknowledged")
+    check(ask(edit client, "NEXT 0").starts_with("WINDOW 1 "), "that makes room for another")
+  })
+
+  _ = exec.stop(killed, :kill, 10s)
+
+  server = start(flags)
+  with_connection(client => {
+    stats = "STATS watermark=999999 late=0 open=0 ready=199999 out=0 acknowledged=1"
+    check(ask(edit client, "STATS") == stats, "the rest are ready after a restart")
+    check(ask(edit client, "NEXT").starts_with("WINDOW -99998 "), "the oldest of those is first")
+  })
+
+  check(exec.stop(server, :term, 10s) is :exited(0), "the server stops cleanly")
+}
+
+fn a_full_server_refuses_readings_until_it_is_drained() {
+  server = start(["--data", "full", "--size", "1s", "--slide", "1ms"], memory: "32M")
+  with_connection(producer => {
+    for second in 0..2_000 {
+      reply = ask(edit producer, "READING {second * 1_000} 1")
+      if reply == "ERR full" { return }
+      check(reply == "OK", "a reading is accepted until memory is short")
+    }
+
+    panic("two million windows fitted in 32 MB")
+  })
+
+  with_connection(client => {
+    check(ask(edit client, "WATERMARK 5000000") == "OK 5000000", "a full server still seals")
+    _ = drain(edit client, batch_size: 1_000)
+    check(ask(edit client, "READING 5000000 1") == "OK", "it takes readings once it's drained")
+  })
+
+  check(exec.stop(server, :term, 10s) is :exited(0), "the server stops cleanly")
+}
+
+// ## Helpers
+
+fn check(holds: Bool, what: Str) {
+  if not holds { panic("this isn't so: {what}") }
+}
+
+fn port() -> net.Port { settings.port("PORT") else panic("PORT isn't set") }
+
+fn start(flags: [Text], memory: Setting = "1G") -> exec.Child {
   program = Env.get("PROGRAM") else panic("PROGRAM isn't set")
-  port = settings.port("PORT") else panic("PORT isn't set")
-  command = exec.any_program(program, ["--listen", "127.0.0.1:{port}", "--size", "1s"])
-  :started(server) = exec.start(command, exec.Start { output: :pipe, error: :inherit })
-    else panic("the server didn't start")
+  command = exec.any_program(program, ["--listen", "127.0.0.1:{port()}"] + flags)
+  limit = exec.EnvVar { name: "STET_MEMORY", value: memory }
+  :started(server) = exec.start(command, exec.Start {
+    output: :pipe,
+    error: :inherit,
+    settings: [limit],
+  }) else panic("the server didn't start")
+
   if Exec.stream(server, :output)?.next() is none { panic("the server didn't start") }
+  server
+}
 
-  var clients = List<net.Conn>()
-  for _ in 0..100 { clients.push(net.connect("127.0.0.1", port)) }
-  for client in clients { client.add("READING 1 1\n".bytes) }
-  for client in clients {
-    if (client.next() else []).utf8_lossy() != "OK\n" { panic("a reading wasn't accepted") }
-  }
+fn with_connection<T, E>(talk: fn(edit Connection) -> T fails E) -> T {
+  socket = net.connect("127.0.0.1", port())
+  var connection = listener.wrap_outgoing(socket.id(), 60s)
+  talk(edit connection)
+}
 
-  // On Windows, :term is a kill.
-  stopped = exec.stop(server, :term, 10s)
-  if stopped is not :exited(0) and Process.system() is not :windows {
-    panic("the server didn't stop cleanly")
+fn ask_all(edit connection: Connection, requests: [Text]) -> List<Text> {
+  connection.send(requests.join("\n") + "\n")
+  requests.map(_ => connection.read_line(1_024).utf8_lossy())
+}
+
+fn ask(edit connection: Connection, request: Text) -> Text {
+  ask_all(edit connection, [request])[0]
+}
+
+// Takes and acknowledges windows until there are none, and returns them.
+fn drain(edit connection: Connection, batch_size: Size = 1) -> List<Text> {
+  var reports = List<Text>()
+  loop {
+    windows =
+      ask_all(edit connection, List.filled(batch_size, "NEXT 0")).filter(reply => reply != "NONE")
+    if windows.is_empty() { return reports }
+    acks = windows.map(window => "ACK {window.words().get(1) else panic("a window has a start")}")
+    check(ask_all(edit connection, acks).all(reply => reply == "OK"), "windows are acknowledged")
+    reports.append(windows)
   }
 }

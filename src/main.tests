@@ -14,9 +14,9 @@ fn with_server(flags: Str = "--size 10ms", scene: fn()) {
   scenarios.run(main, settings: settings.words().list(), scene)
 }
 
-// Sends lines on the named connection, which stays open, and returns what arrives within a second.
-fn send(connection: Str, lines: Str) -> Text {
-  write_bytes(connection, "{lines}\n", 1s).bytes().utf8_lossy().trim_end()
+// Sends lines on the named connection, which stays open, and returns what arrives in time.
+fn send(connection: Str, lines: Str, patience: Duration = 1s) -> Text {
+  write_bytes(connection, "{lines}\n", patience).bytes().utf8_lossy().trim_end()
 }
 
 // Returns what has arrived on the connection, or arrives within 10 ms.
@@ -229,7 +229,7 @@ test "a seal that couldn't be confirmed takes effect when the disk recovers" {
   with_server(() => {
     expect send("producer", "READING 0 1") == "OK"
     set_disk_fault(:error)
-    expect write_bytes("producer", "WATERMARK 11\n", 1m).bytes() == "ERR unconfirmed\n"
+    expect send("producer", "WATERMARK 11", patience: 1m) == "ERR unconfirmed"
     expect send("ann", "NEXT") == ""
     set_disk_fault(:ok)
     wait(10s)
@@ -262,6 +262,56 @@ test "saved data can't be opened with other windows, or by a second server" {
     expect outcome.exit_code == 2
     expect outcome.stderr.contains("needs --size 10ms --slide 10ms --lateness 0ms")
   })
+}
+
+// `simulate` runs the next two many times, with a crash, a power failure or a bad disk at each
+// step.
+
+test "whatever fails, what's confirmed is kept, and a window that has gone out never changes" {
+  with_server(() => {
+    expect send("producer", "READING 0 1") == "OK"
+    (offered, confirmed) = simulate(
+      () => tasks.all(
+        () => send("ann", "NEXT", patience: 5s),
+        () => send("producer", "READING 1 1\nWATERMARK 11"),
+      )
+    )
+
+    restart_after_power_failure()
+    straggler = send("another producer", "READING 2 5")
+    expect send("another producer", "WATERMARK 11") == "OK 11"
+    offered_again = send("bo", "NEXT 0")
+    expect offered_again.starts_with("WINDOW 0 10 ")
+    if offered.starts_with("WINDOW") { expect offered_again == offered }
+    if confirmed == "OK\nOK 11" {
+      expect straggler == "LATE 1" and offered_again == "WINDOW 0 10 count=2 sum=2 min=1 max=1"
+    }
+  })
+}
+
+test "whatever fails, a window is either acknowledged once or offered again" {
+  with_server(() => {
+    seal_windows(2)
+    expect send("ann", "NEXT\nNEXT") == "{window(0)}\n{window(10)}"
+    reply = simulate(() => {
+      reply = send("ann", "ACK 0")
+      kill()
+      start([])  // This start makes a checkpoint, which the faults reach too.
+      reply
+    })
+
+    restart_after_power_failure()
+    offered = send("bo", "NEXT 0\nNEXT 0\nSTATS")
+    stats = "STATS watermark=21 late=0 open=0 ready=0"
+    was_saved = offered == "{window(10)}\nNONE\n{stats} out=1 acknowledged=1"
+    was_dropped = offered == "{window(0)}\n{window(10)}\n{stats} out=2 acknowledged=0"
+    expect was_saved or (was_dropped and reply != "OK")
+  })
+}
+
+fn restart_after_power_failure() {
+  power_loss()
+  start([])
 }
 
 // ## Starting, stopping and strangers

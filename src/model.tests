@@ -1,0 +1,145 @@
+// Compares the whole server with a slow model that keeps every reading. The model is written from
+// SPEC.md and README.md, and calls none of the server's code.
+import server/scenarios { close, power_loss, start, wait, write_bytes }
+import ./main
+
+with scenarios
+
+const size = 4
+const slide = 2
+const lateness = 1
+
+// The deadline is 15 s. A pause is 10 s and the other actions take under 5 s in all, so a window is
+// overdue at its second pause.
+type Actions = List<Action> where it.size <= 24
+
+type Instant = Int where -3 <= it <= 9
+type Name = ann | bo
+
+type Action =
+  | reading(time: Instant, value: i8)
+  | watermark(Instant)
+  | next(Name)
+  | ack(Name, start: Instant)
+  | ack_oldest_out(Name)
+  | disconnect(Name)
+  | pause
+  | restart
+
+data Entry { start: Int, value: Int }
+data Out { start: Int, holder: Name, pauses: Int = 0 }
+
+type Model {
+  entries: List<Entry> = [],
+  watermark: Int? = none,
+  late: Int = 0,
+  out: List<Out> = [],
+  acknowledged: List<Int> = [],
+}
+
+fn Model.is_sealed(self, start: Int) -> Bool {
+  @watermark is some(time) and time > start + size + lateness
+}
+
+fn Model.starts(self) -> List<Int> { Set.of(@entries.map(entry => entry.start)).keys().sorted() }
+
+fn Model.ready(self) -> List<Int> {
+  @starts().filter(
+    start => @is_sealed(start)
+      and not @acknowledged.has(start)
+      and @out.all(out => out.start != start)
+  )
+}
+
+fn Model.reading(edit self, time: Int, value: Int) -> Text {
+  var missed = 0
+  for start in -20..20 by slide {
+    if time < start or time >= start + size { continue }
+    if @is_sealed(start) { missed += 1 } else { @entries.push(Entry { start, value }) }
+  }
+
+  if missed == 0 { return "OK" }
+  @late += 1
+  "LATE {missed}"
+}
+
+fn Model.advance(edit self, time: Int) -> Text {
+  largest = max(@watermark else time, time)
+  @watermark = largest
+  "OK {largest}"
+}
+
+fn Model.next(edit self, holder: Name) -> Text {
+  start = @ready().min() else return "NONE"
+  @out.push(Out { start, holder })
+  values = @entries.filter(entry => entry.start == start).map(entry => entry.value).sorted()
+  "WINDOW {start} {start + size} count={values.size} sum={values.sum()}"
+    + " min={values[0]} max={values[values.size - 1]}"
+}
+
+fn Model.ack(edit self, name: Name, start: Int) -> Text {
+  at = @out.find_where(out => out.start == start and out.holder == name) else return "ERR not_held"
+  _ = @out.remove(at)
+  @acknowledged.push(start)
+  "OK"
+}
+
+fn Model.stats(self) -> Text {
+  watermark = if @watermark is some(time) { "{time}" } else { "none" }
+  "STATS watermark={watermark} late={@late} open={@starts().count(start => not @is_sealed(start))}"
+    + " ready={@ready().size} out={@out.size} acknowledged={@acknowledged.size}"
+}
+
+fn send(connection: Str, line: Str) -> Text {
+  write_bytes(connection, "{line}\n", 1s).bytes().utf8_lossy().trim_end()
+}
+
+fn play(edit model: Model, action: Action) {
+  match action {
+    :reading(time, value) => {
+      expect send("producer", "READING {time} {value}") == model.reading(time, value)
+    }
+    :watermark(time) => expect send("producer", "WATERMARK {time}") == model.advance(time)
+    :next(name) => expect send(name.name, "NEXT 0") == model.next(name)
+    :ack(name, start) => expect send(name.name, "ACK {start}") == model.ack(name, start)
+    :ack_oldest_out(name) => if model.out.map(out => out.start).min() is some(start) {
+      expect send(name.name, "ACK {start}") == model.ack(name, start)
+    }
+    :disconnect(name) => {
+      expect send(name.name, "STATS") == model.stats()  // This opens it, if it wasn't open.
+      close(name.name)
+      wait(10ms)
+      model.out.retain(out => out.holder != name)
+    }
+    :pause => {
+      wait(10s)
+      for edit out in model.out { out.pauses += 1 }
+      model.out.retain(out => out.pauses < 2)
+    }
+    :restart => {
+      for name in ["producer", "ann", "bo"] { expect send(name, "STATS") == model.stats() }
+      power_loss()
+      for name in ["producer", "ann", "bo"] { close(name) }
+      start([])
+      model.out.clear()
+    }
+  }
+}
+
+test "the server agrees with the model" (actions: Actions, has_backlog: Bool) {
+  flags = "--listen 127.0.0.1:8090 --ack-timeout 15s"
+    + " --size {size}ms --slide {slide}ms --lateness {lateness}ms"
+  scenarios.run(main.main, settings: flags.words().list(), () => {
+    var model = Model {}
+
+    // Random actions seldom seal a window early enough for the consumers to do much with it.
+    backlog: List<Action> = [:reading(-3, 1), :reading(1, 2), :watermark(4), :next(:ann)]
+    for action in (if has_backlog { backlog + actions } else { actions }) {
+      play(edit model, action)
+    }
+
+    expect send("producer", "STATS") == model.stats()
+    expect send("producer", "WATERMARK 99") == model.advance(99)
+    for _ in 0..=model.ready().size { play(edit model, :next(:bo)) }
+  })
+}

@@ -27,6 +27,12 @@ pub type Handoff {
   }
   claim every start: Start { not (@leases.held.has(start) and @returned.has(start)) }
   claim every method { continues(old @stream, @stream) }
+  // No window is lost: only an acknowledgement removes one.
+  claim every method except [acknowledge] {
+    every start: Start {
+      if (old @stream.windows).has(start) { @stream.windows.has(start) }
+    }
+  }
   // A window never passes straight from one consumer to another.
   claim every method {
     every start, lease in old @leases.held {
@@ -92,6 +98,12 @@ pub fn Handoff.acknowledge(edit self, start: Start, consumer: Consumer) {
   proved require @is_out_with(start, consumer)
   claim (old @stream.windows).has(start) and not @stream.windows.has(start)
   claim @stream.is_sealed(start)
+  claim every other: Start {
+    if other != start {
+      @stream.windows.get(other) == (old @stream.windows).get(other)
+        and @leases.held.get(other) == (old @leases.held).get(other)
+    }
+  }
 
   @leases.end(start)
   @stream.acknowledge(start)

@@ -41,3 +41,9 @@ test "a checkpoint rebuilds the stream" (readings: List<(i8, Value)>, watermark:
   expect rebuilt.late_count == stream.late_count
   expect rebuilt.acknowledged_count == stream.acknowledged_count
 }
+
+test "a checkpoint can't replace a window, or add one that's sealed" {
+  window = Record.window(0, aggregate.with_reading(none, 5))
+  expect replayed([header, window, window]) is none
+  expect replayed([header, :watermark(11), window]) is none
+}

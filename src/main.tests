@@ -1,5 +1,6 @@
 // These tests run the real main on a simulated network, disk and clock.
 import bytes
+import sim
 import tasks
 import server/scenarios {
   checkpoint, close, kill, power_loss, read_file_bytes, run_command, send_sigterm, set_disk_fault,
@@ -264,7 +265,7 @@ test "saved data can't be opened with other windows, or by a second server" {
   })
 }
 
-// `simulate` runs the next two many times, with a crash, a power failure or a bad disk at each
+// `simulate` runs the next three many times, with a crash, a power failure or a bad disk at each
 // step.
 
 test "whatever fails, what's confirmed is kept, and a window that has gone out never changes" {
@@ -296,7 +297,7 @@ test "whatever fails, a window is either acknowledged once or offered again" {
     reply = simulate(() => {
       reply = send("ann", "ACK 0")
       kill()
-      start([])  // This start makes a checkpoint, which the faults reach too.
+      start([])  // The faults reach the recovery too.
       reply
     })
 
@@ -306,6 +307,19 @@ test "whatever fails, a window is either acknowledged once or offered again" {
     was_saved = offered == "{window(10)}\nNONE\n{stats} out=1 acknowledged=1"
     was_dropped = offered == "{window(0)}\n{window(10)}\n{stats} out=2 acknowledged=0"
     expect was_saved or (was_dropped and reply != "OK")
+  })
+}
+
+test "whatever fails during a checkpoint, nothing is lost or brought back" {
+  with_server(() => {
+    seal_windows(2)
+    expect send("ann", "NEXT\nACK 0\nREADING 0 1") == "{window(0)}\nOK\nLATE 1"
+    simulate(() => wait(2h, jumps: 4))
+    if not Sim.has_faults() { expect not is_in_log(:ack(0)) }
+
+    restart_after_power_failure()
+    expect send("bo", "NEXT 0\nNEXT 0") == "{window(10)}\nNONE"
+    expect send("bo", "STATS") == "STATS watermark=21 late=1 open=0 ready=0 out=1 acknowledged=1"
   })
 }
 

@@ -59,8 +59,6 @@ pub fn Shape.windows_of(self, time: Time) -> List<Start> {
   } by {
     if @covers(start, time) {
       spec slides = start.floor_div(@slide)
-      prove start == slides * @slide
-      prove first <= slides < first + count
       prove starts[slides - first] == start
     }
   }

@@ -18,3 +18,9 @@
 
 ## Other rules
 - A window that has no readings is never offered. It's sealed like any other, so a reading for it can still be late.
+- A sealed window isn't offered until the watermark that sealed it is on disk.
+- At most 100,000 windows are out at once, across all consumers. Beyond that, `NEXT` waits.
+- A consumer that misses a deadline stays connected, and may be given the same window again.
+- A connection is closed after 5 silent minutes, or 5 minutes plus the acknowledgement timeout once it has sent `NEXT`. Waiting for a window doesn't count as silence.
+- A line can have up to 1,024 bytes, and has to arrive within 30 s of its first byte.
+- The exit code is 2 for a bad option or one that doesn't match the data, 3 if another server has the data open, 4 if it's damaged, and 1 for any other failure.

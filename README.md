@@ -1,5 +1,64 @@
 # Window handoff server
-A TCP server that cuts timestamped readings into windows. SPEC.md says what it's for.
+A TCP server that cuts timestamped readings into fixed or sliding windows, seals each one when the watermark has passed its end plus the allowed lateness, and hands it to one waiting consumer. A window that isn't acknowledged is offered again, even after a restart.
 
+## Running it
     stet build
-    tmp/main --listen 127.0.0.1:7000 --size 1m
+    tmp/main --listen 127.0.0.1:7000 --data data --size 1m --lateness 5s
+
+Add `--slide 10s` for sliding windows. The size has to be a multiple of the slide, and at most 100,000 slides. A consumer has `--ack-timeout` (30s by default) to acknowledge a window. The data folder remembers the size, the slide and the lateness, and won't open with others.
+
+There's no sign-in or encryption, so listen only where you trust every client.
+
+## The protocol
+Each request and each reply is a line. Connect with `nc 127.0.0.1 7000`, and type the lines on the left:
+
+    READING 1000 20.5     OK
+    READING 59999 22      OK
+    WATERMARK 65001       OK 65001
+    READING 30000 7       LATE 1
+    NEXT                  WINDOW 0 60000 count=2 sum=42.5 min=20.5 max=22
+    ACK 0                 OK
+    STATS                 STATS watermark=65001 late=1 open=0 ready=0 out=0 acknowledged=1
+
+| Request | Reply |
+|-|-|
+| `READING time value` | `OK`, or `LATE n` if n of its windows were already sealed. It still goes into the others. |
+| `WATERMARK time` | `OK` and the watermark, which is the largest so far. |
+| `NEXT`, or `NEXT ms` to wait at most that long | The oldest sealed window that isn't out, as `WINDOW start end` and its aggregates. It's `NONE` if the time runs out or the server stops. Consumers are served in the order that they asked. |
+| `ACK start` | `OK`, once the window will never be offered again. |
+| `STATS` | The watermark, the tally of late readings, and how many windows are open, ready, out and acknowledged. |
+
+A time is milliseconds since 1970, in up to 15 digits. A value has up to 12 digits before the point and 6 after it. Either may be negative. Windows start at multiples of the slide, and include their start but not their end.
+
+A change is on disk before it's confirmed. Send many requests without waiting, and they share a sync. They're carried out in order, so an `ACK` that's sent after a waiting `NEXT` waits too.
+
+A window belongs to the connection that received it, so keep that open in both directions until you've acknowledged it. A consumer may hold several. If it writes a report and then fails to acknowledge, another consumer gets the same window, so name each report by its window's start.
+
+| Error | Meaning | The connection |
+|-|-|-|
+| `ERR not_held` | That window isn't out with this connection. Its deadline may have passed. | stays open |
+| `ERR not_saved` | The disk refused the change, and nothing was done. Try again. | closes, if it was a reading |
+| `ERR full` | Memory is short, so readings are refused until windows are acknowledged. `STET_MEMORY=2G` sets the limit. | closes |
+| `ERR unconfirmed` | A sync failed or took over 30 s. The requests that have had no reply may or may not have taken effect. | closes |
+| `ERR bad_request` | The line isn't a request, or a number doesn't fit. | closes |
+| `ERR busy` | There's no room for this connection. | closes |
+
+## What's proved, and what's tested
+These are proved, about the rules in shape.stet, stream.stet and handoff.stet:
+- A reading's windows are exactly those that contain its timestamp, and there are size ÷ slide of them.
+- A reading is counted once in the aggregates of each of its open windows, and in no other. The late tally goes up by one exactly when any of its windows is sealed.
+- The watermark never moves backward. A window is sealed exactly when the watermark is past its end plus lateness, and its contents never change after that.
+- The window that's offered is the oldest that's sealed and not out, so it's out with one consumer at a time.
+- Only that consumer can acknowledge it. Nothing else removes a window, and an acknowledged one never comes back.
+- Releasing a consumer takes back exactly its windows, and checking the deadlines takes back exactly the overdue ones.
+
+The rest is only tested: that each request, disconnect and timer calls the right rule, the parsing and the replies, the order of waiters, and all that concerns the disk and restarts. The tests compare the server with a plain model, script consumers that drop out, simulate crashes, power failures and disk faults, and run the built server at large sizes.
+
+## Size and speed
+On a small machine, one connection sent 230,000 readings a second into fixed windows. A window takes about 55 bytes of memory until it's acknowledged. With two million of them, a checkpoint of the log can pause the server briefly, and a restart takes about 2 s. A reading's cost grows with size ÷ slide, to 10 ms at the limit, and a restart pays that again for each reading since the last checkpoint.
+
+## The code
+- **shape.stet**, **aggregate.stet** and **stream.stet** cut readings into windows, and seal them.
+- **handoff.stet** and **leases.stet** decide which window is out with whom.
+- **journal.stet** has the log's records, and **state.stet** joins the rules to the log, the clock and the waiters.
+- **protocol.stet**, **talk.stet** and **main.stet** have the lines, the connections and the options.

@@ -40,7 +40,12 @@ pub type Handoff {
     }
   }
 
-pub fn Handoff.new(take stream: Stream) -> Handoff { Handoff { stream } }
+// Nothing is out at first, so after a restart every sealed window is ready again.
+pub fn Handoff.new(take stream: Stream) -> Handoff {
+  claim identical(result.stream, old stream) and result.leases.held.is_empty()
+
+  Handoff { stream }
+}
 
 // Whether a window is waiting for a consumer.
 pub spec fn Handoff.is_ready(self, start: Start) -> Bool {
@@ -49,9 +54,21 @@ pub spec fn Handoff.is_ready(self, start: Start) -> Bool {
 
 // ## Producers
 
-pub fn Handoff.add(edit self, time: Time, value: Value) -> Size { @stream.add(time, value) }
+// Returns how many of the reading's windows were already sealed.
+pub fn Handoff.add(edit self, time: Time, value: Value) -> Size {
+  claim @stream.is_after_reading(old @stream, time, value)
+  claim result == @stream.shape.windows_of(time).count(start => @stream.is_sealed(start))
+  claim identical(@leases, old @leases)
 
-pub fn Handoff.advance(edit self, time: Time) { @stream.advance(time) }
+  @stream.add(time, value)
+}
+
+pub fn Handoff.advance(edit self, time: Time) {
+  claim @stream.is_after_watermark(old @stream, time)
+  claim identical(@leases, old @leases)
+
+  @stream.advance(time)
+}
 
 // ## Consumers
 
@@ -98,11 +115,9 @@ pub fn Handoff.acknowledge(edit self, start: Start, consumer: Consumer) {
   proved require @is_out_with(start, consumer)
   claim (old @stream.windows).has(start) and not @stream.windows.has(start)
   claim @stream.is_sealed(start)
+  claim @stream.is_after_ack(old @stream, start)
   claim every other: Start {
-    if other != start {
-      @stream.windows.get(other) == (old @stream.windows).get(other)
-        and @leases.held.get(other) == (old @leases.held).get(other)
-    }
+    @leases.held.get(other) == if other == start { none } else { (old @leases.held).get(other) }
   }
 
   @leases.end(start)

@@ -36,23 +36,53 @@ pub spec fn continues(before: Stream, after: Stream) -> Bool {
     }
 }
 
+// The next three say all that each change does, so that every layer above can promise the same.
+
+// The reading is counted once in each of its open windows, and tallied if any of them is sealed.
+pub spec fn Stream.is_after_reading(self, before: Stream, time: Time, value: Value) -> Bool {
+  is_late = any start: Start { before.shape.covers(start, time) and before.is_sealed(start) }
+  @shape == before.shape
+    and @watermark == before.watermark
+    and @late_count == before.late_count + (if is_late { 1 } else { 0 })
+    and @acknowledged_count == before.acknowledged_count
+    and every start: Start {
+      if before.shape.covers(start, time) and not before.is_sealed(start) {
+        @windows.get(start) is some(now) and now.extends(before.windows.get(start), value)
+      } else {
+        @windows.get(start) == before.windows.get(start)
+      }
+    }
+}
+
+// The watermark is the larger of the two.
+pub spec fn Stream.is_after_watermark(self, before: Stream, time: Time) -> Bool {
+  @shape == before.shape
+    and @watermark == max(before.watermark else time, time)
+    and @late_count == before.late_count
+    and @acknowledged_count == before.acknowledged_count
+    and every start: Start { @windows.get(start) == before.windows.get(start) }
+}
+
+// The window has gone, and is counted as acknowledged.
+pub spec fn Stream.is_after_ack(self, before: Stream, start: Start) -> Bool {
+  @shape == before.shape
+    and @watermark == before.watermark
+    and @late_count == before.late_count
+    and @acknowledged_count == before.acknowledged_count + 1
+    and every other: Start {
+      @windows.get(other) == if other == start { none } else { before.windows.get(other) }
+    }
+}
+
 pub fn Stream.new(shape: Shape) -> Stream { Stream { shape } }
 
 pub fn Stream.is_sealed(self, start: Start) -> Bool { @shape.is_sealed(start, @watermark) }
 
 // Adds a reading to each of its windows that's still open, and returns how many were sealed.
 pub fn Stream.add(edit self, time: Time, value: Value) -> Size {
-  claim @watermark == old @watermark
-  claim every start: Start {
-    if @shape.covers(start, time) and not @is_sealed(start) {
-      @windows.get(start) is some(now) and now.extends((old @windows).get(start), value)
-    } else {
-      @windows.get(start) == (old @windows).get(start)
-    }
-  }
-
+  claim @is_after_reading(old self, time, value)
+  claim result == @shape.windows_of(time).count(start => @is_sealed(start))
   claim (result > 0) == any start: Start { @shape.covers(start, time) and @is_sealed(start) }
-  claim @late_count == old @late_count + if result > 0 { 1 } else { 0 }
 
   starts = @shape.windows_of(time)
   for at, start in starts {
@@ -75,7 +105,7 @@ pub fn Stream.add(edit self, time: Time, value: Value) -> Size {
 
 // Moves the watermark to `time`, unless it's already further on.
 pub fn Stream.advance(edit self, time: Time) {
-  claim @watermark == max(old @watermark else time, time)
+  claim @is_after_watermark(old self, time)
   claim identical(self, Stream { ..old self, watermark: @watermark })
 
   if @watermark is some(current) and current >= time { return }
@@ -85,10 +115,7 @@ pub fn Stream.advance(edit self, time: Time) {
 // Removes a sealed window.
 pub fn Stream.acknowledge(edit self, start: Start) {
   proved require @is_sealed(start) and @windows.has(start)
-  claim @watermark == old @watermark
-  claim every other: Start {
-    @windows.get(other) == if other == start { none } else { (old @windows).get(other) }
-  }
+  claim @is_after_ack(old self, start)
 
   _ = @windows.remove(start)
   @acknowledged_count = one_more(@acknowledged_count)

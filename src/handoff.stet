@@ -10,6 +10,8 @@ import ./stream { Stream, continues }
 // A sealed window, as a consumer gets it.
 pub data Window { start: Start, end: Int, aggregate: Aggregate }
 
+pub data Stats { watermark: Time?, late: u64, open: Int, ready: Int, out: Int, acknowledged: u64 }
+
 pub type Handoff {
   pub readonly stream: Stream,
   pub readonly leases: Leases = Leases.new(),
@@ -171,4 +173,45 @@ fn Handoff.take_back(edit self, start: Start) {
 
   @leases.end(start)
   _ = @returned.put(start, ())
+}
+
+// ## Counting
+
+// Whether `stats` are this handoff's, with the windows counted one by one.
+pub spec fn Handoff.is_counted_by(self, stats: Stats) -> Bool {
+  windows = @stream.windows.entries()
+  stats.watermark == @stream.watermark
+    and stats.late == @stream.late_count
+    and stats.open == windows.count(entry => not @stream.is_sealed(entry.key))
+    and stats.ready == windows.count(entry => @is_ready(entry.key))
+    and stats.out == windows.count(entry => @leases.held.has(entry.key))
+    and stats.acknowledged == @stream.acknowledged_count
+}
+
+pub fn Handoff.stats(self) -> Stats {
+  claim @is_counted_by(result)
+
+  sealed = @stream.sealed_count()
+  out = @leases.held.size
+  proof @stream.windows.size_counts_entries()
+  proof each_lease_has_a_window(self)
+  Stats {
+    watermark: @stream.watermark,
+    late: @stream.late_count,
+    open: @stream.windows.size - sealed,
+    ready: sealed - out,
+    out,
+    acknowledged: @stream.acknowledged_count,
+  }
+}
+
+proof fn each_lease_has_a_window(handoff: Handoff) {
+  claim handoff.leases.held.size
+    == handoff.stream.windows.entries().count(entry => handoff.leases.held.has(entry.key))
+
+  handoff.stream.windows.is_ascending_when_valid()
+  out = handoff.stream.windows.entries().filter(entry => handoff.leases.held.has(entry.key))
+  leases = handoff.leases.held.entry_list()
+  pigeonhole(out, entry => entry.key, leases.map(lease => lease.key))
+  pigeonhole(leases, lease => lease.key, out.map(entry => entry.key))
 }

@@ -3,7 +3,7 @@ must only panic explicitly
 
 import decimal
 import ./aggregate { Value, decimal_places }
-import ./handoff { Window }
+import ./handoff { Stats, Window }
 import ./shape { Start, Time }
 
 pub const max_line_size = 1_024
@@ -11,8 +11,6 @@ pub const max_line_size = 1_024
 // `next` waits for a window, and a command is carried out at once.
 pub type Request = next(timeout: Duration) | command(Command)
 pub type Command = reading(time: Time, value: Value) | watermark(Time) | ack(Start) | stats
-
-pub data Stats { watermark: Time?, late: u64, open: Int, ready: Int, out: Int, acknowledged: u64 }
 
 pub type Reply =
   | ok
@@ -48,7 +46,7 @@ pub fn Reply.line(self) -> Text {
     :watermark(time) => "OK {time}\n"
     :window(window) => "WINDOW {window_fields(window)}\n"
     :no_window => "NONE\n"
-    :stats(stats) => "STATS {stats.fields()}\n"
+    :stats(stats) => "STATS {stats_fields(stats)}\n"
     :error(refusal) => "ERR {refusal.name}\n"
   }
 }
@@ -63,8 +61,8 @@ fn value_text(millionths: i128) -> Text {
   decimal.text(millionths, decimal_places).without_trailing_zeros()
 }
 
-fn Stats.fields(self) -> Text {
-  watermark = if @watermark is some(time) { "{time}" } else { "none" }
-  "watermark={watermark} late={@late} open={@open} ready={@ready} out={@out}"
-    + " acknowledged={@acknowledged}"
+fn stats_fields(stats: Stats) -> Text {
+  watermark = if stats.watermark is some(time) { "{time}" } else { "none" }
+  "watermark={watermark} late={stats.late} open={stats.open} ready={stats.ready} out={stats.out}"
+    + " acknowledged={stats.acknowledged}"
 }

@@ -10,7 +10,7 @@ import ./aggregate { Value }
 import ./handoff { Handoff, Window }
 import ./journal { Record }
 import ./leases { Consumer, Lease }
-import ./protocol { Command, Reply, Stats }
+import ./protocol { Command, Reply }
 import ./shape { Shape, Start, Time }
 import ./stream { Stream }
 
@@ -73,7 +73,7 @@ fn State.run(edit self, command: Command, consumer: Consumer) -> Reply {
     :reading(time, value) => @add_reading(time, value)
     :watermark(time) => @advance(time)
     :ack(start) => @acknowledge(start, consumer)
-    :stats => :stats(@stats())
+    :stats => :stats(@handoff.stats())
   }
 }
 
@@ -103,20 +103,6 @@ fn State.acknowledge(edit self, start: Start, consumer: Consumer) -> Reply {
   @handoff.acknowledge(start, consumer)
   @wake_waiter()
   :ok
-}
-
-fn State.stats(self) -> Stats {
-  stream = @handoff.stream
-  sealed = stream.sealed_count()
-  out = @handoff.leases.held.size
-  Stats {
-    watermark: stream.watermark,
-    late: stream.late_count,
-    open: stream.windows.size - sealed,
-    ready: sealed - out,
-    out,
-    acknowledged: stream.acknowledged_count,
-  }
 }
 
 // ## Saving

@@ -2,6 +2,8 @@
 // aren't logged, since no connection outlives the server.
 must only panic explicitly
 
+part restarts
+
 import bytes { Bytes }
 import server/wal
 import ./aggregate { Aggregate, Value }
@@ -21,8 +23,33 @@ pub type Record =
 
 Record is Bytes
 
+// Whether this records a change that can be made to `before`, and that leaves `after`. Requests
+// and restarts are both held to this.
+pub spec fn Record.leads(self, before: Stream, after: Stream) -> Bool {
+  @is_change_to(before) and match self {
+    :reading(time, value) => after.is_after_reading(before, time, value)
+    :watermark(time) => after.is_after_watermark(before, time)
+    :ack(start) => after.is_after_ack(before, start)
+    :shape(_) | :window(_, _) | :counts(_, _) => false
+  }
+}
+
+spec fn Record.is_change_to(self, stream: Stream) -> Bool {
+  match self {
+    :reading(_, _) | :watermark(_) => true
+    :ack(start) => stream.is_sealed(start) and stream.windows.has(start)
+    :shape(_) | :window(_, _) | :counts(_, _) => false
+  }
+}
+
 // Appends a record to the log. It isn't safe from a power failure until the log is synced.
-pub fn write(record: Record) { _ = wal.write(bytes.encode(record)) }
+pub fn write(record: Record) {
+  claim before wal.write(encoded) { bytes.spells(encoded, record) }
+  claim wal.write.calls.size == 1
+  claim if succeeds { wal.write returned _ } else { wal.write failed _ }
+
+  _ = wal.write(bytes.encode(record))
+}
 
 // Calls `put` with records that rebuild the stream.
 pub fn dump(stream: Stream, put: fn([u8])) {
@@ -34,11 +61,26 @@ pub fn dump(stream: Stream, put: fn([u8])) {
   if stream.watermark is some(time) { put(bytes.encode(Record.watermark(time))) }
 }
 
-pub fn decode(encoded: [u8]) -> Record? { bytes.try_decode<Record>(encoded) }
+pub fn decode(encoded: [u8]) -> Record? {
+  claim every record: Record {
+    if bytes.spells(encoded, record) { result == record }
+  }
+
+  bytes.try_decode<Record>(encoded)
+}
+
+// Does what a restart does with each record that it finds in the log.
+pub fn restore(edit restored: Stream?, encoded: [u8]) -> Bool {
+  decode(encoded) is some(record) and replay(edit restored, record)
+}
 
 // Applies a record to the stream, which is none before the first. Returns false if the server
 // couldn't have written that record at this point.
-pub fn replay(edit restored: Stream?, record: Record) -> Bool {
+fn replay(edit restored: Stream?, record: Record) -> Bool {
+  claim if old restored is some(before) and record.is_change_to(before) {
+    result and restored is some(after) and record.leads(before, after)
+  }
+
   edit stream = restored else {
     :shape(shape) = record else return false
     restored = Stream(shape)

@@ -3,7 +3,7 @@ const header = Record.shape(Shape { size: 10, slide: 10 })
 fn replayed(records: [Record]) -> Stream? {
   var restored: Stream? = none
   for record in records {
-    if not replay(edit restored, try decode(bytes.encode(record))) { return none }
+    if not restore(edit restored, bytes.encode(record)) { return none }
   }
 
   restored

@@ -65,11 +65,7 @@ fn main() {
   shape = options.shape()
   folder: Path = options.data?.path() else "data"
   var restored: Stream? = none
-  var log = wal.open(
-    folder,
-    "windows",
-    encoded => journal.decode(encoded) is some(record) and journal.replay(edit restored, record),
-  )
+  var log = wal.open(folder, "windows", encoded => journal.restore(edit restored, encoded))
 
   // Under another shape, the saved windows would have other ends, and sealed ones could reopen.
   if restored?.shape is some(saved) and saved != shape {

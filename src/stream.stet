@@ -74,7 +74,28 @@ pub spec fn Stream.is_after_ack(self, before: Stream, start: Start) -> Bool {
     }
 }
 
-pub fn Stream.new(shape: Shape) -> Stream { Stream { shape } }
+// Whether no client could tell two streams apart. Their maps may be laid out differently.
+pub spec fn Stream.is_same_as(self, other: Stream) -> Bool {
+  @shape == other.shape
+    and @watermark == other.watermark
+    and @late_count == other.late_count
+    and @acknowledged_count == other.acknowledged_count
+    and every start: Start { @windows.get(start) == other.windows.get(start) }
+}
+
+// Whether nothing has happened to a stream yet.
+pub spec fn Stream.is_blank(self) -> Bool {
+  @watermark is none
+    and @late_count == 0
+    and @acknowledged_count == 0
+    and every start: Start { not @windows.has(start) }
+}
+
+pub fn Stream.new(shape: Shape) -> Stream {
+  claim result.shape == shape and result.is_blank()
+
+  Stream { shape }
+}
 
 pub fn Stream.is_sealed(self, start: Start) -> Bool { @shape.is_sealed(start, @watermark) }
 

@@ -55,7 +55,13 @@ pub fn write(record: Record) {
 pub fn dump(stream: Stream, put: fn([u8])) {
   put(bytes.encode(Record.shape(stream.shape)))
   put(bytes.encode(Record.counts(stream.late_count, stream.acknowledged_count)))
-  for (start, totals) in stream.windows.pairs() { put(bytes.encode(Record.window(start, totals))) }
+  for at, entry in stream.windows.iter() {
+    invariant _rest.is_valid() and not _rest.is_reversed()
+    invariant at <= stream.windows.entries().size
+      and identical(_rest.entries(), stream.windows.entries()[at..])
+
+    put(bytes.encode(Record.window(entry.key, entry.value)))
+  }
 
   // This comes last, since nothing can be put in a window once it's sealed.
   if stream.watermark is some(time) { put(bytes.encode(Record.watermark(time))) }

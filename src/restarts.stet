@@ -41,3 +41,72 @@ pub fn restart_from_first_record(
   if not replay_changes(edit restored, changes, streams) { return none }
   restored
 }
+
+// After a checkpoint of the stream, a restart loses nothing that was in it or was logged since.
+pub fn restart_from_checkpoint(
+  first: Stream,
+  changes: [Record],
+  streams: ProofOnly<List<Stream>>,
+) -> Stream? {
+  proved require is_run(streams, changes) and first.is_same_as(streams[0])
+  claim result is some(stream) and stream.is_same_as(streams[changes.size])
+
+  var restored = load_checkpoint(first)
+  if not replay_changes(edit restored, changes, streams) { return none }
+  restored
+}
+
+fn load_checkpoint(stream: Stream) -> Stream? {
+  claim result is some(rebuilt) and rebuilt.is_same_as(stream)
+
+  records = checkpoint_of(stream)
+  spec entries = stream.windows.entries()
+  proof stream.windows.is_ascending_when_valid()
+  var restored: Stream? = none
+  for at, encoded in records {
+    invariant (at == 0) == (restored is none)
+    invariant if restored is some(rebuilt) { is_loaded_up_to(rebuilt, at, stream) }
+
+    prove bytes.spells(encoded, checkpoint_record(stream, at))
+    if not restore(edit restored, encoded) { return none }
+  }
+
+  restored
+}
+
+// Whether this is what the first `count` records of a checkpoint of `stream` should rebuild.
+spec fn is_loaded_up_to(rebuilt: Stream, count: Int, stream: Stream) -> Bool {
+  entries = stream.windows.entries()
+  rebuilt.shape == stream.shape
+    and rebuilt.watermark == (if count > entries.size + 2 { stream.watermark } else { none })
+    and (count < 2
+      or (rebuilt.late_count == stream.late_count
+        and rebuilt.acknowledged_count == stream.acknowledged_count))
+    and (every start: Start {
+      if rebuilt.windows.has(start) { stream.windows.has(start) }
+    })
+    and every at, entry in entries {
+      rebuilt.windows.get(entry.key) == if at + 2 < count { entry.value } else { none }
+    }
+}
+
+fn checkpoint_of(stream: Stream) -> List<List<u8>> {
+  claim result.size == 2 + stream.windows.entries().size + Int(stream.watermark is not none)
+  claim every at, encoded in result { bytes.spells(encoded, checkpoint_record(stream, at)) }
+
+  var records = List<List<u8>>()
+  dump(stream, encoded => {
+    invariant every at, earlier in records { bytes.spells(earlier, checkpoint_record(stream, at)) }
+
+    records.push(copy encoded)
+  })
+
+  records
+}
+
+spec fn checkpoint_record(stream: Stream, at: Int) -> Record {
+  if at == 0 { return :shape(stream.shape) }
+  if at == 1 { return :counts(stream.late_count, stream.acknowledged_count) }
+  entry = stream.windows.entries().get(at - 2) else return :watermark(stream.watermark else 0)
+  :window(entry.key, entry.value)
+}

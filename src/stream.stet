@@ -179,6 +179,13 @@ pub fn Stream.sealed_count(self) -> Size {
 
 // Returns false, and does nothing, if the window is already there or has been sealed.
 pub fn Stream.restore_window(edit self, start: Start, totals: Aggregate) -> Bool {
+  claim result == not ((old self).is_sealed(start) or (old @windows).has(start))
+  claim identical(self, Stream { ..old self, windows: @windows })
+  claim every other: Start {
+    @windows.get(other)
+      == if result and other == start { totals } else { (old @windows).get(other) }
+  }
+
   if @is_sealed(start) or @windows.has(start) { return false }
   _ = @windows.put(start, totals)
   true

@@ -11,6 +11,10 @@ import ./state { Shared, State }
 import ./stream { Stream }
 import ./talk
 
+// Records reach the log only by way of the functions that have claims about them.
+claim never uses wal.write except [journal.write]
+claim never uses journal.write except [State.log]
+
 // Cuts readings into time windows, and hands each sealed window to one consumer.
 data Options is cli.Cli {
   listen: net.Address,          // where producers and consumers connect

@@ -48,9 +48,30 @@ pub type State {
   waiting: Waiters = Waiters.new(),
   joined_count: u64 = 0,
 }
+  // A checkpoint has no records while the log is empty, so there mustn't be anything to lose.
+  claim if @is_log_empty { @handoff.stream.is_blank() }
+  claim every method except [log] { matches_log(old @handoff.stream, @handoff.stream) }
+  claim every method except [log] { @is_log_empty == old @is_log_empty or State.log called }
+
+// Either the stream is unchanged and the log has no new change, or the log has accepted one record,
+// which says just what was done.
+spec fn matches_log(before: Stream, after: Stream) -> Bool {
+  State.log.calls.size <= 1
+    and (identical(after, before) or State.log returned true)
+    and every State.log(_, record) returned is_accepted {
+      if is_accepted { record.leads(before, after) }
+    }
+}
 
 // `restored` is what the log held, if anything.
 pub fn State.new(shape: Shape, take restored: Stream?, ack_timeout: Duration) -> State {
+  claim result.is_log_empty == (old restored is none)
+  claim if old restored is some(stream) {
+    identical(result.handoff.stream, stream)
+  } else {
+    result.handoff.stream.shape == shape
+  }
+
   is_log_empty = restored is none
   State { handoff: Handoff(restored else Stream(shape)), ack_timeout, is_log_empty }
 }
@@ -109,6 +130,22 @@ fn State.acknowledge(edit self, start: Start, consumer: Consumer) -> Reply {
 
 // Returns false if the log refused the record. Otherwise, apply the change in the same method.
 fn State.log(edit self, record: Record) -> Bool {
+  proved require record is not :shape(_)
+
+  // An empty log gets the shape first. Nothing else is written, and nothing twice.
+  claim before journal.write(written) {
+    if old @is_log_empty and journal.write never called {
+      written == :shape(old @handoff.stream.shape)
+    } else {
+      written == record and journal.write(record) never called and journal.write never failed
+    }
+  }
+
+  claim result == journal.write(record) returned _
+  claim result or journal.write failed _
+  claim @is_log_empty == (old @is_log_empty and journal.write never returned _)
+  claim identical(self, State { ..old self, is_log_empty: @is_log_empty })
+
   if @is_log_empty {
     journal.write(:shape(@handoff.stream.shape)) catch _ { return false }
     @is_log_empty = false
@@ -119,8 +156,15 @@ fn State.log(edit self, record: Record) -> Bool {
 }
 
 fn State.dump(self, checkpoint: wal.Checkpoint) {
+  claim before journal.dump(stream, _) { identical(stream, @handoff.stream) }
+  claim journal.dump.calls.size == if @is_log_empty { 0 } else { 1 }
+
   if not @is_log_empty {
-    journal.dump(@handoff.stream, encoded => checkpoint.put(encoded))
+    journal.dump(@handoff.stream, encoded => {
+      claim wal.Checkpoint.put(record: encoded) called and wal.Checkpoint.put.calls.size == 1
+
+      checkpoint.put(encoded)
+    })
   }
 }
 

@@ -97,7 +97,11 @@ pub fn Stream.new(shape: Shape) -> Stream {
   Stream { shape }
 }
 
-pub fn Stream.is_sealed(self, start: Start) -> Bool { @shape.is_sealed(start, @watermark) }
+pub fn Stream.is_sealed(self, start: Start) -> Bool {
+  claim result == (@watermark is some(time) and time > start + @shape.size + @shape.lateness)
+
+  @shape.is_sealed(start, @watermark)
+}
 
 // Adds a reading to each of its windows that's still open, and returns how many were sealed.
 pub fn Stream.add(edit self, time: Time, value: Value) -> Size {

@@ -90,11 +90,78 @@ fn State.leave(edit self, consumer: Consumer) {
 
 // The reply mustn't be sent until `wait_until_saved` has returned true.
 fn State.run(edit self, command: Command, consumer: Consumer) -> Reply {
+  // A command that's refused changes nothing in the stream, and leaves nothing in the log.
+  claim if result is :error(_) {
+    identical(@handoff.stream, old @handoff.stream) and State.log never returned true
+  }
+
+  claim match command {
+    :reading(time, value) => answers_reading(result, time, value, old @handoff, @handoff)
+    :watermark(time) => answers_watermark(result, time, old @handoff, @handoff)
+    :ack(start) => answers_ack(result, start, consumer, old @handoff, @handoff)
+    :stats =>
+      result is :stats(stats) and @handoff.is_counted_by(stats) and identical(self, old self)
+  }
+
+  // The n of `LATE n` is how many of the reading's windows were sealed, and `OK` means none.
+  claim if command is :reading(time, _) and result is not :error(_) {
+    missed = @handoff.stream.shape.windows_of(time).count(start => @handoff.stream.is_sealed(start))
+    if missed == 0 { result is :ok } else { result is :late(count) and count == missed }
+  }
+
   match command {
     :reading(time, value) => @add_reading(time, value)
     :watermark(time) => @advance(time)
     :ack(start) => @acknowledge(start, consumer)
     :stats => :stats(@handoff.stats())
+  }
+}
+
+// The next three say what each reply means. None of them allows a refusal without its cause.
+
+spec fn answers_reading(
+  reply: Reply,
+  time: Time,
+  value: Value,
+  before: Handoff,
+  after: Handoff,
+) -> Bool {
+  identical(after.leases, before.leases) and match reply {
+    :ok | :late(_) => after.stream.is_after_reading(before.stream, time, value)
+    :error(:full) => config.has_memory_for_growth returned false
+    :error(:not_saved) => State.log returned false
+    else => false
+  }
+}
+
+spec fn answers_watermark(reply: Reply, time: Time, before: Handoff, after: Handoff) -> Bool {
+  identical(after.leases, before.leases) and match reply {
+    :watermark(largest) =>
+      after.stream.is_after_watermark(before.stream, time) and after.stream.watermark == largest
+    :error(:not_saved) => State.log returned false
+    else => false
+  }
+}
+
+spec fn answers_ack(
+  reply: Reply,
+  start: Start,
+  consumer: Consumer,
+  before: Handoff,
+  after: Handoff,
+) -> Bool {
+  any Clock.monotonic returned now {
+    is_held = before.is_out_with(start, consumer) and not before.is_overdue(start, now)
+    (every other: Start {
+      is_ended = before.is_overdue(other, now) or (other == start and reply is :ok)
+      after.leases.held.get(other) == if is_ended { none } else { before.leases.held.get(other) }
+    })
+      and match reply {
+        :ok => is_held and after.stream.is_after_ack(before.stream, start)
+        :error(:not_held) => not is_held
+        :error(:not_saved) => is_held and State.log returned false
+        else => false
+      }
   }
 }
 

@@ -168,6 +168,11 @@ pub spec fn Handoff.is_overdue(self, start: Start, now: MonotonicTime) -> Bool {
   @leases.held.get(start) is some(lease) and lease.deadline <= now
 }
 
+// A window's lease, if it has one that hasn't run out by `now`.
+pub spec fn Handoff.lease_at(self, start: Start, now: MonotonicTime) -> Lease? {
+  if @is_overdue(start, now) { none } else { @leases.held.get(start) }
+}
+
 fn Handoff.take_back(edit self, start: Start) {
   proved require @leases.held.has(start)
 

@@ -15,6 +15,9 @@ import ./talk
 claim never uses wal.write except [journal.write]
 claim never uses journal.write except [State.log]
 
+// A watermark only counts as saved once the log has been synced.
+claim never uses Shared.mark_saved except [state.wait_until_saved]
+
 // Cuts readings into time windows, and hands each sealed window to one consumer.
 data Options is cli.Cli {
   listen: net.Address,          // where producers and consumers connect

@@ -52,6 +52,21 @@ pub type State {
   claim if @is_log_empty { @handoff.stream.is_blank() }
   claim every method except [log] { matches_log(old @handoff.stream, @handoff.stream) }
   claim every method except [log] { @is_log_empty == old @is_log_empty or State.log called }
+  // No window is out until its seal is on disk.
+  claim every start, _ in @handoff.leases.held { @is_seal_saved(start) }
+  claim every method except [mark_saved] { @saved == old @saved }
+  claim @handoff.leases.held.size <= max_windows_out
+  // Only these put a window out or take one back, and their own claims say which.
+  claim every method except [offer, run, acknowledge, leave, expire] {
+    identical(@handoff.leases, old @handoff.leases)
+  }
+  claim every method {
+    @joined_count >= old @joined_count and @ack_timeout == old @ack_timeout
+  }
+
+spec fn State.is_seal_saved(self, start: Start) -> Bool {
+  @handoff.stream.shape.is_sealed(start, @saved)
+}
 
 // Either the stream is unchanged and the log has no new change, or the log has accepted one record,
 // which says just what was done.
@@ -66,6 +81,7 @@ spec fn matches_log(before: Stream, after: Stream) -> Bool {
 // `restored` is what the log held, if anything.
 pub fn State.new(shape: Shape, take restored: Stream?, ack_timeout: Duration) -> State {
   claim result.is_log_empty == (old restored is none)
+  claim result.saved is none and result.handoff.leases.held.is_empty()
   claim if old restored is some(stream) {
     identical(result.handoff.stream, stream)
   } else {
@@ -77,11 +93,24 @@ pub fn State.new(shape: Shape, take restored: Stream?, ack_timeout: Duration) ->
 }
 
 fn State.join(edit self) -> Consumer {
+  // The count never falls, so no two connections get the same number.
+  claim result == Consumer(@joined_count) and @joined_count > old @joined_count
+
   @joined_count = @joined_count.checked_add(1) else panic("there are under 2^64 connections")
   Consumer(@joined_count)
 }
 
 fn State.leave(edit self, consumer: Consumer) {
+  claim identical(@handoff.stream, old @handoff.stream)
+  claim every start: Start {
+    @handoff.leases.held.get(start)
+      == if (old @handoff).is_out_with(start, consumer) {
+        none
+      } else {
+        (old @handoff.leases.held).get(start)
+      }
+  }
+
   @handoff.release(consumer)
   @wake_waiter()
 }
@@ -151,10 +180,10 @@ spec fn answers_ack(
   after: Handoff,
 ) -> Bool {
   any Clock.monotonic returned now {
-    is_held = before.is_out_with(start, consumer) and not before.is_overdue(start, now)
+    is_held = before.lease_at(start, now)?.consumer == consumer
     (every other: Start {
-      is_ended = before.is_overdue(other, now) or (other == start and reply is :ok)
-      after.leases.held.get(other) == if is_ended { none } else { before.leases.held.get(other) }
+      after.leases.held.get(other)
+        == if other == start and reply is :ok { none } else { before.lease_at(other, now) }
     })
       and match reply {
         :ok => is_held and after.stream.is_after_ack(before.stream, start)
@@ -246,11 +275,17 @@ pub fn run_log_writer() {
   )
 }
 
-fn State.watermark(self) -> Time? { @handoff.stream.watermark }
+fn State.watermark(self) -> Time? {
+  claim result == @handoff.stream.watermark
+
+  @handoff.stream.watermark
+}
 
 fn State.saved_watermark(self) -> Time? { @saved }
 
 fn State.mark_saved(edit self, watermark: Time) {
+  claim @saved == max(old @saved else watermark, watermark)
+
   @saved = max(@saved else watermark, watermark)
   @wake_waiter()
 }
@@ -258,6 +293,18 @@ fn State.mark_saved(edit self, watermark: Time) {
 // Waits until every change so far is on disk, and then lets the windows that they sealed go out.
 // If it returns false, a restart may or may not have those changes.
 pub fn wait_until_saved() -> Bool {
+  claim if result {
+    any wal.last_seq returned seq { wal.wait_synced(seq) returned true }
+  }
+
+  // The watermark is read first, so its record is among those that are synced.
+  claim before Shared.mark_saved(time) {
+    Shared.watermark returned some(time)
+      and after Shared.watermark returned _ {
+        any wal.last_seq returned seq { wal.wait_synced(seq) returned true }
+      }
+  }
+
   watermark = Shared.watermark()
   if not wal.wait_synced(wal.last_seq()) { return false }
   if watermark is some(time) { Shared.mark_saved(time) }
@@ -274,8 +321,16 @@ pub fn release_saved_windows() {
 
 // ## Waiting for a window
 
+spec fn State.can_offer(self) -> Bool {
+  @handoff.leases.held.size < max_windows_out
+    and any start: Start { @handoff.is_ready(start) and @is_seal_saved(start) }
+}
+
 // How many waiters may go ahead. It's never over 1, so that the first gets the oldest window.
 fn State.available(self) -> Size {
+  claim result <= 1
+  claim (result == 1) == @can_offer()
+
   if @handoff.leases.held.size >= max_windows_out { return 0 }
   start = @handoff.oldest_ready() else return 0
   if @handoff.stream.shape.is_sealed(start, @saved) { 1 } else { 0 }
@@ -289,6 +344,29 @@ fn State.answer_waiter(edit self, query: waiters.Query) -> waiters.Reply {
 }
 
 fn State.offer(edit self, consumer: Consumer) -> Window? {
+  claim identical(@handoff.stream, old @handoff.stream)
+  claim if result is none { not @can_offer() }
+
+  // It's the oldest that's ready, with all of its readings, and the consumer has the full timeout.
+  claim if result is some(window) {
+    @is_seal_saved(window.start)
+      and window.end == window.start + @handoff.stream.shape.size
+      and @handoff.stream.windows.get(window.start) == window.aggregate
+      and (every other: Start {
+        if @handoff.is_ready(other) { window.start < other }
+      })
+      and last Clock.monotonic returned now
+      and @handoff.leases.held.get(window.start) == Lease { consumer, deadline: now + @ack_timeout }
+  }
+
+  // No other consumer loses a window before its deadline, or keeps one after it.
+  claim any Clock.monotonic returned now {
+    every start: Start {
+      kept = (old @handoff).lease_at(start, now)
+      if result?.start == start { kept is none } else { @handoff.leases.held.get(start) == kept }
+    }
+  }
+
   _ = @expire()
   if @available() == 0 { return none }
   @handoff.offer(Lease { consumer, deadline: Clock.monotonic() + @ack_timeout })
@@ -298,6 +376,16 @@ fn State.offer(edit self, consumer: Consumer) -> Window? {
 
 // Takes back the overdue windows, and returns how long it is until another could be overdue.
 fn State.expire(edit self) -> Duration {
+  claim identical(@handoff.stream, old @handoff.stream)
+  claim Clock.monotonic.calls.size == 1
+  claim any Clock.monotonic returned now {
+    (every start: Start {
+      @handoff.leases.held.get(start) == (old @handoff).lease_at(start, now)
+    }) and every _, lease in @handoff.leases.held { result <= lease.deadline - now }
+  }
+
+  claim if @handoff.leases.held.is_empty() { result == @ack_timeout }
+
   now = Clock.monotonic()
   @handoff.expire(now)
   @wake_waiter()

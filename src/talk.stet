@@ -24,6 +24,18 @@ unique type Session { consumer: Consumer } cleanup Shared.leave(consumer)
 type AfterBatch = read_more | wait_for_window(timeout: Duration) | close
 
 pub fn handle_connection(edit connection: listener.Connection, ack_timeout: Duration) {
+  // Nothing is confirmed, or even reported, until every command so far is on disk.
+  claim before listener.Connection.send(_, line) {
+    line == "ERR unconfirmed\n".bytes
+      or after Shared.run returned _ { state.wait_until_saved returned true }
+  }
+
+  // A connection only ever acts as the one consumer that it joined as, and always leaves.
+  claim Shared.join.calls.size == 1
+  claim before Shared.run(_, consumer) { Shared.join returned consumer }
+  claim before Shared.offer(consumer) { Shared.join returned consumer }
+  claim after Shared.join returned consumer { Shared.leave(consumer) called }
+
   session = Session { consumer: Shared.join() }
   loop {
     connection.mark_idle()  // A shutdown doesn't wait for a connection that is between requests.
@@ -53,6 +65,12 @@ fn run_batch(
   consumer: Consumer,
   edit replies: List<Reply>,
 ) -> AfterBatch {
+  // Each line that's read is run as it was parsed, and at most once.
+  claim before Shared.run(_, _) { Shared.run.calls.size < read_request.calls.size }
+  claim before Shared.run(command, _) {
+    last read_request returned some(:command(asked)) and asked == command
+  }
+
   loop {
     // A bad line closes the connection, since the client may be speaking some other protocol.
     request = read_request(edit connection) else {

@@ -4,7 +4,7 @@ import sim
 import tasks
 import server/scenarios {
   checkpoint, close, kill, power_loss, read_file_bytes, run_command, send_sigterm, set_disk_fault,
-  start, wait, write_bytes,
+  remove_file, start, wait, write_bytes, write_file,
 }
 
 with scenarios
@@ -265,6 +265,84 @@ test "saved data can't be opened with other windows, or by a second server" {
   })
 }
 
+test "a full disk refuses the very first change, and the log still begins with the shape" {
+  with_server(() => {
+    set_disk_fault(:full)
+    expect send("producer", "WATERMARK 99") == "ERR not_saved"
+    set_disk_fault(:ok)
+    wait(5s)
+    seal_windows(1)
+    restart_after_power_failure()
+    expect send("ann", "NEXT 0") == window(0)
+  })
+}
+
+// Returns the path and the contents of the log file that has this record.
+fn file_with(record: journal.Record) -> (Text, List<u8>) {
+  for n in [0, 1] {
+    path = "data/windows.{n}"
+    if read_file_bytes(path) is some(file) and file.contains(bytes.encode(record)) {
+      return (path, file)
+    }
+  }
+
+  panic("the record is in the log")
+}
+
+test "a damaged log is refused with exit code 4, and is left as it was" {
+  (stop, damage) = each(
+    ("shutdown", "changed byte"),
+    ("power failure", "changed byte"),
+    ("shutdown", "cut short"),
+    ("shutdown", "emptied"),
+    ("shutdown", "removed"),
+  )
+  with_server(() => {
+    seal_windows(2)
+    expect send("ann", "NEXT\nACK 0") == "{window(0)}\nOK"
+    if stop == "shutdown" { send_sigterm() } else { power_loss() }
+
+    // The log would escape the byte for a time of 10.
+    reading = journal.Record.reading(0, 1_000_000)
+    (path, whole) = file_with(reading)
+    at = whole.find_bytes(bytes.encode(reading)) else panic("the file has the record")
+    var damaged = copy whole
+    match damage {
+      "changed byte" => damaged[at + 1] ^= 1
+      "cut short" => damaged.truncate(at)
+      else => damaged.clear()
+    }
+
+    if damage == "removed" { remove_file(path) } else { write_file(path, damaged) }
+    outcome = run_command("--listen 127.0.0.1:8090 --size 10ms")
+    expect outcome.exit_code == 4 and outcome.stdout == ""
+    expect (read_file_bytes(path) else []) == damaged
+
+    write_file(path, whole)
+    start([])
+    expect send("bo", "NEXT 0\nNEXT 0") == "{window(10)}\nNONE"
+  })
+}
+
+test "a log that's intact, but that the server couldn't have written, counts as damaged" {
+  last = each(bytes.encode(journal.Record.ack(0)), copy "not a record".bytes)
+  scenarios.run(main, autostart: false, other_programs: _ => write_log_ending_in(last), () => {
+    expect run_command("", program: "forger").exit_code == 0
+    expect run_command("--listen 127.0.0.1:8090 --size 10ms").exit_code == 4
+  })
+}
+
+fn write_log_ending_in(last: [u8]) -> u8 {
+  {
+    var log = wal.open_blocking("data", "windows", _ => true)
+    log.append(bytes.encode(journal.Record.shape(Shape { size: 10, slide: 10 })))
+    log.append(last)
+    0
+  } catch _ {
+    1
+  }
+}
+
 // `simulate` runs the next three many times, with a crash, a power failure or a bad disk at each
 // step.
 
@@ -339,11 +417,55 @@ test "a bad line closes the connection, and the lines after it aren't run" {
   })
 }
 
+test "a line can have 1,024 bytes and no more" {
+  with_server(() => {
+    expect send("producer", "READING 1 1".pad_end(1_024)) == "OK"
+    expect send("producer", "READING 1 1".pad_end(1_025)) == "ERR bad_request"
+  })
+}
+
+test "a line has 30 s to arrive, however steadily its bytes come" {
+  (pause, is_in_time) = each((2900ms, true), (3100ms, false))
+  with_server(() => {
+    expect send("slow", "READING 1 1") == "OK"
+    wait(1m)  // The time only runs from a line's first byte.
+    is_closed = "READING 15".chars.any(c => write_bytes("slow", "{c}", pause).is_closed())
+    expect is_closed == not is_in_time
+    if is_in_time { expect send("slow", " 1") == "OK" }
+    expect send("producer", "STATS").contains(if is_in_time { " open=2 " } else { " open=1 " })
+  })
+}
+
+test "a line that never ends isn't run, though what has arrived is a request" {
+  ending = each("timeout", "disconnect", "shutdown")
+  with_server(() => {
+    expect write_bytes("producer", "WATERMARK 5\nWATERMARK 11", 1s).bytes() == "OK 5\n"
+    match ending {
+      "timeout" => expect write_bytes("producer", "", 31s).is_closed()
+      "disconnect" => close("producer")
+      else => start([])
+    }
+
+    wait(1s)
+    expect send("another producer", "WATERMARK 0") == "OK 5"
+  })
+}
+
+test "a connection is closed after 5 silent minutes, plus the timeout once it has sent NEXT" {
+  (request, reply, limit) = each(("READING 1 1", "OK", 5m), ("NEXT 0", "NONE", 7m))
+  with_server("--size 10ms --ack-timeout 2m", () => {
+    expect send("quiet", request) == reply
+    expect not write_bytes("quiet", "", limit - 2s).is_closed()
+    expect write_bytes("quiet", "", 4s).is_closed()
+  })
+}
+
 test "options that make no sense are refused" {
   (flags, complaint) = each(
     ("--size 0s", "--size is out of range"),
     ("--size 1500us", "whole milliseconds"),
     ("--size 1s --slide 0s", "--slide is out of range"),
+    ("--size 1s --lateness 300000000h", "--lateness is out of range"),
     ("--size 10s --slide 3s", "a multiple of --slide"),
     ("--size 10s --slide 20s", "a multiple of --slide"),
     ("--size 100001ms --slide 1ms", "at most 100000 slides"),

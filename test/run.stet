@@ -9,6 +9,7 @@ fn main() {
   many_clients_share_the_windows()
   the_largest_overlap_survives_a_kill()
   a_full_server_refuses_readings_until_it_is_drained()
+  a_crowded_server_turns_away_newcomers_and_keeps_its_consumers()
 }
 
 fn many_clients_share_the_windows() {
@@ -77,6 +78,46 @@ fn a_full_server_refuses_readings_until_it_is_drained() {
   })
 
   check(exec.stop(server, :term, 10s) is :exited(0), "the server stops cleanly")
+}
+
+fn a_crowded_server_turns_away_newcomers_and_keeps_its_consumers() {
+  server = start(["--data", "busy", "--size", "10ms", "--ack-timeout", "10m"], memory: "16M")
+  with_connection(consumer => {
+    replies = ask_all(edit consumer, ["READING 0 1", "WATERMARK 11", "NEXT"])
+    check(replies[2].starts_with("WINDOW 0 "), "a window is out")
+    crowd_until_busy()
+    check(ask(edit consumer, "ACK 0") == "OK", "a consumer keeps its place and its window")
+  })
+
+  // The server may not have seen the crowd leave yet.
+  for _ in 0..100 {
+    if with_connection(client => ask(edit client, "WATERMARK 0")) != "ERR busy" { break }
+    _ = tasks.sleep(100ms)
+  }
+
+  reply = with_connection(client => ask(edit client, "WATERMARK 0"))
+  check(reply == "OK 11", "there's room again once the crowd has gone")
+  check(exec.stop(server, :term, 10s) is :exited(0), "the server stops cleanly")
+}
+
+// Opens connections until one is turned away, and then closes them all.
+fn crowd_until_busy() {
+  var sockets = List<net.Conn>()
+  for _ in 0..900 {
+    socket = net.connect("127.0.0.1", port())
+    var connection = listener.wrap_outgoing(socket.id(), 60s)
+    reply = ask(edit connection, "WATERMARK 0")
+    if reply == "ERR busy" {
+      check(sockets.size >= 100, "there's room for a hundred connections")
+      _ = connection.read_line(1_024) catch :closed { return }
+      panic("a connection that was turned away stayed open")
+    }
+
+    check(reply == "OK 11", "a connection is served until there's no room")
+    sockets.push(socket)
+  }
+
+  panic("900 connections fitted in 16 MB")
 }
 
 // ## Helpers

@@ -101,6 +101,27 @@ test "consumers that ask at once get different windows" {
   })
 }
 
+test "a reading that races its seal is either in the window or tallied, as its reply says" {
+  with_server(() => {
+    expect send("producer", "READING 0 1") == "OK"
+    lines = ["READING 1 10", "WATERMARK 11", "READING 2 100", "NEXT"]
+    replies = simulate(only: [], () => tasks.map_index(4, i => send("client-{i}", lines[i])))
+    expect replies[1] == "OK 11"
+    (totals, late) = match (replies[0][..], replies[2][..]) {
+      ("OK", "OK") => ("count=3 sum=111 min=1 max=100", 0)
+      ("OK", "LATE 1") => ("count=2 sum=11 min=1 max=10", 1)
+      ("LATE 1", "OK") => ("count=2 sum=101 min=1 max=100", 1)
+      ("LATE 1", "LATE 1") => ("count=1 sum=1 min=1 max=1", 2)
+      else => panic("a reading is accepted or late")
+    }
+
+    expect replies[3] == "WINDOW 0 10 {totals}"
+    restart_after_power_failure()
+    expect send("bo", "NEXT 0\nSTATS")
+      == "{replies[3]}\nSTATS watermark=11 late={late} open=0 ready=0 out=1 acknowledged=0"
+  })
+}
+
 test "a window whose consumer disconnects goes to the next waiter" {
   with_server(() => {
     seal_windows(2)

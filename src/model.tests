@@ -24,6 +24,7 @@ type Action =
   | ack_oldest_out(Name)
   | disconnect(Name)
   | pause
+  | checkpoint
   | restart
 
 data Entry { start: Int, value: Int }
@@ -116,6 +117,12 @@ fn play(edit model: Model, action: Action) {
       for edit out in model.out { out.pauses += 1 }
       model.out.retain(out => out.pauses < 2)
     }
+    :checkpoint => {
+      for name in ["producer", "ann", "bo"] { expect send(name, "STATS") == model.stats() }
+      for name in ["producer", "ann", "bo"] { close(name) }
+      wait(2h, jumps: 4)  // The log makes a checkpoint within an hour of any change.
+      model.out.clear()
+    }
     :restart => {
       for name in ["producer", "ann", "bo"] { expect send(name, "STATS") == model.stats() }
       power_loss()
@@ -126,7 +133,11 @@ fn play(edit model: Model, action: Action) {
   }
 }
 
-test "the server agrees with the model" (actions: Actions, has_backlog: Bool) {
+test "the server agrees with the model" (
+  actions: Actions,
+  has_backlog: Bool,
+  ends_in_restart: Bool,
+) {
   flags = "--listen 127.0.0.1:8090 --ack-timeout 15s"
     + " --size {size}ms --slide {slide}ms --lateness {lateness}ms"
   scenarios.run(main.main, settings: flags.words().list(), () => {
@@ -138,6 +149,7 @@ test "the server agrees with the model" (actions: Actions, has_backlog: Bool) {
       play(edit model, action)
     }
 
+    if ends_in_restart { play(edit model, :restart) }
     expect send("producer", "STATS") == model.stats()
     expect send("producer", "WATERMARK 99") == model.advance(99)
     for _ in 0..=model.ready().size { play(edit model, :next(:bo)) }

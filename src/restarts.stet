@@ -95,12 +95,7 @@ fn checkpoint_of(stream: Stream) -> List<List<u8>> {
   claim every at, encoded in result { bytes.spells(encoded, checkpoint_record(stream, at)) }
 
   var records = List<List<u8>>()
-  dump(stream, encoded => {
-    invariant every at, earlier in records { bytes.spells(earlier, checkpoint_record(stream, at)) }
-
-    records.push(copy encoded)
-  })
-
+  dump(stream, encoded => records.push(copy encoded))
   records
 }
 

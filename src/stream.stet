@@ -171,11 +171,8 @@ pub fn Stream.sealed_count(self) -> Size {
   first_open = @shape.first_open(@watermark)
   spec entries = @windows.entries()
   spec sealed = sorted.entries_below(entries, first_open)
-  spec open = sorted.entries_from(entries, first_open)
   proof sorted.ranges_split_at_key(entries, sorted.WrappedKey { key: first_open })
   prove sealed.count(entry => @is_sealed(entry.key)) == sealed.size
-  prove open.count(entry => @is_sealed(entry.key)) == 0
-  proof count_join(sealed, open, entry => @is_sealed(entry.key))
   @windows.iter().less_than(first_open).count()
 }
 

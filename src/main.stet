@@ -14,6 +14,11 @@ import ./talk
 // Records reach the log only by way of the functions that have claims about them.
 claim never uses wal.write except [journal.write]
 claim never uses journal.write except [State.log]
+claim never uses wal.Checkpoint.put except [State.dump]
+
+// Only a connection can run a command or take a window, so its claims cover them all.
+claim never uses Shared.run except [talk.handle_connection]
+claim never uses Shared.offer except [talk.handle_connection]
 
 // A watermark only counts as saved once the log has been synced.
 claim never uses Shared.mark_saved except [state.wait_until_saved]

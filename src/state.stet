@@ -119,7 +119,7 @@ fn State.leave(edit self, consumer: Consumer) {
 
 // The reply mustn't be sent until `wait_until_saved` has returned true.
 fn State.run(edit self, command: Command, consumer: Consumer) -> Reply {
-  // A command that's refused changes nothing in the stream, and leaves nothing in the log.
+  // A command that's refused changes nothing in the stream, and isn't logged.
   claim if result is :error(_) {
     identical(@handoff.stream, old @handoff.stream) and State.log never returned true
   }

@@ -44,15 +44,39 @@ A window belongs to the connection that received it, so keep that open in both d
 | `ERR busy` | There's no room for this connection. | closes |
 
 ## What's proved, and what's tested
-These are proved, about the rules in shape.stet, stream.stet and handoff.stet:
+### Proved
+Windows:
 - A reading's windows are exactly those that contain its timestamp, and there are size ÷ slide of them.
-- A reading is counted once in the aggregates of each of its open windows, and in no other. The late tally goes up by one exactly when any of its windows is sealed.
-- The watermark never moves backward. A window is sealed exactly when the watermark is past its end plus lateness, and its contents never change after that.
-- The window that's offered is the oldest that's sealed and not out, so it's out with one consumer at a time.
-- Only that consumer can acknowledge it. Nothing else removes a window, and an acknowledged one never comes back.
-- Releasing a consumer takes back exactly its windows, and checking the deadlines takes back exactly the overdue ones.
+- A reading that's accepted is counted once in the aggregates of each of its open windows, and in no other. The n of `LATE n` is how many were sealed, and the late tally goes up by one exactly when any was.
+- The watermark is the largest that has been accepted. A window is sealed exactly when the watermark is past its end plus lateness, and its contents never change after that.
+- The open, ready and out counts of `STATS` are what you'd get by counting the windows one by one, and its other numbers are the stream's own.
 
-The rest is only tested: that each request, disconnect and timer calls the right rule, the parsing and the replies, the order of waiters, and all that concerns the disk and restarts. The tests compare the server with a plain model, script consumers that drop out, simulate crashes, power failures and disk faults, and run the built server at large sizes.
+Consumers:
+- The window that's offered is the oldest that's sealed and not out, so it's out with one consumer at a time. A consumer whose turn has come always gets one if there's one whose seal is known to be on disk, unless 100,000 are out.
+- Each connection acts as one consumer, whose number no other has.
+- Only the consumer that has a window can acknowledge it, and only before its deadline. Nothing else removes a window, and an acknowledged one never comes back.
+- When a connection ends, exactly its windows are taken back. Checking the deadlines takes back exactly the overdue ones.
+- A reading, a watermark or an acknowledgement that's refused changes no window, watermark or tally, and isn't logged. It's only refused if memory was reported short, the log refused it, or the window isn't held.
+
+The log and restarts:
+- Each change to the windows, the watermark or the tallies is written to the log once, as a record that says just what was done. No other change is written.
+- A command's reply isn't sent until the log has said that it's synced, and a window isn't out until the log has said that of a watermark that seals it.
+- Replaying the records of any run is never refused, and gives the same windows, watermark and tallies as the run had after the last of them. That holds from the log's first record, and from a checkpoint of any stream. Nothing is out after a restart, so every sealed window that wasn't acknowledged is ready again.
+
+### Where the proofs stop
+- They begin with a parsed request, and end with a reply that hasn't been turned into a line yet.
+- They take `server/wal` at its word: that it keeps what it has synced, gives the records back in order, and puts a checkpoint in place of just the records before it.
+- The restart proofs in restarts.stet feed the real writers to the real reader. They're about a run in which each record says what was done, which is what state.stet proves of each step. That main.stet joins the two to the log is only tested.
+- They say what a step does, and not that it's taken in time, such as that a waiter is woken or that the timer runs.
+- They cover calls that return. The rules can only panic if a count passes 2^63, or if a ready window has no reading. That's checked at run time, and would end the server. A connection that panics gives up its windows by a cleanup, which isn't proved.
+
+### Only tested
+- Parsing, the text of replies, and that each reply is sent, in order.
+- The order of waiters, waking them, and the timers for deadlines, slow lines and silent connections.
+- The options, the exit codes, `ERR full` and `ERR busy`.
+- What the disk really keeps through a crash, a power failure or a fault, and the refusal of damaged data.
+
+The tests compare the server with a plain model, race readings against their seal, script consumers that drop out, simulate crashes, power failures and disk faults, and run the built server at large sizes.
 
 ## Size and speed
 On a small machine, one connection sent 230,000 readings a second into fixed windows. A window takes about 55 bytes of memory until it's acknowledged. With two million of them, a checkpoint of the log can pause the server briefly, and a restart takes about 2 s. A reading's cost grows with size ÷ slide, to 10 ms at the limit, and a restart pays that again for each reading since the last checkpoint.
@@ -60,5 +84,6 @@ On a small machine, one connection sent 230,000 readings a second into fixed win
 ## The code
 - **shape.stet**, **aggregate.stet** and **stream.stet** cut readings into windows, and seal them.
 - **handoff.stet** and **leases.stet** decide which window is out with whom.
-- **journal.stet** has the log's records, and **state.stet** joins the rules to the log, the clock and the waiters.
+- **journal.stet** has the log's records, and **restarts.stet** has the proofs about replaying them.
+- **state.stet** joins the rules to the log, the clock and the waiters.
 - **protocol.stet**, **talk.stet** and **main.stet** have the lines, the connections and the options.

@@ -4,7 +4,7 @@ import sim
 import tasks
 import server/scenarios {
   checkpoint, close, kill, power_loss, read_file_bytes, run_command, send_sigterm, set_disk_fault,
-  remove_file, start, wait, write_bytes, write_file,
+  remove_file, start, wait, write_bytes, write_bytes_until, write_file,
 }
 
 with scenarios
@@ -245,6 +245,31 @@ test "a shutdown confirms the changes that are being saved" {
     )
     expect replies == "OK\nOK 11\n"
   })
+}
+
+test "a shutdown keeps no reading that it didn't confirm, though a producer has a backlog" {
+  with_server(() => {
+    set_disk_fault(:slow(1s))
+    (confirmed, _) = tasks.all(
+      () => send_backlog("producer", 30_000),
+      () => {
+        wait(100ms)
+        send_sigterm()
+      },
+    )
+
+    set_disk_fault(:ok)
+    start([])
+    expect send("ann", "WATERMARK 11\nNEXT 0")
+      == "OK 11\nWINDOW 0 10 count={confirmed} sum={confirmed} min=1 max=1"
+  })
+}
+
+// Sends `count` readings at once, and returns how many are confirmed before the connection closes.
+fn send_backlog(connection: Str, count: Size) -> Int {
+  lines = "READING 1 1\n".repeat(count)
+  replies = write_bytes_until(connection, lines, 1m, reply => reply.is_closed())
+  replies.bytes().utf8_lossy().count("OK\n")
 }
 
 test "a seal that couldn't be confirmed takes effect when the disk recovers" {

@@ -265,6 +265,39 @@ test "a shutdown keeps no reading that it didn't confirm, though a producer has 
   })
 }
 
+type Backlogs = List<Backlog> where 1 <= it.size <= 3
+data Backlog { after_ms: Millis, hundreds: Hundreds }
+type Millis = Int where 0 <= it <= 1_000
+type Hundreds = Int where 1 <= it <= 50
+
+test "whenever the server is shut down, the readings that it keeps are those that it confirmed" (
+  backlogs: Backlogs,
+  disk_ms: Millis,
+  stop_ms: Millis,
+) {
+  with_server(() => {
+    // The window exists, and the producers are connected, whatever happens next.
+    for i in 0..backlogs.size { expect send("producer-{i}", "READING 1 1") == "OK" }
+    set_disk_fault(:slow(Duration.from_ms(disk_ms)), optional: true)
+    (confirmed, _) = tasks.all(
+      () => tasks.map_index(backlogs.size, i => {
+        wait(Duration.from_ms(min(backlogs[i].after_ms, stop_ms)))
+        send_backlog("producer-{i}", backlogs[i].hundreds * 100)
+      }),
+      () => {
+        wait(Duration.from_ms(stop_ms + 1))
+        send_sigterm()
+      },
+    )
+
+    set_disk_fault(:ok)
+    start([])
+    count = backlogs.size + confirmed.sum()
+    expect send("ann", "WATERMARK 11\nNEXT 0")
+      == "OK 11\nWINDOW 0 10 count={count} sum={count} min=1 max=1"
+  })
+}
+
 // Sends `count` readings at once, and returns how many are confirmed before the connection closes.
 fn send_backlog(connection: Str, count: Size) -> Int {
   lines = "READING 1 1\n".repeat(count)

@@ -24,5 +24,6 @@
 - A connection is closed after 5 silent minutes, or 5 minutes plus the acknowledgement timeout once it has sent `NEXT`. Waiting for a window doesn't count as silence.
 - A line can have up to 1,024 bytes, and has to arrive within 30 s of its first byte.
 - A line that's cut off by a timeout, a disconnect or a shutdown isn't run.
+- Once a shutdown has begun, a reading isn't run, and closes its connection. The readings before it are confirmed if the disk syncs them within about 3 s, and then a producer can safely send the rest again.
 - After a crash, a log that has lost its end, or is damaged in the records of its last sync, looks like a write that was cut short. The server starts without those records. After a clean stop, that counts as damage.
 - The exit code is 2 for a bad option or one that doesn't match the data, 3 if another server has the data open, 4 if it's damaged, and 1 for any other failure.

@@ -83,6 +83,9 @@ fn run_batch(
       :command(given) => given
     }
 
+    // A shutdown may not leave time to confirm a reading, and it counts twice if it's sent again.
+    if command is :reading(_, _) and listener.is_draining() { return :close }
+
     reply = Shared.run(command, consumer)
     replies.push(reply)
 

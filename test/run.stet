@@ -9,6 +9,7 @@ fn main() {
   many_clients_share_the_windows()
   the_largest_overlap_survives_a_kill()
   a_full_server_refuses_readings_until_it_is_drained()
+  a_full_server_outlasts_greedy_consumers("16M", consumer_count: 100)
   a_crowded_server_turns_away_newcomers_and_keeps_its_consumers()
 }
 
@@ -61,16 +62,7 @@ fn the_largest_overlap_survives_a_kill() {
 
 fn a_full_server_refuses_readings_until_it_is_drained() {
   server = start(["--data", "full", "--size", "1s", "--slide", "1ms"], memory: "32M")
-  with_connection(producer => {
-    for second in 0..2_000 {
-      reply = ask(edit producer, "READING {second * 1_000} 1")
-      if reply == "ERR full" { return }
-      check(reply == "OK", "a reading is accepted until memory is short")
-    }
-
-    panic("two million windows fitted in 32 MB")
-  })
-
+  _ = fill_memory()
   with_connection(client => {
     check(ask(edit client, "WATERMARK 5000000") == "OK 5000000", "a full server still seals")
     _ = drain(edit client, batch_size: 1_000)
@@ -78,6 +70,54 @@ fn a_full_server_refuses_readings_until_it_is_drained() {
   })
 
   check(exec.stop(server, :term, 10s) is :exited(0), "the server stops cleanly")
+}
+
+fn a_full_server_outlasts_greedy_consumers(memory: Setting, consumer_count: Size) {
+  folder = "greedy-{memory}-{consumer_count}"
+  flags: List<Text> = ["--data", folder, "--size", "1s", "--slide", "1ms", "--ack-timeout", "10m"]
+  server = start(flags, memory)
+  var remaining = fill_memory()
+  with_connection(client => check(ask(edit client, "WATERMARK 5000000") == "OK 5000000", "a seal"))
+  take_windows_and_leave(consumer_count)
+
+  // The server may not have seen them all leave yet.
+  for _ in 0..100 {
+    remaining -= with_connection(client => drain(edit client, batch_size: 1_000).size)
+    if remaining == 0 { break }
+    _ = tasks.sleep(100ms)
+  }
+
+  check(remaining == 0, "every window can still be taken and acknowledged")
+  check(exec.stop(server, :term, 10s) is :exited(0), "the server stops cleanly")
+}
+
+// Sends readings that each make 1,000 windows until one is refused, and returns how many were made.
+fn fill_memory() -> Int {
+  with_connection(producer => {
+    for second in 0..2_000 {
+      reply = ask(edit producer, "READING {second * 1_000} 1")
+      if reply == "ERR full" { return second * 1_000 }
+      check(reply == "OK", "a reading is accepted until memory is short")
+    }
+
+    panic("two million windows fitted in memory")
+  })
+}
+
+// The consumers ask for 100,000 windows between them, acknowledge none, and then all disconnect.
+fn take_windows_and_leave(consumer_count: Size) {
+  var sockets = List<net.Conn>()
+  for _ in 0..consumer_count {
+    socket = net.connect("127.0.0.1", port())
+    var connection = listener.wrap_outgoing(socket.id(), 60s)
+    for _ in 0..100 / consumer_count {
+      for reply in ask_all(edit connection, List.filled(1_000, "NEXT 0")) {
+        check(reply.starts_with("WINDOW") or reply == "NONE", "every NEXT is answered")
+      }
+    }
+
+    sockets.push(socket)
+  }
 }
 
 fn a_crowded_server_turns_away_newcomers_and_keeps_its_consumers() {

@@ -9,8 +9,13 @@ fn main() {
   many_clients_share_the_windows()
   the_largest_overlap_survives_a_kill()
   a_full_server_refuses_readings_until_it_is_drained()
-  a_full_server_outlasts_greedy_consumers("16M", consumer_count: 100)
   a_crowded_server_turns_away_newcomers_and_keeps_its_consumers()
+  limits: List<Setting> = ["48M", "32M", "16M"]
+  for memory in limits {
+    for consumer_count in [1, 100] {
+      a_full_server_outlasts_greedy_consumers(memory, consumer_count)
+    }
+  }
 }
 
 fn many_clients_share_the_windows() {

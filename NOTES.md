@@ -19,7 +19,7 @@
 ## Other rules
 - A window that has no readings is never offered. It's sealed like any other, so a reading for it can still be late.
 - A sealed window isn't offered until the watermark that sealed it is on disk.
-- At most 100,000 windows are out at once, across all consumers. Beyond that, `NEXT` waits.
+- At most 100,000 windows are out at once, across all consumers, or 256 for each MB of a memory limit that's under 400 MB. Beyond that, `NEXT` waits.
 - A consumer that misses a deadline stays connected, and may be given the same window again.
 - A connection is closed after 5 silent minutes, or 5 minutes plus the acknowledgement timeout once it has sent `NEXT`. Waiting for a window doesn't count as silence.
 - A line can have up to 1,024 bytes, and has to arrive within 30 s of its first byte.

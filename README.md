@@ -52,7 +52,7 @@ Windows:
 - The open, ready and out counts of `STATS` are what you'd get by counting the windows one by one, and its other numbers are the stream's own.
 
 Consumers:
-- The window that's offered is the oldest that's sealed and not out, so it's out with one consumer at a time. A consumer whose turn has come always gets one if there's one whose seal is known to be on disk, unless 100,000 are out.
+- The window that's offered is the oldest that's sealed and not out, so it's out with one consumer at a time. A consumer whose turn has come always gets one if there's one whose seal is known to be on disk, unless as many are out as the server allows. That's 100,000 if it has 400 MB of memory or more.
 - Each connection acts as one consumer, whose number no other has.
 - Only the consumer that has a window can acknowledge it, and only before its deadline. Nothing else removes a window, and an acknowledged one never comes back.
 - When a connection ends, exactly its windows are taken back. Checking the deadlines takes back exactly the overdue ones.

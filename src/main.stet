@@ -1,6 +1,7 @@
 // Reads the options, and starts the server. README.md describes them and the protocol.
 import cli
 import net
+import runtime
 import system
 import tasks
 import server/listener
@@ -87,7 +88,7 @@ fn main() {
   }
 
   with wal.Wal = edit log {
-    with Shared = State(shape, restored, options.ack_timeout) {
+    with Shared = State(shape, restored, options.ack_timeout, runtime.read(:memory_limit)) {
       has_listened =
         tasks.cancel_when(() => serve(options.listen, options.ack_timeout), state.run_log_writer)
       if not has_listened { tasks.quit(1) }

@@ -17,11 +17,16 @@ import ./stream { Stream }
 // All consumers wait in one queue.
 pub const queue_name = "windows"
 
-// Windows are still offered when memory is short, since that's how it gets freed. This bounds the
-// memory that their leases take.
 const max_windows_out = 100_000
 
+// A lease takes up to 200 bytes, so this keeps them all to a twentieth of the memory limit.
+const memory_limit_per_lease = 4_096
+
 const max_bytes_per_window = 128  // This allows for the spare room in a SortedMap.
+
+// Readings leave at least this much more free, so that even a small server has room for the
+// connections that drain it.
+const min_spare_bytes = 4 << 20
 
 const watermark_moved = tasks.Notify.new()
 
@@ -41,6 +46,8 @@ pub shared port Shared = State {
 pub type State {
   handoff: Handoff,
   ack_timeout: Duration,
+  // How many windows can be out at once.
+  max_out: Size,
   // The log gets its first record along with the first change, so a start never has to write.
   is_log_empty: Bool,
   // Only the windows that this has sealed are offered. A power failure could reopen the others.
@@ -55,13 +62,15 @@ pub type State {
   // No window is out until its seal is on disk.
   claim every start, _ in @handoff.leases.held { @is_seal_saved(start) }
   claim every method except [mark_saved] { @saved == old @saved }
-  claim @handoff.leases.held.size <= max_windows_out
+  claim @handoff.leases.held.size <= @max_out
   // Only these put a window out or take one back, and their own claims say which.
   claim every method except [offer, run, acknowledge, leave, expire] {
     identical(@handoff.leases, old @handoff.leases)
   }
   claim every method {
-    @joined_count >= old @joined_count and @ack_timeout == old @ack_timeout
+    @joined_count >= old @joined_count
+      and @ack_timeout == old @ack_timeout
+      and @max_out == old @max_out
   }
 
 spec fn State.is_seal_saved(self, start: Start) -> Bool {
@@ -78,8 +87,24 @@ spec fn matches_log(before: Stream, after: Stream) -> Bool {
     }
 }
 
+// Windows are still offered when memory is short, since that's how it gets freed. So their leases
+// have to fit in the memory that readings can't take.
+fn max_out_within(memory_limit: Int?) -> Size {
+  claim 1 <= result <= 100_000
+  claim result == 100_000 or (memory_limit is some(limit) and limit < 400 << 20)
+
+  bytes = memory_limit else return max_windows_out
+  (bytes / memory_limit_per_lease).clamp(1, max_windows_out)
+}
+
 // `restored` is what the log held, if anything.
-pub fn State.new(shape: Shape, take restored: Stream?, ack_timeout: Duration) -> State {
+pub fn State.new(
+  shape: Shape,
+  take restored: Stream?,
+  ack_timeout: Duration,
+  memory_limit: Int?,
+) -> State {
+  claim result.ack_timeout == ack_timeout and result.max_out == max_out_within(memory_limit)
   claim result.is_log_empty == (old restored is none)
   claim result.saved is none and result.handoff.leases.held.is_empty()
   claim if old restored is some(stream) {
@@ -89,7 +114,8 @@ pub fn State.new(shape: Shape, take restored: Stream?, ack_timeout: Duration) ->
   }
 
   is_log_empty = restored is none
-  State { handoff: Handoff(restored else Stream(shape)), ack_timeout, is_log_empty }
+  max_out = max_out_within(memory_limit)
+  State { handoff: Handoff(restored else Stream(shape)), ack_timeout, max_out, is_log_empty }
 }
 
 fn State.join(edit self) -> Consumer {
@@ -195,11 +221,8 @@ spec fn answers_ack(
 }
 
 fn State.add_reading(edit self, time: Time, value: Value) -> Reply {
-  shape = @handoff.stream.shape
-  if not config.has_memory_for_growth(shape.overlap() * max_bytes_per_window) {
-    return :error(:full)
-  }
-
+  growth = @handoff.stream.shape.overlap() * max_bytes_per_window
+  if not config.has_memory_for_growth(max(growth, min_spare_bytes)) { return :error(:full) }
   if not @log(:reading(time, value)) { return :error(:not_saved) }
   missed = @handoff.add(time, value)
   if missed == 0 { :ok } else { :late(missed) }
@@ -322,7 +345,7 @@ pub fn release_saved_windows() {
 // ## Waiting for a window
 
 spec fn State.can_offer(self) -> Bool {
-  @handoff.leases.held.size < max_windows_out
+  @handoff.leases.held.size < @max_out
     and any start: Start { @handoff.is_ready(start) and @is_seal_saved(start) }
 }
 
@@ -331,7 +354,7 @@ fn State.available(self) -> Size {
   claim result <= 1
   claim (result == 1) == @can_offer()
 
-  if @handoff.leases.held.size >= max_windows_out { return 0 }
+  if @handoff.leases.held.size >= @max_out { return 0 }
   start = @handoff.oldest_ready() else return 0
   if @handoff.stream.shape.is_sealed(start, @saved) { 1 } else { 0 }
 }

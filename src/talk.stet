@@ -11,6 +11,7 @@ const max_batch_size = 4_096
 
 pub const options: listener.Options = listener.Options {
   files_per_connection: 0,
+  memory_per_connection: 64 << 10,  // A client that sends many requests at once takes about 50 KB.
   idle_timeout: 5m,
   request_read_timeout: 30s,
   shutdown_timeout: 4s,

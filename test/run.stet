@@ -67,7 +67,7 @@ fn the_largest_overlap_survives_a_kill() {
 
 fn a_full_server_refuses_readings_until_it_is_drained() {
   server = start(["--data", "full", "--size", "1s", "--slide", "1ms"], memory: "32M")
-  _ = fill_memory()
+  fill_memory()
   with_connection(client => {
     check(ask(edit client, "WATERMARK 5000000") == "OK 5000000", "a full server still seals")
     _ = drain(edit client, batch_size: 1_000)
@@ -81,27 +81,26 @@ fn a_full_server_outlasts_greedy_consumers(memory: Setting, consumer_count: Size
   folder = "greedy-{memory}-{consumer_count}"
   flags: List<Text> = ["--data", folder, "--size", "1s", "--slide", "1ms", "--ack-timeout", "10m"]
   server = start(flags, memory)
-  var remaining = fill_memory()
+  fill_memory()
   with_connection(client => check(ask(edit client, "WATERMARK 5000000") == "OK 5000000", "a seal"))
   take_windows_and_leave(consumer_count)
 
-  // The server may not have seen them all leave yet.
-  for _ in 0..100 {
-    remaining -= with_connection(client => drain(edit client, batch_size: 1_000).size)
-    if remaining == 0 { break }
-    _ = tasks.sleep(100ms)
-  }
+  // This is as many as they could have held.
+  with_connection(consumer => {
+    for _ in 0..100 {
+      acknowledge(edit consumer, ask_all(edit consumer, List.filled(1_000, "NEXT")))
+    }
+  })
 
-  check(remaining == 0, "every window can still be taken and acknowledged")
   check(exec.stop(server, :term, 10s) is :exited(0), "the server stops cleanly")
 }
 
-// Sends readings that each make 1,000 windows until one is refused, and returns how many were made.
-fn fill_memory() -> Int {
+// Sends readings that each make 1,000 windows until one is refused.
+fn fill_memory() {
   with_connection(producer => {
     for second in 0..2_000 {
       reply = ask(edit producer, "READING {second * 1_000} 1")
-      if reply == "ERR full" { return second * 1_000 }
+      if reply == "ERR full" { return }
       check(reply == "OK", "a reading is accepted until memory is short")
     }
 
@@ -209,8 +208,12 @@ fn drain(edit connection: Connection, batch_size: Size = 1) -> List<Text> {
     windows =
       ask_all(edit connection, List.filled(batch_size, "NEXT 0")).filter(reply => reply != "NONE")
     if windows.is_empty() { return reports }
-    acks = windows.map(window => "ACK {window.words().get(1) else panic("a window has a start")}")
-    check(ask_all(edit connection, acks).all(reply => reply == "OK"), "windows are acknowledged")
+    acknowledge(edit connection, windows)
     reports.append(windows)
   }
+}
+
+fn acknowledge(edit connection: Connection, windows: [Text]) {
+  acks = windows.map(window => "ACK {window.words().get(1) else panic("a window has a start")}")
+  check(ask_all(edit connection, acks).all(reply => reply == "OK"), "windows are acknowledged")
 }

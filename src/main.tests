@@ -209,6 +209,20 @@ test "a checkpoint keeps the windows that are out, and the changes after it are 
   })
 }
 
+test "readings that were slow to add aren't left for a restart to add again" {
+  with_server("--size 1h --slide 1s", () => {
+    send_readings(300)
+    wait(2s)
+    send_sigterm()
+    expect not is_in_log(:reading(1, 1_000_000))
+  })
+}
+
+fn send_readings(count: Size) {
+  replies = write_bytes("producer", "READING 1 1\n".repeat(count), 1s)
+  expect replies.bytes() == "OK\n".repeat(count).bytes
+}
+
 fn is_in_log(record: journal.Record) -> Bool {
   encoded = bytes.encode(record)
   [0, 1].any(n => read_file_bytes("data/windows.{n}") is some(file) and file.contains(encoded))

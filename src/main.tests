@@ -178,13 +178,7 @@ test "a restart offers the windows that weren't acknowledged, and keeps the rest
     seal_windows(4)
     expect send("producer", "READING 45 2\nREADING 5 1") == "OK\nLATE 1"
     expect send("ann", "NEXT\nNEXT\nNEXT\nACK 10") == "{window(0)}\n{window(10)}\n{window(20)}\nOK"
-    match stop {
-      "power failure" => power_loss()
-      "kill" => kill()
-      else => send_sigterm()
-    }
-
-    start([])
+    restart_after(stop)
     expect send("bo", "STATS") == "STATS watermark=41 late=1 open=1 ready=3 out=0 acknowledged=1"
     expect send("bo", "NEXT 0\nNEXT 0\nNEXT 0\nNEXT 0")
       == "{window(0)}\n{window(20)}\n{window(30)}\nNONE"
@@ -218,14 +212,47 @@ test "readings that were slow to add aren't left for a restart to add again" {
   })
 }
 
+test "however often it's restarted, a server with few windows has little to replay" {
+  (overlap, stop) = each((500, "kill"), (2_000, "shutdown"), (8_000, "power failure"))
+  burst = 400_000 / overlap
+  with_server("--size {overlap}ms --slide 1ms", () => {
+    for _ in 0..3 {
+      send_readings(burst)
+      wait(2s)
+      expect count_in_log(:reading(1, 1_000_000)) * overlap < 1_000_000
+      restart_after(stop)
+    }
+
+    count = 3 * burst
+    expect send("ann", "WATERMARK 3\nNEXT 0")
+      == "OK 3\nWINDOW {2 - overlap} 2 count={count} sum={count} min=1 max=1"
+  })
+}
+
+fn restart_after(stop: Str) {
+  match stop {
+    "power failure" => power_loss()
+    "kill" => kill()
+    else => send_sigterm()
+  }
+
+  close("producer")
+  start([])
+}
+
 fn send_readings(count: Size) {
   replies = write_bytes("producer", "READING 1 1\n".repeat(count), 1s)
   expect replies.bytes() == "OK\n".repeat(count).bytes
 }
 
-fn is_in_log(record: journal.Record) -> Bool {
+fn is_in_log(record: journal.Record) -> Bool { count_in_log(record) > 0 }
+
+fn count_in_log(record: journal.Record) -> Int {
   encoded = bytes.encode(record)
-  [0, 1].any(n => read_file_bytes("data/windows.{n}") is some(file) and file.contains(encoded))
+  [0, 1].sum(n => {
+    file = read_file_bytes("data/windows.{n}") else []
+    List.filled_by(file.size, at => at).count(at => file[at..].starts_with(encoded))
+  })
 }
 
 test "a window isn't offered until its seal is on disk" {

@@ -79,7 +79,7 @@ The log and restarts:
 The tests compare the server with a plain model, race readings against their seal, script consumers that drop out, simulate crashes, power failures and disk faults, and run the built server at large sizes.
 
 ## Size and speed
-On a small machine, one connection sent 230,000 readings a second into fixed windows. A window takes about 55 bytes of memory until it's acknowledged. With two million of them, a checkpoint of the log can pause the server briefly, and a restart takes about 2 s. A reading's cost grows with size ÷ slide, to 10 ms at the limit, and a restart pays that again for each reading since the last checkpoint.
+On a small machine, one connection sent 230,000 readings a second into fixed windows. A window takes about 55 bytes of memory until it's acknowledged. With two million of them, a checkpoint of the log can pause the server briefly, and a restart takes about 2 s. A reading's cost grows with size ÷ slide, to 10 ms at the limit. A restart pays that again for each reading since the last checkpoint, so costly readings bring checkpoints forward: with 100,000 windows, a restart replays for about 2 s at most.
 
 ## The code
 - **shape.stet**, **aggregate.stet** and **stream.stet** cut readings into windows, and seal them.

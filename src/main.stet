@@ -65,7 +65,7 @@ fn serve(address: net.Address, ack_timeout: Duration) -> Bool {
     connection => talk.handle_connection(edit connection, ack_timeout),
     talk.send_goodbye,
     background: () => {
-      _ = tasks.all(state.enforce_deadlines, state.release_saved_windows)
+      _ = tasks.all(state.enforce_deadlines, state.release_saved_windows, state.keep_replay_short)
     },
   )
 }

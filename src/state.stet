@@ -28,6 +28,11 @@ const max_bytes_per_window = 128  // This allows for the spare room in a SortedM
 // connections that drain it.
 const min_spare_bytes = 4 << 20
 
+// A checkpoint is made once the readings since the last one come to this many window updates, and
+// this many for each window. Saving a window costs about ten updates.
+const min_updates_per_checkpoint = 1_000_000
+const updates_per_saved_window = 100
+
 const watermark_moved = tasks.Notify.new()
 
 pub shared port Shared = State {
@@ -41,6 +46,8 @@ pub shared port Shared = State {
   saved_watermark,
   mark_saved,
   dump,
+  added_count,
+  is_replay_slow,
 }
 
 pub type State {
@@ -296,6 +303,27 @@ pub fn run_log_writer() {
     },
     encoded => journal.decode(encoded) is not none,
   )
+}
+
+fn State.added_count(self) -> u64 { @handoff.stream.added_count }
+
+// Whether the readings after the first `covered` take much longer to replay than a checkpoint
+// would.
+fn State.is_replay_slow(self, covered: u64) -> Bool {
+  updates = (i128(@added_count()) - covered) * @handoff.stream.shape.overlap()
+  updates >= min_updates_per_checkpoint
+    and updates >= i128(@handoff.stream.windows.size) * updates_per_saved_window
+}
+
+// Runs until it's canceled. The log times its own checkpoints by its size and age, and doesn't know
+// that one short record can update 100,000 windows.
+pub fn keep_replay_short() {
+  var covered: u64 = 0
+  while tasks.sleep(1s) is :woke {
+    if not Shared.is_replay_slow(covered) { continue }
+    covered = Shared.added_count()
+    _ = wal.checkpoint_now()  // If it fails, the next try comes after as many readings again.
+  }
 }
 
 fn State.watermark(self) -> Time? {

@@ -14,6 +14,8 @@ pub type Stream {
   // How many readings came after one or more of their windows had been sealed.
   pub readonly late_count: u64 = 0,
   pub readonly acknowledged_count: u64 = 0,
+  // How many readings this process has added, including those that it replayed. It isn't saved.
+  pub readonly added_count: u64 = 0,
 }
   claim @windows.is_valid()
   claim every method { continues(old self, self) }
@@ -125,6 +127,7 @@ pub fn Stream.add(edit self, time: Time, value: Value) -> Size {
 
   missed = starts.count(start => @is_sealed(start))
   if missed > 0 { @late_count = one_more(@late_count) }
+  @added_count = one_more(@added_count)
   missed
 }
 

@@ -66,6 +66,10 @@ pub type State {
   claim if @is_log_empty { @handoff.stream.is_blank() }
   claim every method except [log] { matches_log(old @handoff.stream, @handoff.stream) }
   claim every method except [log] { @is_log_empty == old @is_log_empty or State.log called }
+  // Only a command changes the stream.
+  claim every method except [run, add_reading, advance, acknowledge] {
+    identical(@handoff.stream, old @handoff.stream)
+  }
   // No window is out until its seal is on disk.
   claim every start, _ in @handoff.leases.held { @is_seal_saved(start) }
   claim every method except [mark_saved] { @saved == old @saved }
@@ -346,6 +350,8 @@ fn State.mark_saved(edit self, watermark: Time) {
 pub fn wait_until_saved() -> Bool {
   claim if result {
     any wal.last_seq returned seq { wal.wait_synced(seq) returned true }
+  } else {
+    wal.wait_synced returned false
   }
 
   // The watermark is read first, so its record is among those that are synced.

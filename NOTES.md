@@ -6,6 +6,9 @@
 - **Whose watermark counts?** There's one, the largest that any producer has sent. So a fast producer can make a slow one's readings late, and a watermark sent by mistake from far in the future makes every reading late, for good.
 - **What of a reading that's late for only some of its sliding windows?** Here it goes into those that are still open, and counts once in the late tally.
 - **Should a reading that's sent twice count once?** Readings have no ids, so it counts twice. A producer that got no reply can't tell whether its reading was kept.
+- **Should a reading from far in the future be refused?** Here it's kept, and its windows stay open until the watermark gets there. If such windows fill the memory, every reading gets `ERR full`, even after a restart, until the limit is raised. The alternative is to refuse a reading that's too far ahead of the watermark.
+- **Should an `ACK` overtake the requests before it?** Here it doesn't. One that's sent in time behind a waiting `NEXT`, or behind a slow sync, can miss its deadline, and the window is then offered again. The alternative is replies that come out of order.
+- **Should the server start after a crash if its log may have lost its end?** Here it does, since a log that's cut short, emptied or removed looks like a write that the crash interrupted. So does damage in the records of the last sync. It starts without those records, which can bring back an acknowledged window or reopen a sealed one. After a clean stop, all of that counts as damage. The alternative is to have someone approve each such start.
 
 ## Rules that must always hold
 1. A reading goes into the windows that contain its timestamp and no others, and there are exactly size ÷ slide of them.
@@ -22,8 +25,9 @@
 - At most 100,000 windows are out at once, across all consumers, or 256 for each MB of a memory limit that's under 400 MB. Beyond that, `NEXT` waits.
 - A consumer that misses a deadline stays connected, and may be given the same window again.
 - A connection is closed after 5 silent minutes, or 5 minutes plus the acknowledgement timeout once it has sent `NEXT`. Waiting for a window doesn't count as silence.
+- A connection is closed if its replies have backed up and it reads none for 60 s.
+- There's room for at most 16 connections for each MB of the memory limit.
 - A line can have up to 1,024 bytes, and has to arrive within 30 s of its first byte.
 - A line that's cut off by a timeout, a disconnect or a shutdown isn't run.
 - Once a shutdown has begun, a reading isn't run, and closes its connection. The readings before it are confirmed if the disk syncs them within about 3 s, and then a producer can safely send the rest again.
-- After a crash, a log that has lost its end, or is damaged in the records of its last sync, looks like a write that was cut short. The server starts without those records. After a clean stop, that counts as damage.
 - The exit code is 2 for a bad option or one that doesn't match the data, 3 if another server has the data open, 4 if it's damaged, and 1 for any other failure.

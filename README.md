@@ -30,7 +30,7 @@ Each request and each reply is a line. Connect with `nc 127.0.0.1 7000`, and typ
 
 A time is milliseconds since 1970, in up to 15 digits. A value has up to 12 digits before the point and 6 after it. Either may be negative. Windows start at multiples of the slide, and include their start but not their end.
 
-A change is on disk before it's confirmed. Send many requests without waiting, and they share a sync. They're carried out in order, so an `ACK` that's sent after a waiting `NEXT` waits too.
+A change is on disk before it's confirmed. Send many requests without waiting, and they share a sync. Read the replies as you go, since the server stops reading while they back up. Requests are carried out in order, so an `ACK` that's sent after a waiting `NEXT` waits too.
 
 A window belongs to the connection that received it, so keep that open in both directions until you've acknowledged it. A consumer may hold several. If it writes a report and then fails to acknowledge, another consumer gets the same window, so name each report by its window's start.
 
@@ -59,19 +59,21 @@ Consumers:
 - A reading, a watermark or an acknowledgement that's refused changes no window, watermark or tally, and isn't logged. It's only refused if memory was reported short, the log refused it, or the window isn't held.
 
 The log and restarts:
-- Each change to the windows, the watermark or the tallies is written to the log once, as a record that says just what was done. No other change is written.
+- Only a command changes the windows, the watermark or the tallies. Each such change is written to the log once, as a record that says just what was done. No other change is written.
 - A command's reply isn't sent until the log has said that it's synced, and a window isn't out until the log has said that of a watermark that seals it.
 - Replaying the records of any run is never refused, and gives the same windows, watermark and tallies as the run had after the last of them. That holds from the log's first record, and from a checkpoint of any stream. Nothing is out after a restart, so every sealed window that wasn't acknowledged is ready again.
 
 ### Where the proofs stop
-- They begin with a parsed request, and end with a reply that hasn't been turned into a line yet.
+- They begin with a request that has been parsed and passed on to be run, and end with a reply that hasn't been turned into a line yet.
 - They take `server/wal` at its word: that it keeps what it has synced, gives the records back in order, and puts a checkpoint in place of just the records before it.
 - The restart proofs in restarts.stet feed the real writers to the real reader. They're about a run in which each record says what was done, which is what state.stet proves of each step. That main.stet joins the two to the log is only tested.
 - They say what a step does, and not that it's taken in time, such as that a waiter is woken or that the timer runs.
 - They cover calls that return. The rules can only panic if a count passes 2^63, or if a ready window has no reading. That's checked at run time, and would end the server. A connection that panics gives up its windows by a cleanup, which isn't proved.
 
 ### Only tested
-- Parsing, the text of replies, and that each reply is sent, in order.
+- Parsing, that each request is run, the text of replies, and that each reply is sent, in order.
+- That a shutdown keeps only the readings that it confirmed.
+- That a full server has room for its consumers, and that a restart has little to replay.
 - The order of waiters, waking them, and the timers for deadlines, slow lines and silent connections.
 - The options, the exit codes, `ERR full` and `ERR busy`.
 - What the disk really keeps through a crash, a power failure or a fault, and the refusal of damaged data.

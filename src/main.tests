@@ -170,6 +170,47 @@ test "a consumer can be silent for as long as its deadline allows" {
   })
 }
 
+// ## An ACK behind a waiting NEXT
+
+// The reply that hands out a window of a minute, which has one reading.
+fn minute_window(start: Int, value: Int) -> Text {
+  "WINDOW {start} {start + 60_000} count=1 sum={value} min={value} max={value}"
+}
+
+test "a NEXT gives way to an ACK for a window that its connection holds, and to no other" {
+  with_server("--size 1m --ack-timeout 2s", () => {
+    // The ACK comes while the NEXT is waiting.
+    expect send("producer", "READING 1000 5\nWATERMARK 60001") == "OK\nOK 60001"
+    expect send("ann", "NEXT") == minute_window(0, 5)
+    expect send("bo", "NEXT", patience: 10ms) == ""
+    expect send("ann", "NEXT", patience: 200ms) == ""
+    expect send("ann", "ACK 0", patience: 10ms) == "NONE\nOK"
+    wait(3s)
+    expect receive("bo") == ""
+    expect send("producer", "STATS")
+      == "STATS watermark=60001 late=0 open=0 ready=0 out=0 acknowledged=1"
+
+    // It comes in the same write, behind other requests.
+    expect send("producer", "READING 61000 7\nWATERMARK 120001") == "OK\nOK 120001"
+    expect receive("bo") == minute_window(60_000, 7)
+    expect send("bo", "NEXT\nSTATS\nNEXT 5000\nACK 60000", patience: 10ms)
+      == "NONE\nSTATS watermark=120001 late=0 open=0 ready=0 out=1 acknowledged=1\nNONE\nOK"
+
+    // It's for a window that isn't held yet.
+    for name in ["ann", "bo"] { expect send(name, "NEXT", patience: 10ms) == "" }
+    expect send("ann", "ACK 120000") == "" and receive("bo") == ""
+    expect send("producer", "READING 121000 1\nWATERMARK 180001") == "OK\nOK 180001"
+    expect receive("ann") == "{minute_window(120_000, 1)}\nOK" and receive("bo") == ""
+    close("bo")
+
+    // The NEXT needn't wait.
+    expect send("producer", "READING 181000 2\nREADING 241000 3\nWATERMARK 300001")
+      == "OK\nOK\nOK 300001"
+    expect send("ann", "NEXT") == minute_window(180_000, 2)
+    expect send("ann", "NEXT\nACK 180000") == "{minute_window(240_000, 3)}\nOK"
+  })
+}
+
 // ## Restarts and a bad disk
 
 test "a restart offers the windows that weren't acknowledged, and keeps the rest of the stream" {

@@ -155,3 +155,99 @@ test "the server agrees with the model" (
     for _ in 0..=model.ready().size { play(edit model, :next(:bo)) }
   })
 }
+
+// ## Consumers that send requests without waiting for replies
+
+type Ask = next | next_within_an_hour | next_at_once | ack(slides: Slides) | stats
+type Slides = Int where 0 <= it <= 3
+type Asks = List<Ask> where 1 <= it.size <= 5
+
+// If a write isn't finished, its last line only ends with that consumer's next write.
+type Move = write(Name, Asks, is_finished: Bool) | seal_a_window
+type Moves = List<Move> where it.size <= 10
+
+fn Ask.line(self) -> Text {
+  match self {
+    :next => "NEXT"
+    :next_within_an_hour => "NEXT 3600000"
+    :next_at_once => "NEXT 0"
+    :ack(slides) => "ACK {slides * slide}"
+    :stats => "STATS"
+  }
+}
+
+type Pipeline { unanswered: List<Ask> = [], unfinished: Ask? = none, replies: List<Text> = [] }
+
+// Answers a consumer's requests in order, and returns true if it comes to a NEXT that has to wait.
+fn Model.answer(edit self, name: Name, edit pipeline: Pipeline) -> Bool {
+  while not pipeline.unanswered.is_empty() {
+    has_ack_behind = @out.any(
+      out => out.holder == name and pipeline.unanswered.any(ask => ask.line() == "ACK {out.start}")
+    )
+    pipeline.replies.push(match pipeline.unanswered[0] {
+      :next | :next_within_an_hour if @ready().is_empty() and not has_ack_behind => return true
+      :next | :next_within_an_hour | :next_at_once => @next(name)
+      :ack(slides) => @ack(name, slides * slide)
+      :stats => @stats()
+    })
+
+    _ = pipeline.unanswered.remove(0)
+  }
+
+  false
+}
+
+test "a NEXT waits, and keeps its place, exactly when the model's does" (
+  holders: [Name; 2],
+  moves: Moves,
+) {
+  flags = "--listen 127.0.0.1:8090 --ack-timeout 1h"
+    + " --size {size}ms --slide {slide}ms --lateness {lateness}ms"
+  scenarios.run(main.main, settings: flags.words().list(), () => {
+    // There's a window at 0, 2 and so on up to 10, and the first two are out.
+    var model = Model {}, watermark: Int = 8
+    for time in [2, 6, 10] {
+      expect send("producer", "READING {time} 1") == model.reading(time, 1)
+    }
+
+    expect send("producer", "WATERMARK {watermark}") == model.advance(watermark)
+    for name in holders { expect send(name.name, "NEXT") == model.next(name) }
+
+    var pipelines = Name.all.map(_ => Pipeline {}), queue = List<Name>()
+    for move in moves {
+      var written = Name.all.map(_ => Text("")), woken: Name? = none
+      match move {
+        :write(name, asks, is_finished) => {
+          edit pipeline = pipelines[Int(name)]
+          written[Int(name)] = (if pipeline.unfinished is none { "" } else { "\n" })
+            + asks.map(ask => ask.line()).join("\n")
+            + (if is_finished { "\n" } else { "" })
+          if pipeline.unfinished.take() is some(ask) { pipeline.unanswered.push(ask) }
+          pipeline.unanswered.extend(asks)
+          if not is_finished { pipeline.unfinished = pipeline.unanswered.pop() }
+          woken = name
+        }
+        :seal_a_window => {
+          watermark += slide
+          expect send("producer", "WATERMARK {watermark}") == model.advance(watermark)
+          woken = queue.first()
+        }
+      }
+
+      if woken is some(name) {
+        edit pipeline = pipelines[Int(name)]
+        is_waiting = model.answer(name, edit pipeline)
+        if not pipeline.replies.is_empty() { queue.retain(other => other != name) }
+        if is_waiting { _ = queue.push_unique(name) }
+      }
+
+      for name in Name.all {
+        heard = write_bytes(name.name, written[Int(name)], 10ms).bytes().utf8_lossy()
+        expect heard.trim_end() == pipelines[Int(name)].replies.join("\n")
+        pipelines[Int(name)].replies.clear()
+      }
+    }
+
+    expect send("producer", "STATS") == model.stats()
+  })
+}

@@ -7,7 +7,6 @@
 - **What of a reading that's late for only some of its sliding windows?** Here it goes into those that are still open, and counts once in the late tally.
 - **Should a reading that's sent twice count once?** Readings have no ids, so it counts twice. A producer that got no reply can't tell whether its reading was kept.
 - **Should a reading from far in the future be refused?** Here it's kept, and its windows stay open until the watermark gets there. If such windows fill the memory, every reading gets `ERR full`, even after a restart, until the limit is raised. The alternative is to refuse a reading that's too far ahead of the watermark.
-- **Should an `ACK` overtake the requests before it?** Here it doesn't. One that's sent in time behind a waiting `NEXT`, or behind a slow sync, can miss its deadline, and the window is then offered again. The alternative is replies that come out of order.
 - **Should the server start after a crash if its log may have lost its end?** Here it does, since a log that's cut short, emptied or removed looks like a write that the crash interrupted. So does damage in the records of the last sync. It starts without those records, which can bring back an acknowledged window or reopen a sealed one. After a clean stop, all of that counts as damage. The alternative is to have someone approve each such start.
 
 ## Rules that must always hold
@@ -18,11 +17,13 @@
 5. A window is acknowledged at most once, and is never offered after that, even after a restart.
 6. No window is lost. If its consumer disconnects or misses the deadline, or the server restarts, it's offered again, ahead of newer windows.
 7. What the server has confirmed survives a crash or a power failure.
+8. A waiting `NEXT` never makes a consumer miss the deadline of an `ACK` that it sent in time, within 64 KB after that `NEXT`. Nothing else that a consumer sends ends its wait early, or costs it its place.
 
 ## Other rules
 - A window that has no readings is never offered. It's sealed like any other, so a reading for it can still be late.
 - A sealed window isn't offered until the watermark that sealed it is on disk.
 - At most 100,000 windows are out at once, across all consumers, or 256 for each MB of a memory limit that's under 400 MB. Beyond that, `NEXT` waits.
+- An `ACK` behind a bad line still ends a `NEXT`'s wait, but isn't run, since the bad line closes the connection.
 - A consumer that misses a deadline stays connected, and may be given the same window again.
 - A connection is closed after 5 silent minutes, or 5 minutes plus the acknowledgement timeout once it has sent `NEXT`. Waiting for a window doesn't count as silence.
 - A connection is closed if its replies have backed up and it reads none for 60 s.

@@ -24,13 +24,15 @@ Each request and each reply is a line. Connect with `nc 127.0.0.1 7000`, and typ
 |-|-|
 | `READING time value` | `OK`, or `LATE n` if n of its windows were already sealed. It still goes into the others. |
 | `WATERMARK time` | `OK` and the watermark, which is the largest so far. |
-| `NEXT`, or `NEXT ms` to wait at most that long | The oldest sealed window that isn't out, as `WINDOW start end` and its aggregates. It's `NONE` if the time runs out or the server stops. Consumers are served in the order that they asked. |
+| `NEXT`, or `NEXT ms` to wait at most that long | The oldest sealed window that isn't out, as `WINDOW start end` and its aggregates. It's `NONE` if the time runs out, the server stops, or it gives way to an `ACK` (see below). Consumers are served in the order that they asked. |
 | `ACK start` | `OK`, once the window will never be offered again. |
 | `STATS` | The watermark, the tally of late readings, and how many windows are open, ready, out and acknowledged. |
 
 A time is milliseconds since 1970, in up to 15 digits. A value has up to 12 digits before the point and 6 after it. Either may be negative. Windows start at multiples of the slide, and include their start but not their end.
 
-A change is on disk before it's confirmed. Send many requests without waiting, and they share a sync. Read the replies as you go, since the server stops reading while they back up. Requests are carried out in order, so an `ACK` that's sent after a waiting `NEXT` waits too.
+A change is on disk before it's confirmed. Send many requests without waiting, and they share a sync. Read the replies as you go, since the server stops reading while they back up. Requests are carried out and answered in order.
+
+A consumer can ask for more work while it writes a report. A `NEXT` doesn't wait once an `ACK` for a window that its connection holds has arrived behind it, even with other requests between them. It gets a window if it needn't wait, and otherwise answers `NONE` and leaves the queue. The server looks through the 64 KB (65,536 bytes) after the `NEXT`, so the `ACK`'s line has to end within that. A slow disk can still delay an `ACK` past its deadline, since it waits for the requests before it to be saved.
 
 A window belongs to the connection that received it, so keep that open in both directions until you've acknowledged it. A consumer may hold several. If it writes a report and then fails to acknowledge, another consumer gets the same window, so name each report by its window's start.
 
@@ -74,6 +76,7 @@ The log and restarts:
 - Parsing, that each request is run, the text of replies, and that each reply is sent, in order.
 - That a shutdown keeps only the readings that it confirmed.
 - That a full server has room for its consumers, and that a restart has little to replay.
+- That a `NEXT` gives way to an `ACK` behind it, in time, and to nothing else.
 - The order of waiters, waking them, and the timers for deadlines, slow lines and silent connections.
 - The options, the exit codes, `ERR full` and `ERR busy`.
 - What the disk really keeps through a crash, a power failure or a fault, and the refusal of damaged data.
@@ -89,3 +92,4 @@ On a small machine, one connection sent 230,000 readings a second into fixed win
 - **journal.stet** has the log's records, and **restarts.stet** has the proofs about replaying them.
 - **state.stet** joins the rules to the log, the clock and the waiters.
 - **protocol.stet**, **talk.stet** and **main.stet** have the lines, the connections and the options.
+- **lookahead.stet** finds an `ACK` behind a waiting `NEXT`.

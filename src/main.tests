@@ -211,6 +211,134 @@ test "a NEXT gives way to an ACK for a window that its connection holds, and to 
   })
 }
 
+// Runs `scene` once ann holds the window at 0 and waits for another, with bo in the queue behind.
+fn with_waiting_holder(scene: fn()) {
+  with_server("--size 10ms --ack-timeout 3h", () => {
+    seal_windows(1)
+    expect send("ann", "NEXT\nNEXT") == window(0)
+    expect send("bo", "NEXT") == ""
+    scene()
+  })
+}
+
+fn seal_second_window() {
+  expect send("another producer", "READING 10 1\nWATERMARK 21") == "OK\nOK 21"
+}
+
+test "an ACK is found if it ends within 64 KB of the NEXT" {
+  (distance, is_found) = each((65_536, true), (65_537, false))
+  with_waiting_holder(() => {
+    others = "{"ACK 10".pad_end(999)}\n".repeat(65)
+    replies = send("ann", others + "ACK 0".pad_end(distance - others.size - 1))
+    expect replies == if is_found { "NONE\n{"ERR not_held\n".repeat(65)}OK" } else { "" }
+  })
+}
+
+test "a line behind a NEXT is an ACK just when it would be run as one" {
+  longest = "ACK 0".pad_end(1_024)
+  (line, is_ack) = each(
+    (" ACK\t+0 \r", true),
+    ("{longest}\r", true),
+    ("{longest} ", false),
+    ("ACK 0 0", false),
+    ("NACK 0", false),
+  )
+  with_waiting_holder(() => {
+    expect send("ann", line) == if is_ack { "NONE\nOK" } else { "" }
+  })
+}
+
+test "silence and an unfinished line cost a consumer that holds a window nothing" {
+  with_waiting_holder(() => {
+    for piece in ["", "STATS\nAC", "K", " 0"] {
+      expect write_bytes("ann", piece, 1s).bytes().is_empty()
+      wait(11m, jumps: 4)
+    }
+
+    seal_second_window()
+    expect receive("ann").starts_with("{window(10)}\nSTATS ") and receive("bo") == ""
+    expect send("ann", "") == "OK"
+  })
+}
+
+test "a consumer that leaves while it waits gives up its window, unless it has sent the ACK" {
+  (last_words, is_acknowledged) =
+    each(("ACK 0\n", true), ("ACK 0", false), ("STATS\n".repeat(11_000), false))
+  with_waiting_holder(() => {
+    _ = write_bytes("ann", last_words, 0s)
+    close("ann")
+    expect receive("bo") == if is_acknowledged { "" } else { window(0) }
+  })
+}
+
+test "a shutdown tells a waiting consumer that holds a window that there's no other" {
+  behind = each("", "AC")
+  with_waiting_holder(() => {
+    expect write_bytes("ann", behind, 1s).bytes().is_empty()
+    send_sigterm()
+    expect receive("ann") == "NONE"
+  })
+}
+
+test "an ACK that races a seal is counted, and the new window goes to one consumer" {
+  with_waiting_holder(() => {
+    (replies, _) =
+      simulate(only: [], () => tasks.all(() => send("ann", "ACK 0"), seal_second_window))
+    outcome = (replies, receive("bo"))
+    expect outcome == ("NONE\nOK", window(10)) or outcome == ("{window(10)}\nOK", "")
+  })
+}
+
+test "consumers that each send a NEXT and an ACK at once all get windows, if there are enough" {
+  with_server(() => {
+    seal_windows(3)
+    names = ["ann", "bo", "cy"]
+    for i, name in names { expect send(name, "NEXT") == window(i * 10) }
+    for name in ["di", "ed"] { expect send(name, "NEXT") == "" }
+    for i in 3..8 { expect send("producer", "READING {i * 10} 1") == "OK" }
+    replies = simulate(
+      only: [],
+      () => tasks.all(
+        () => send("producer", "WATERMARK 99"),
+        () => tasks.map_index(3, i => send(names[i], "WATERMARK 99\nNEXT\nACK {i * 10}")),
+      ),
+    )
+    expect replies.1.all(reply => reply.starts_with("OK 99\nWINDOW ") and reply.ends_with("\nOK"))
+    expect receive("di") == window(30) and receive("ed") == window(40)
+  })
+}
+
+test "a NEXT gives way at once, though the waiter ahead has yet to take the last window" {
+  with_waiting_holder(() => {
+    expect send("ann", "ACK 0\nREADING 10 1\nWATERMARK 21") == "NONE\nOK\nOK\nOK 21"
+    expect receive("bo") == window(10) and send("ann", "NEXT") == ""
+    expect send("bo", "READING 20 1\nWATERMARK 31\nNEXT\nACK 10") == "OK\nOK 31\nNONE\nOK"
+    expect receive("ann") == window(20)
+  })
+}
+
+test "a NEXT waits as long as it asked to, once the ACK behind it is too late" {
+  with_server("--size 10ms --ack-timeout 2s", () => {
+    seal_windows(1)
+    expect send("ann", "NEXT") == window(0)
+    for name in ["bo", "cy"] { expect send(name, "NEXT", patience: 10ms) == "" }
+    expect send("ann", "NEXT 10000", patience: 3s) == ""
+    expect send("bo", "ACK 0") == "{window(0)}\nOK"
+    expect send("ann", "ACK 0", patience: 6s) == ""
+    expect write_bytes("ann", "", 1s).bytes() == "NONE\nERR not_held\n"
+  })
+}
+
+test "an ACK that the disk refused doesn't stop a later NEXT from waiting" {
+  with_waiting_holder(() => {
+    set_disk_fault(:full)
+    expect send("ann", "ACK 0\nNEXT") == "NONE\nERR not_saved"
+    set_disk_fault(:ok)
+    wait(5s)
+    expect send("ann", "ACK 0") == "NONE\nOK"
+  })
+}
+
 // ## Restarts and a bad disk
 
 test "a restart offers the windows that weren't acknowledged, and keeps the rest of the stream" {

@@ -242,7 +242,7 @@ test "a NEXT waits, and keeps its place, exactly when the model's does" (
       }
 
       for name in Name.all {
-        heard = write_bytes(name.name, written[Int(name)], 10ms).bytes().utf8_lossy()
+        heard = write_bytes(name.name, written[Int(name)], 1s).bytes().utf8_lossy()
         expect heard.trim_end() == pipelines[Int(name)].replies.join("\n")
         pipelines[Int(name)].replies.clear()
       }

@@ -35,6 +35,14 @@ pub fn parse(line: [u8]) -> Request? {
   }
 }
 
+// Returns the window that a line acknowledges, if it's an ACK. The line may still have its CR.
+pub fn parse_ack(line: [u8]) -> Start? {
+  // This is much quicker than parsing, and a line may be looked at for each NEXT before it.
+  if not line.contains("ACK") { return none }
+  if (line.strip_suffix("\r") else line).size > max_line_size { return none }
+  if parse(line) is some(:command(:ack(start))) { start } else { none }
+}
+
 fn parse_time(word: Str) -> Time? { Time.of(try word.to_int()) }
 
 fn parse_value(word: Str) -> Value? { Value.of(try decimal.read(word, decimal_places)) }

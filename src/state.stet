@@ -40,6 +40,9 @@ pub shared port Shared = State {
   leave,
   run,
   offer,
+  has_spare_window,
+  holds,
+  holds_any,
   answer_waiter,
   expire,
   watermark,
@@ -393,6 +396,9 @@ fn State.available(self) -> Size {
   if @handoff.stream.shape.is_sealed(start, @saved) { 1 } else { 0 }
 }
 
+// Whether a window is ready that nobody is waiting for.
+fn State.has_spare_window(self) -> Bool { @available() == 1 and @waiting.first(queue_name) is none }
+
 fn State.wake_waiter(edit self) { @waiting.wake(queue_name, @available()) }
 
 fn State.answer_waiter(edit self, query: waiters.Query) -> waiters.Reply {
@@ -427,6 +433,22 @@ fn State.offer(edit self, consumer: Consumer) -> Window? {
   _ = @expire()
   if @available() == 0 { return none }
   @handoff.offer(Lease { consumer, deadline: Clock.monotonic() + @ack_timeout })
+}
+
+// Whether the consumer could acknowledge this window now.
+fn State.holds(self, consumer: Consumer, start: Start) -> Bool {
+  claim any Clock.monotonic returned now {
+    result == (@handoff.lease_at(start, now)?.consumer == consumer)
+  }
+
+  now = Clock.monotonic()
+  @handoff.leases.held.get(start) is some(lease)
+    and lease.consumer == consumer
+    and now < lease.deadline
+}
+
+fn State.holds_any(self, consumer: Consumer) -> Bool {
+  @handoff.leases.any_held_by(consumer) is not none
 }
 
 // ## Deadlines

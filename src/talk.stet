@@ -3,8 +3,11 @@ import net
 import tasks
 import server/listener
 import server/waiters
+import ./handoff { Window }
 import ./leases { Consumer }
+import ./lookahead
 import ./protocol { Reply, Request }
+import ./shape { Start }
 import ./state { Shared }
 
 const max_batch_size = 4_096
@@ -38,10 +41,14 @@ pub fn handle_connection(edit connection: listener.Connection, ack_timeout: Dura
   claim after Shared.join returned consumer { Shared.leave(consumer) called }
 
   session = Session { consumer: Shared.join() }
+
+  // The ACK that a NEXT last gave way to, until it's run. Without this, each of thousands of NEXTs
+  // would search for it again, which could take until after its deadline.
+  var ack_behind: Start? = none
   loop {
     connection.mark_idle()  // A shutdown doesn't wait for a connection that is between requests.
     var replies = List<Reply>()
-    after = run_batch(edit connection, session.consumer, edit replies)
+    after = run_batch(edit connection, session.consumer, edit ack_behind, edit replies)
     if not replies.is_empty() {
       if not state.wait_until_saved() { return connection.send(Reply.error(:unconfirmed).line()) }
       for reply in replies { connection.send(reply.line()) }
@@ -53,7 +60,7 @@ pub fn handle_connection(edit connection: listener.Connection, ack_timeout: Dura
       :wait_for_window(timeout) => {
         // A consumer is silent while it writes a report, and mustn't be cut off for that.
         connection.idle_timeout = options.idle_timeout + ack_timeout
-        send_next_window(edit connection, session.consumer, timeout)
+        send_next_window(edit connection, session.consumer, edit ack_behind, timeout)
       }
       :close => return
     }
@@ -64,6 +71,7 @@ pub fn handle_connection(edit connection: listener.Connection, ack_timeout: Dura
 fn run_batch(
   edit connection: listener.Connection,
   consumer: Consumer,
+  edit ack_behind: Start?,
   edit replies: List<Reply>,
 ) -> AfterBatch {
   // Each line that's read is run as it was parsed, and at most once.
@@ -71,6 +79,9 @@ fn run_batch(
   claim before Shared.run(command, _) {
     last read_request returned some(:command(asked)) and asked == command
   }
+
+  // Each command that's run leaves a reply, which is how the caller knows to wait for the disk.
+  claim if succeeds { replies.size >= old replies.size + Shared.run.calls.size }
 
   loop {
     // A bad line closes the connection, since the client may be speaking some other protocol.
@@ -89,6 +100,7 @@ fn run_batch(
 
     reply = Shared.run(command, consumer)
     replies.push(reply)
+    if command is :ack(start) and ack_behind == start { ack_behind = none }
 
     // A watermark that's next in the input would seal a refused reading's windows without it.
     if command is :reading(_, _) and reply is :error(_) { return :close }
@@ -101,18 +113,73 @@ fn read_request(edit connection: listener.Connection) -> Request? {
   protocol.parse(line)
 }
 
-fn send_next_window(edit connection: listener.Connection, consumer: Consumer, timeout: Duration) {
-  offered = waiters.wait_in_queue(
-    edit connection,
-    [state.queue_name],
-    timeout,
-    waiters.WaitOptions {},
-    query => Shared.answer_waiter(query),
-    _ => Shared.offer(consumer),
-  )
+fn send_next_window(
+  edit connection: listener.Connection,
+  consumer: Consumer,
+  edit ack_behind: Start?,
+  timeout: Duration,
+) {
+  offered = if ack_behind is some(start) and Shared.holds(consumer, start) {
+    take_in_turn(edit connection, consumer, 0s)
+  } else if timeout > 0s and Shared.holds_any(consumer) {
+    take_until_ack(edit connection, consumer, edit ack_behind, timeout)
+  } else {
+    take_in_turn(edit connection, consumer, timeout)
+  }
+
   reply: Reply = if offered is some(window) { :window(window) } else { :no_window }
   connection.send(reply.line())
   connection.flush()  // The deadline is already running.
+}
+
+// Waits for a window, but only until an ACK arrives for one that the consumer already holds.
+fn take_until_ack(
+  edit connection: listener.Connection,
+  consumer: Consumer,
+  edit ack_behind: Start?,
+  timeout: Duration,
+) -> Window? {
+  // This saves starting a task for each NEXT while there's a backlog.
+  if Shared.has_spare_window() and take_in_turn(edit connection, consumer, 0s) is some(window) {
+    return window
+  }
+
+  socket = connection.socket
+  var offered: Window? = none
+  ack_behind = tasks.cancel_when_with(
+    edit offered,
+    () => lookahead.wait_for_ack(edit connection, consumer),
+    taken => {
+      // The queue keeps its connection to itself, and shows nobody what arrives. So it gets a
+      // stand-in that mustn't read, and the lookahead is what notices that the client has gone.
+      var stand_in = listener.wrap_outgoing(socket, forever)
+      no_reading = waiters.WaitOptions { read_ahead_bytes: 0, serve_half_closed: true }
+      taken = take_in_turn(edit stand_in, consumer, timeout, no_reading) catch _ { none }
+    },
+  )
+
+  // The wait may only have been for the waiters ahead, with enough windows for all of them.
+  if offered is none and ack_behind is not none {
+    return take_in_turn(edit connection, consumer, 0s)
+  }
+
+  offered
+}
+
+fn take_in_turn(
+  edit connection: listener.Connection,
+  consumer: Consumer,
+  timeout: Duration,
+  wait_options: waiters.WaitOptions = waiters.WaitOptions {},
+) -> Window? {
+  waiters.wait_in_queue(
+    edit connection,
+    [state.queue_name],
+    timeout,
+    wait_options,
+    query => Shared.answer_waiter(query),
+    _ => Shared.offer(consumer),
+  )
 }
 
 // The listener calls this whenever a connection ends, unless handle_connection returned normally.

@@ -8,6 +8,7 @@ import server/listener { Connection }
 fn main() {
   many_clients_share_the_windows()
   the_largest_overlap_survives_a_kill()
+  an_ack_is_in_time_behind_thousands_of_requests()
   a_full_server_refuses_readings_until_it_is_drained()
   a_crowded_server_turns_away_newcomers_and_keeps_its_consumers()
   limits: List<Setting> = ["48M", "32M", "16M"]
@@ -60,6 +61,21 @@ fn the_largest_overlap_survives_a_kill() {
     stats = "STATS watermark=999999 late=0 open=0 ready=199999 out=0 acknowledged=1"
     check(ask(edit client, "STATS") == stats, "the rest are ready after a restart")
     check(ask(edit client, "NEXT").starts_with("WINDOW -99998 "), "the oldest of those is first")
+  })
+
+  check(exec.stop(server, :term, 10s) is :exited(0), "the server stops cleanly")
+}
+
+fn an_ack_is_in_time_behind_thousands_of_requests() {
+  server = start(["--data", "behind", "--size", "10ms", "--ack-timeout", "2s"])
+  with_connection(client => {
+    replies = ask_all(edit client, ["READING 0 1", "WATERMARK 11", "NEXT"])
+    check(replies[2].starts_with("WINDOW 0 "), "a window is out")
+
+    // These fill the 64 KB after the first NEXT.
+    requests = List<Text>.filled(6_507, "NEXT") + List<Text>.filled(5_500, "ACK 5") + ["ACK 0"]
+    expected = List<Text>.filled(6_507, "NONE") + List<Text>.filled(5_500, "ERR not_held") + ["OK"]
+    check(ask_all(edit client, requests) == expected, "no NEXT waits, and the ACK is in time")
   })
 
   check(exec.stop(server, :term, 10s) is :exited(0), "the server stops cleanly")

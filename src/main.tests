@@ -60,6 +60,24 @@ test "a smaller watermark is ignored, whoever sends it" {
   })
 }
 
+// ## Times from the far future
+
+const year_2100 = 4_102_444_800_000
+
+// The server's calendar clock.
+fn now_ms() -> Int { checkpoint().at }
+
+test "a time from the far future is refused, and leaves no trace" {
+  with_server("--size 1m", () => {
+    expect send("producer", "WATERMARK {year_2100}\nREADING {year_2100} 5\nREADING {now_ms()} 5")
+      == "ERR too_far\nERR too_far\nOK"
+    stats = "STATS watermark=none late=0 open=1 ready=0 out=0 acknowledged=0"
+    expect send("producer", "STATS") == stats
+    restart_after("shutdown")
+    expect send("producer", "STATS") == stats
+  })
+}
+
 // ## Consumers
 
 test "a waiting consumer gets a window when it's sealed, and acknowledges it once" {

@@ -1,6 +1,8 @@
 // Compares the whole server with a slow model that keeps every reading. The model is written from
 // SPEC.md and README.md, and calls none of the server's code.
-import server/scenarios { close, power_loss, start, wait, write_bytes }
+import server/scenarios {
+  checkpoint, close, main_host, move_clock, power_loss, start, wait, write_bytes,
+}
 import ./main
 
 with scenarios
@@ -54,8 +56,8 @@ fn Model.ready(self) -> List<Int> {
 
 fn Model.reading(edit self, time: Int, value: Int) -> Text {
   var missed = 0
-  for start in -20..20 by slide {
-    if time < start or time >= start + size { continue }
+  for start in time - 20..time + 20 {
+    if start % slide != 0 or time < start or time >= start + size { continue }
     if @is_sealed(start) { missed += 1 } else { @entries.push(Entry { start, value }) }
   }
 
@@ -249,5 +251,64 @@ test "a NEXT waits, and keeps its place, exactly when the model's does" (
     }
 
     expect send("producer", "STATS") == model.stats()
+  })
+}
+
+// ## Times around the server's clock
+
+// A time close to a whole number of hours from where the clock began.
+data Offset { hours: Hours, ms: Nudge }
+type Hours = Int where -1 <= it <= 3
+type Nudge = Int where -1 <= it <= 1
+
+type Event = reading(Offset) | watermark(Offset) | set_clock(Offset) | restart
+type Events = List<Event> where it.size <= 16
+
+fn Offset.after(self, origin: Int) -> Int { origin + @hours * 3_600_000 + @ms }
+
+fn Model.is_too_far(self, time: Int, clock: Int) -> Bool {
+  time - clock > 3_600_000 and (@watermark is none or @watermark is some(mark) and time > mark)
+}
+
+test "whatever the clock does, just the times that the model finds too far are refused" (
+  events: Events,
+) {
+  flags = "--listen 127.0.0.1:8090 --size {size}ms --slide {slide}ms --lateness {lateness}ms"
+  scenarios.run(main.main, settings: flags.words().list(), () => {
+    main_host().set_clock_speed(0)
+    origin = checkpoint().at
+    var model = Model {}, clock = origin
+    expect send("producer", "STATS") == model.stats()
+    for event in events + [Event.restart] {
+      match event {
+        :reading(offset) => {
+          time = offset.after(origin)
+          expect send("producer", "READING {time} 1")
+            == if model.is_too_far(time, clock) { "ERR too_far" } else { model.reading(time, 1) }
+        }
+        :watermark(offset) => {
+          time = offset.after(origin)
+          expect send("producer", "WATERMARK {time}")
+            == if model.is_too_far(time, clock) { "ERR too_far" } else { model.advance(time) }
+        }
+        :set_clock(offset) => {
+          move_clock(Duration.from_ms(offset.after(origin) - clock))
+          clock = offset.after(origin)
+        }
+        :restart => {
+          close("producer")
+          power_loss()
+          start([])
+        }
+      }
+
+      expect send("producer", "STATS") == model.stats()
+    }
+
+    // Each window has just the readings that were accepted.
+    move_clock(6h)
+    expect send("producer", "WATERMARK {origin + 4 * 3_600_000}")
+      == model.advance(origin + 4 * 3_600_000)
+    for _ in 0..=model.ready().size { play(edit model, :next(:bo)) }
   })
 }

@@ -3,10 +3,9 @@
 ## Open questions about the spec
 - **Does a watermark that equals a window's end plus lateness "pass" it?** Here it doesn't: it has to be greater. Sealing can't be undone, so this is the safer reading.
 - **Are windows kept for each sensor?** The spec gives a reading only a timestamp, so here a server has one stream, and a window covers all of its readings. Run a server for each series that needs its own reports.
-- **Whose watermark counts?** There's one, the largest that any producer has sent. So a fast producer can make a slow one's readings late, and a watermark sent by mistake from far in the future makes every reading late, for good.
+- **Whose watermark counts?** There's one, the largest that any producer has sent. So a fast producer can make a slow one's readings late.
 - **What of a reading that's late for only some of its sliding windows?** Here it goes into those that are still open, and counts once in the late tally.
 - **Should a reading that's sent twice count once?** Readings have no ids, so it counts twice. A producer that got no reply can't tell whether its reading was kept.
-- **Should a reading from far in the future be refused?** Here it's kept, and its windows stay open until the watermark gets there. If such windows fill the memory, every reading gets `ERR full`, even after a restart, until the limit is raised. The alternative is to refuse a reading that's too far ahead of the watermark.
 - **Should the server start after a crash if its log may have lost its end?** Here it does, since a log that's cut short, emptied or removed looks like a write that the crash interrupted. So does damage in the records of the last sync. It starts without those records, which can bring back an acknowledged window or reopen a sealed one. After a clean stop, all of that counts as damage. The alternative is to have someone approve each such start.
 
 ## Rules that must always hold
@@ -16,8 +15,9 @@
 4. A window is out with at most one consumer at a time.
 5. A window is acknowledged at most once, and is never offered after that, even after a restart.
 6. No window is lost. If its consumer disconnects or misses the deadline, or the server restarts, it's offered again, ahead of newer windows.
-7. What the server has confirmed survives a crash or a power failure.
+7. What the server has confirmed survives a restart, a crash or a power failure, whatever the clock or `--max-ahead` then says.
 8. A waiting `NEXT` never makes a consumer miss the deadline of an `ACK` that it sent in time, within 64 KB after that `NEXT`. Nothing else that a consumer sends ends its wait early, or costs it its place.
+9. A time that's too far ahead leaves no trace, and a time that isn't is never refused as too far.
 
 ## Other rules
 - A window that has no readings is never offered. It's sealed like any other, so a reading for it can still be late.

@@ -7,6 +7,8 @@ A TCP server that cuts timestamped readings into fixed or sliding windows, seals
 
 Add `--slide 10s` for sliding windows. The size has to be a multiple of the slide, and at most 100,000 slides. A consumer has `--ack-timeout` (30s by default) to acknowledge a window. The data folder remembers the size, the slide and the lateness, and won't open with others.
 
+A reading or a watermark is refused if its time is more than `--max-ahead` (1h by default) past the server's calendar clock, and is also greater than the watermark, if there is one. `--max-ahead off` accepts any time. The data folder doesn't remember this option, and what was accepted stays after a restart, whatever the option or the clock then says.
+
 There's no sign-in or encryption, so listen only where you trust every client.
 
 ## The protocol
@@ -39,6 +41,7 @@ A window belongs to the connection that received it, so keep that open in both d
 | Error | Meaning | The connection |
 |-|-|-|
 | `ERR not_held` | That window isn't out with this connection. Its deadline may have passed. | stays open |
+| `ERR too_far` | The time is further ahead than `--max-ahead` allows, and nothing was done. This comes before `ERR not_saved` and `ERR full`. | stays open |
 | `ERR not_saved` | The disk refused the change, and nothing was done. Try again. | closes, if it was a reading |
 | `ERR full` | Memory is short, so readings are refused until windows are acknowledged. `STET_MEMORY=2G` sets the limit. | closes |
 | `ERR unconfirmed` | A sync failed or took over 30 s. The requests that have had no reply may or may not have taken effect. | closes |
@@ -51,6 +54,7 @@ Windows:
 - A reading's windows are exactly those that contain its timestamp, and there are size ÷ slide of them.
 - A reading that's accepted is counted once in the aggregates of each of its open windows, and in no other. The n of `LATE n` is how many were sealed, and the late tally goes up by one exactly when any was.
 - The watermark is the largest that has been accepted. A window is sealed exactly when the watermark is past its end plus lateness, and its contents never change after that.
+- A reading or a watermark gets `ERR too_far` exactly when its time is more than the limit past the clock and greater than any watermark, even if memory or the disk is full. It then changes nothing, and nothing is logged. So no command moves the watermark further past the clock than the limit.
 - The open, ready and out counts of `STATS` are what you'd get by counting the windows one by one, and its other numbers are the stream's own.
 
 Consumers:
@@ -58,7 +62,7 @@ Consumers:
 - Each connection acts as one consumer, whose number no other has.
 - Only the consumer that has a window can acknowledge it, and only before its deadline. Nothing else removes a window, and an acknowledged one never comes back.
 - When a connection ends, exactly its windows are taken back. Checking the deadlines takes back exactly the overdue ones.
-- A reading, a watermark or an acknowledgement that's refused changes no window, watermark or tally, and isn't logged. It's only refused if memory was reported short, the log refused it, or the window isn't held.
+- A reading, a watermark or an acknowledgement that's refused changes no window, watermark or tally, and isn't logged. It's only refused if its time is too far ahead, memory was reported short, the log refused it, or the window isn't held.
 
 The log and restarts:
 - Only a command changes the windows, the watermark or the tallies. Each such change is written to the log once, as a record that says just what was done. No other change is written.
@@ -78,6 +82,7 @@ The log and restarts:
 - That a full server has room for its consumers, and that a restart has little to replay.
 - That a `NEXT` gives way to an `ACK` behind it, in time, and to nothing else.
 - The order of waiters, waking them, and the timers for deadlines, slow lines and silent connections.
+- That the connection stays open after `ERR too_far`.
 - The options, the exit codes, `ERR full` and `ERR busy`.
 - What the disk really keeps through a crash, a power failure or a fault, and the refusal of damaged data.
 
@@ -88,6 +93,7 @@ On a small machine, one connection sent 230,000 readings a second into fixed win
 
 ## The code
 - **shape.stet**, **aggregate.stet** and **stream.stet** cut readings into windows, and seal them.
+- **horizon.stet** decides which times are too far ahead.
 - **handoff.stet** and **leases.stet** decide which window is out with whom.
 - **journal.stet** has the log's records, and **restarts.stet** has the proofs about replaying them.
 - **state.stet** joins the rules to the log, the clock and the waiters.

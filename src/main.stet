@@ -6,6 +6,7 @@ import system
 import tasks
 import server/listener
 import server/wal
+import ./horizon { MaxAhead }
 import ./journal
 import ./shape { Lateness, Length, Shape, max_overlap }
 import ./state { Shared, State }
@@ -26,12 +27,13 @@ claim never uses Shared.mark_saved except [state.wait_until_saved]
 
 // Cuts readings into time windows, and hands each sealed window to one consumer.
 data Options is cli.Cli {
-  listen: net.Address,          // where producers and consumers connect
-  data: cli.File?,              // the folder that holds the log (data by default)
-  size: Duration,               // the length of a window
-  slide: Duration?,             // the time between two windows' starts (--size by default)
-  lateness: Duration = 0s,      // how long after its end a window still takes readings
-  ack_timeout: Duration = 30s,  // how long a consumer has to acknowledge a window
+  listen: net.Address,               // where producers and consumers connect
+  data: cli.File?,                   // the folder that holds the log (data by default)
+  size: Duration,                    // the length of a window
+  slide: Duration?,                  // the time between two windows' starts (--size by default)
+  lateness: Duration = 0s,           // how long after its end a window still takes readings
+  ack_timeout: Duration = 30s,       // how long a consumer has to acknowledge a window
+  max_ahead: MaxAhead = :limit(1h),  // how far past the clock a time may be, or off
 } where ack_timeout >= 1ms, "--ack-timeout has to be at least 1ms"
 
 fn Options.shape(self) -> Shape {
@@ -88,7 +90,8 @@ fn main() {
   }
 
   with wal.Wal = edit log {
-    with Shared = State(shape, restored, options.ack_timeout, runtime.read(:memory_limit)) {
+    memory_limit = runtime.read(:memory_limit)
+    with Shared = State(shape, restored, options.ack_timeout, options.max_ahead, memory_limit) {
       has_listened =
         tasks.cancel_when(() => serve(options.listen, options.ack_timeout), state.run_log_writer)
       if not has_listened { tasks.quit(1) }

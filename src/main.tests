@@ -4,7 +4,7 @@ import sim
 import tasks
 import server/scenarios {
   checkpoint, close, kill, power_loss, read_file_bytes, run_command, send_sigterm, set_disk_fault,
-  remove_file, start, wait, write_bytes, write_bytes_until, write_file,
+  main_host, move_clock, remove_file, start, wait, write_bytes, write_bytes_until, write_file,
 }
 
 with scenarios
@@ -75,6 +75,54 @@ test "a time from the far future is refused, and leaves no trace" {
     expect send("producer", "STATS") == stats
     restart_after("shutdown")
     expect send("producer", "STATS") == stats
+  })
+}
+
+test "a time can be as far past the clock as --max-ahead, and no further" {
+  (flags, limit) = each(("", 3_600_000), ("--max-ahead 0s", 0), ("--max-ahead 1.5s", 1_500))
+  with_server("--size 1m {flags}", () => {
+    main_host().set_clock_speed(0)
+    last = now_ms() + limit
+    expect send("producer", "READING {last} 5\nREADING {last + 1} 5") == "OK\nERR too_far"
+    expect send("producer", "WATERMARK {last + 1}\nWATERMARK {last}") == "ERR too_far\nOK {last}"
+  })
+}
+
+test "what was accepted with --max-ahead off stays, and so do the times up to its watermark" {
+  with_server("--size 1m --max-ahead off", () => {
+    expect send("producer", "WATERMARK 4102444800000") == "OK 4102444800000"
+    close("producer")
+    start(["--listen", "127.0.0.1:8090", "--size", "1m"])
+    expect send("producer", "WATERMARK 4102444799999") == "OK 4102444800000"
+    expect send("producer", "READING 4102444700000 5") == "LATE 1"
+    expect send("producer", "READING 4102444800000 5") == "OK"
+    expect send("producer", "WATERMARK 4102444800001") == "ERR too_far"
+  })
+}
+
+test "a restart keeps what was confirmed, though the clock has gone back by years" {
+  (stop, has_checkpoint) = (each("power failure", "shutdown"), each(false, true))
+  with_server("--size 1m", () => {
+    time = now_ms()
+    expect send("producer", "READING {time} 5\nWATERMARK {time - 1}") == "OK\nOK {time - 1}"
+    if has_checkpoint { wait(2h, jumps: 4) }
+    move_clock(-24h * 365 * 20)
+    restart_after(stop)
+    expect send("producer", "READING {time} 5\nSTATS")
+      == "ERR too_far\nSTATS watermark={time - 1} late=0 open=1 ready=0 out=0 acknowledged=0"
+  })
+}
+
+test "a time is too far even on a full disk, and doesn't tie a new folder to its windows" {
+  with_server(() => {
+    set_disk_fault(:full)
+    expect send("producer", "READING {year_2100} 5\nWATERMARK {year_2100}\nWATERMARK 5")
+      == "ERR too_far\nERR too_far\nERR not_saved"
+    set_disk_fault(:ok)
+    wait(5s)
+    expect send("producer", "READING {year_2100} 5") == "ERR too_far"
+    start(["--listen", "127.0.0.1:8090", "--size", "1m"])
+    expect send("another producer", "READING 1 1") == "OK"
   })
 }
 
@@ -777,6 +825,8 @@ test "options that make no sense are refused" {
     ("--size 10s --slide 20s", "a multiple of --slide"),
     ("--size 100001ms --slide 1ms", "at most 100000 slides"),
     ("--size 1s --ack-timeout 0s", "at least 1ms"),
+    ("--size 1m --max-ahead soon", "--max-ahead"),
+    ("--size 1m --max-ahead -1s", "--max-ahead"),
   )
   scenarios.run(main, autostart: false, () => {
     outcome = run_command("--listen 127.0.0.1:8090 {flags}")

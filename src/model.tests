@@ -261,13 +261,21 @@ data Offset { hours: Hours, ms: Nudge }
 type Hours = Int where -1 <= it <= 3
 type Nudge = Int where -1 <= it <= 1
 
-type Event = reading(Offset) | watermark(Offset) | set_clock(Offset) | restart
+table MaxAhead | flag: Str         | ms: Int? {
+  default      | ""                | 3_600_000
+  zero         | "--max-ahead 0s"  | 0
+  two_hours    | "--max-ahead 2h"  | 7_200_000
+  off          | "--max-ahead off" | none
+}
+
+type Event = reading(Offset) | watermark(Offset) | set_clock(Offset) | restart(MaxAhead)
 type Events = List<Event> where it.size <= 16
 
 fn Offset.after(self, origin: Int) -> Int { origin + @hours * 3_600_000 + @ms }
 
-fn Model.is_too_far(self, time: Int, clock: Int) -> Bool {
-  time - clock > 3_600_000 and (@watermark is none or @watermark is some(mark) and time > mark)
+fn Model.is_too_far(self, time: Int, clock: Int, max_ahead: MaxAhead) -> Bool {
+  limit = max_ahead.ms else return false
+  time - clock > limit and (@watermark is none or @watermark is some(mark) and time > mark)
 }
 
 test "whatever the clock does, just the times that the model finds too far are refused" (
@@ -277,28 +285,31 @@ test "whatever the clock does, just the times that the model finds too far are r
   scenarios.run(main.main, settings: flags.words().list(), () => {
     main_host().set_clock_speed(0)
     origin = checkpoint().at
-    var model = Model {}, clock = origin
+    var model = Model {}, clock = origin, max_ahead = MaxAhead.default
     expect send("producer", "STATS") == model.stats()
-    for event in events + [Event.restart] {
+    for event in events + [Event.restart(:zero)] {
       match event {
         :reading(offset) => {
           time = offset.after(origin)
+          is_too_far = model.is_too_far(time, clock, max_ahead)
           expect send("producer", "READING {time} 1")
-            == if model.is_too_far(time, clock) { "ERR too_far" } else { model.reading(time, 1) }
+            == if is_too_far { "ERR too_far" } else { model.reading(time, 1) }
         }
         :watermark(offset) => {
           time = offset.after(origin)
+          is_too_far = model.is_too_far(time, clock, max_ahead)
           expect send("producer", "WATERMARK {time}")
-            == if model.is_too_far(time, clock) { "ERR too_far" } else { model.advance(time) }
+            == if is_too_far { "ERR too_far" } else { model.advance(time) }
         }
         :set_clock(offset) => {
           move_clock(Duration.from_ms(offset.after(origin) - clock))
           clock = offset.after(origin)
         }
-        :restart => {
+        :restart(option) => {
           close("producer")
           power_loss()
-          start([])
+          start("{flags} {option.flag}".words().map(word => Text(word)))
+          max_ahead = option
         }
       }
 

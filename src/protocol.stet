@@ -21,7 +21,7 @@ pub type Reply =
   | stats(Stats)
   | error(Refusal)
 
-pub type Refusal = bad_request | not_held | busy | full | not_saved | unconfirmed
+pub type Refusal = bad_request | not_held | too_far | busy | full | not_saved | unconfirmed
 
 pub fn parse(line: [u8]) -> Request? {
   match (try line.utf8()).words().list() {

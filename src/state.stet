@@ -8,6 +8,7 @@ import server/waiters { Waiters }
 import server/wal
 import ./aggregate { Value }
 import ./handoff { Handoff, Window }
+import ./horizon { MaxAhead }
 import ./journal { Record }
 import ./leases { Consumer, Lease }
 import ./protocol { Command, Reply }
@@ -56,6 +57,7 @@ pub shared port Shared = State {
 pub type State {
   handoff: Handoff,
   ack_timeout: Duration,
+  max_ahead: MaxAhead,
   // How many windows can be out at once.
   max_out: Size,
   // The log gets its first record along with the first change, so a start never has to write.
@@ -84,6 +86,7 @@ pub type State {
   claim every method {
     @joined_count >= old @joined_count
       and @ack_timeout == old @ack_timeout
+      and @max_ahead == old @max_ahead
       and @max_out == old @max_out
   }
 
@@ -116,9 +119,11 @@ pub fn State.new(
   shape: Shape,
   take restored: Stream?,
   ack_timeout: Duration,
+  max_ahead: MaxAhead,
   memory_limit: Int?,
 ) -> State {
   claim result.ack_timeout == ack_timeout and result.max_out == max_out_within(memory_limit)
+  claim result.max_ahead == max_ahead
   claim result.is_log_empty == (old restored is none)
   claim result.saved is none and result.handoff.leases.held.is_empty()
   claim if old restored is some(stream) {
@@ -129,7 +134,8 @@ pub fn State.new(
 
   is_log_empty = restored is none
   max_out = max_out_within(memory_limit)
-  State { handoff: Handoff(restored else Stream(shape)), ack_timeout, max_out, is_log_empty }
+  handoff = Handoff(restored else Stream(shape))
+  State { handoff, ack_timeout, max_ahead, max_out, is_log_empty }
 }
 
 fn State.join(edit self) -> Consumer {
@@ -172,6 +178,23 @@ fn State.run(edit self, command: Command, consumer: Consumer) -> Reply {
       result is :stats(stats) and @handoff.is_counted_by(stats) and identical(self, old self)
   }
 
+  // A time is refused as too far exactly when it is, whatever else could refuse it.
+  claim if command is :reading(time, _) | :watermark(time) {
+    any Clock.now returned now {
+      (result is :error(:too_far)) == @max_ahead.refuses(time, old @handoff.stream.watermark, now)
+    }
+  }
+
+  // It leaves no trace, not even the shape that begins a log.
+  claim if result is :error(:too_far) { identical(self, old self) and State.log never called }
+
+  // No command moves the watermark further past the clock than is allowed.
+  claim if @max_ahead is :limit(ahead)
+      and @handoff.stream.watermark is some(time)
+      and @handoff.stream.watermark != old @handoff.stream.watermark {
+    any Clock.now returned now { time * 1_000 <= now.micros() + ahead.micros() }
+  }
+
   // The n of `LATE n` is how many of the reading's windows were sealed, and `OK` means none.
   claim if command is :reading(time, _) and result is not :error(_) {
     missed = @handoff.stream.shape.windows_of(time).count(start => @handoff.stream.is_sealed(start))
@@ -179,6 +202,7 @@ fn State.run(edit self, command: Command, consumer: Consumer) -> Reply {
   }
 
   match command {
+    :reading(time, _) | :watermark(time) if @is_too_far(time) => :error(:too_far)
     :reading(time, value) => @add_reading(time, value)
     :watermark(time) => @advance(time)
     :ack(start) => @acknowledge(start, consumer)
@@ -186,7 +210,8 @@ fn State.run(edit self, command: Command, consumer: Consumer) -> Reply {
   }
 }
 
-// The next three say what each reply means. None of them allows a refusal without its cause.
+// The next three say what each reply means. None of them allows a refusal without its cause,
+// except `too_far`, whose cause is claimed above.
 
 spec fn answers_reading(
   reply: Reply,
@@ -197,6 +222,7 @@ spec fn answers_reading(
 ) -> Bool {
   identical(after.leases, before.leases) and match reply {
     :ok | :late(_) => after.stream.is_after_reading(before.stream, time, value)
+    :error(:too_far) => true
     :error(:full) => config.has_memory_for_growth returned false
     :error(:not_saved) => State.log returned false
     else => false
@@ -207,6 +233,7 @@ spec fn answers_watermark(reply: Reply, time: Time, before: Handoff, after: Hand
   identical(after.leases, before.leases) and match reply {
     :watermark(largest) =>
       after.stream.is_after_watermark(before.stream, time) and after.stream.watermark == largest
+    :error(:too_far) => true
     :error(:not_saved) => State.log returned false
     else => false
   }
@@ -232,6 +259,10 @@ spec fn answers_ack(
         else => false
       }
   }
+}
+
+fn State.is_too_far(self, time: Time) -> Bool {
+  @max_ahead.refuses(time, @handoff.stream.watermark, Clock.now())
 }
 
 fn State.add_reading(edit self, time: Time, value: Value) -> Reply {

@@ -103,7 +103,11 @@ fn run_batch(
     if command is :ack(start) and ack_behind == start { ack_behind = none }
 
     // A watermark that's next in the input would seal a refused reading's windows without it.
-    if command is :reading(_, _) and reply is :error(_) { return :close }
+    // One that's too far ahead is different: it's wrong, and isn't meant to be sent again.
+    if command is :reading(_, _) and reply is :error(refusal) and refusal != :too_far {
+      return :close
+    }
+
     if replies.size == max_batch_size or not connection.buffered().has('\n') { return :read_more }
   }
 }

@@ -85,6 +85,7 @@ fn a_full_server_refuses_readings_until_it_is_drained() {
   server = start(["--data", "full", "--size", "1s", "--slide", "1ms"], memory: "32M")
   fill_memory()
   with_connection(client => {
+    check(ask(edit client, "READING 999999999999999 1") == "ERR too_far", "too far before full")
     check(ask(edit client, "WATERMARK 5000000") == "OK 5000000", "a full server still seals")
     _ = drain(edit client, batch_size: 1_000)
     check(ask(edit client, "READING 5000000 1") == "OK", "it takes readings once it's drained")

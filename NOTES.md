@@ -1,12 +1,7 @@
 # Notes
 
 ## Open questions about the spec
-- **Does a watermark that equals a window's end plus lateness "pass" it?** Here it doesn't: it has to be greater. Sealing can't be undone, so this is the safer reading.
-- **Are windows kept for each sensor?** The spec gives a reading only a timestamp, so here a server has one stream, and a window covers all of its readings. Run a server for each series that needs its own reports.
-- **Whose watermark counts?** There's one, the largest that any producer has sent. So a fast producer can make a slow one's readings late.
-- **What of a reading that's late for only some of its sliding windows?** Here it goes into those that are still open, and counts once in the late tally.
-- **Should a reading that's sent twice count once?** Readings have no ids, so it counts twice. A producer that got no reply can't tell whether its reading was kept.
-- **Should the server start after a crash if its log may have lost its end?** Here it does, since a log that's cut short, emptied or removed looks like a write that the crash interrupted. So does damage in the records of the last sync. It starts without those records, which can bring back an acknowledged window or reopen a sealed one. After a clean stop, all of that counts as damage. The alternative is to have someone approve each such start.
+None.
 
 ## Rules that must always hold
 1. A reading goes into the windows that contain its timestamp and no others, and there are exactly size ÷ slide of them.
@@ -20,6 +15,12 @@
 9. A time that's too far ahead leaves no trace, and a time that isn't is never refused as too far.
 
 ## Other rules
+- To seal a window, the watermark has to be greater than its end plus the lateness. Being equal isn't enough.
+- A reading that's late for only some of its sliding windows goes into those that are still open, and counts once in the late tally.
+- A server has one stream, and a window covers all of its readings. Each series that needs its own reports needs its own server.
+- A server has one watermark, the largest that it has accepted from any producer. So a fast producer can make a slow one's readings late.
+- A reading that's sent twice counts twice. A producer that got no reply can't tell whether its reading was kept.
+- After a crash the server starts without anyone's approval, and without any records that its log has lost from its end. Damage in the records of the last sync counts as such a loss. After a clean stop, any loss counts as damage.
 - A window that has no readings is never offered. It's sealed like any other, so a reading for it can still be late.
 - A sealed window isn't offered until the watermark that sealed it is on disk.
 - At most 100,000 windows are out at once, across all consumers, or 256 for each MB of a memory limit that's under 400 MB. Beyond that, `NEXT` waits.

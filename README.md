@@ -9,6 +9,8 @@ Add `--slide 10s` for sliding windows. The size has to be a multiple of the slid
 
 A reading or a watermark is refused if its time is more than `--max-ahead` (1h by default) past the server's calendar clock, and is also greater than the watermark, if there is one. `--max-ahead off` accepts any time. The data folder doesn't remember this option, and what was accepted stays after a restart, whatever the option or the clock then says.
 
+**After a crash, leave the data folder as it is.** The server starts without anyone's approval, and can't tell a log that was cut short, emptied or removed from a write that the crash interrupted. It starts without those records, which can bring back an acknowledged window or reopen a sealed one.
+
 There's no sign-in or encryption, so listen only where you trust every client.
 
 ## The protocol

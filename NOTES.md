@@ -29,7 +29,7 @@ None.
 - A connection is closed after 5 silent minutes, or 5 minutes plus the acknowledgement timeout once it has sent `NEXT`. Waiting for a window doesn't count as silence.
 - A connection is closed if its replies have backed up and it reads none for 60 s.
 - There's room for at most 16 connections for each MB of the memory limit.
-- A line can have up to 1,024 bytes, and has to arrive within 30 s of its first byte.
+- A line can have up to 1,024 bytes, and has to arrive within 30 s of its first byte. That time doesn't run while a `NEXT` before it is waiting.
 - A line that's cut off by a timeout, a disconnect or a shutdown isn't run.
 - Once a shutdown has begun, a reading isn't run, and closes its connection. The readings before it are confirmed if the disk syncs them within about 3 s, and then a producer can safely send the rest again.
 - The exit code is 2 for a bad option or one that doesn't match the data, 3 if another server has the data open, 4 if it's damaged, and 1 for any other failure.

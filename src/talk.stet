@@ -158,6 +158,8 @@ fn take_until_ack(
       // stand-in that mustn't read, and the lookahead is what notices that the client has gone.
       var stand_in = listener.wrap_outgoing(socket, forever)
       no_reading = waiters.WaitOptions { read_ahead_bytes: 0, serve_half_closed: true }
+
+      // It fails if it's canceled or the socket has broken, and then it has taken nothing.
       taken = take_in_turn(edit stand_in, consumer, timeout, no_reading) catch _ { none }
     },
   )

@@ -1,7 +1,7 @@
 # Notes
 
 ## Open questions about the spec
-None.
+- Should a producer ever be forgotten? A retired one keeps its `last`, so each name takes memory for good. A client that keeps making up names can fill the server, and acknowledging windows doesn't free that room. For now no name is forgotten, since that could count a resent reading twice.
 
 ## Rules that must always hold
 1. A reading goes into the windows that contain its timestamp and no others, and there are exactly size ÷ slide of them.
@@ -13,13 +13,20 @@ None.
 7. What the server has confirmed survives a restart, a crash or a power failure, whatever the clock or `--max-ahead` then says.
 8. A waiting `NEXT` never makes a consumer miss the deadline of an `ACK` that it sent in time, within 64 KB after that `NEXT`. Nothing else that a consumer sends ends its wait early, or costs it its place.
 9. A time that's too far ahead leaves no trace, and a time that isn't is never refused as too far.
+10. The server's watermark never rises past that of an active producer, nor at all while one has none.
+11. However often a numbered reading is resent, through any disconnects and crashes, it's counted at most once, and exactly once if it ever got `OK` or `LATE n`.
 
 ## Other rules
 - To seal a window, the watermark has to be greater than its end plus the lateness. Being equal isn't enough.
 - A reading that's late for only some of its sliding windows goes into those that are still open, and counts once in the late tally.
 - A server has one stream, and a window covers all of its readings. Each series that needs its own reports needs its own server.
-- A server has one watermark, the largest that it has accepted from any producer. So a fast producer can make a slow one's readings late.
-- A reading that's sent twice counts twice. A producer that got no reply can't tell whether its reading was kept.
+- While no producer is active, the server's watermark is the largest that it has accepted from anyone. So a fast client with no name can make a slow one's readings late.
+- Whenever there are active producers and each has a watermark, the server's rises to the smallest. So `RETIRE` can seal windows, and so can a `PRODUCER` that brings one back. Retiring the last one leaves it where it was.
+- `ERR too_far` compares a time with the server's watermark, and never with a producer's own. A producer's watermark isn't judged again when the server's rises to it.
+- A reading without a number counts twice if it's sent twice. A producer that got no reply can't tell whether it was kept.
+- A reading's number is written in digits alone, with no sign.
+- Memory is short for a new name just when it's short for a reading.
+- A request that changes nothing never gets `ERR not_saved`. That includes `PRODUCER` for one that's active, `RETIRE` for one that's retired, and a watermark that's ignored.
 - After a crash the server starts without anyone's approval, and without any records that its log has lost from its end. Damage in the records of the last sync counts as such a loss. After a clean stop, any loss counts as damage.
 - A window that has no readings is never offered. It's sealed like any other, so a reading for it can still be late.
 - A sealed window isn't offered until the watermark that sealed it is on disk.
@@ -31,5 +38,5 @@ None.
 - There's room for at most 16 connections for each MB of the memory limit.
 - A line can have up to 1,024 bytes, and has to arrive within 30 s of its first byte. That time doesn't run while a `NEXT` before it is waiting.
 - A line that's cut off by a timeout, a disconnect or a shutdown isn't run.
-- Once a shutdown has begun, a reading isn't run, and closes its connection. The readings before it are confirmed if the disk syncs them within about 3 s, and then a producer can safely send the rest again.
+- Once a shutdown has begun, a reading isn't run, even if it has a number, and closes its connection. The readings before it are confirmed if the disk syncs them within about 3 s, and then a producer can safely send the rest again.
 - The exit code is 2 for a bad option or one that doesn't match the data, 3 if another server has the data open, 4 if it's damaged, and 1 for any other failure.

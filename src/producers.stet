@@ -1,0 +1,79 @@
+// The producers that have given a name, and which of them is the slowest.
+must only panic explicitly
+
+import sorted { SortedMap }
+import ./shape { Time }
+
+const max_name_size = 64
+const max_number = 999_999_999_999_999
+
+pub type Name = Text where 1 <= it.size <= max_name_size and it.bytes.all(c => is_name_byte(c))
+
+// A producer's highest accepted reading number, or 0.
+pub type Last = Int where 0 <= it <= max_number
+
+pub data Producer { watermark: Time? = none, last: Last = 0, is_active: Bool = true }
+
+fn is_name_byte(c: u8) -> Bool { c is 'a'..='z' | 'A'..='Z' | '0'..='9' | '.' | '_' | '-' }
+
+// Orders producers from the slowest to the fastest, and then those that are retired.
+fn Producer.rank(self) -> Int {
+  if @is_active { @watermark else Int.min_value() } else { Int.max_value() }
+}
+
+pub type Producers {
+  pub readonly known: SortedMap<Name, Producer> = SortedMap.new(),
+  // This has the retired ones too, so bringing one back takes no more memory and needn't be
+  // refused.
+  by_rank: SortedMap<(Int, Name), ()> = SortedMap.new(),
+}
+  claim @known.is_valid() and @by_rank.is_valid()
+  claim every entry in @known.entries() { @by_rank.has((entry.value.rank(), entry.key)) }
+  claim every entry in @by_rank.entries() {
+    @known.get(entry.key.1) is some(producer) and producer.rank() == entry.key.0
+  }
+
+pub fn Producers.new() -> Producers { Producers {} }
+
+pub fn Producers.put(edit self, name: Name, producer: Producer) {
+  claim every other: Name {
+    @known.get(other) == if other == name { producer } else { (old @known).get(other) }
+  }
+
+  if @known.put(name, producer) is some(before) {
+    if before.rank() == producer.rank() { return }
+    _ = @by_rank.remove((before.rank(), name))
+  }
+
+  _ = @by_rank.put((producer.rank(), name), ())
+}
+
+pub spec fn Producers.is_active(self, name: Name) -> Bool {
+  @known.get(name) is some(producer) and producer.is_active
+}
+
+// Whether this is the active producer with the smallest watermark. Having none is smallest, and a
+// tie goes to the first name.
+pub spec fn Producers.is_slowest(self, name: Name, producer: Producer) -> Bool {
+  @known.get(name) == producer and producer.is_active and every other: Name {
+    if @known.get(other) is some(rival) and rival.is_active {
+      if rival.watermark == producer.watermark {
+        name <= other
+      } else {
+        rival.watermark is some(time) and if producer.watermark is some(own) { own < time }
+      }
+    }
+  }
+}
+
+pub fn Producers.slowest(self) -> (Name, Producer)? {
+  claim if result is some((name, producer)) {
+    @is_slowest(name, producer)
+  } else {
+    every name: Name { not @is_active(name) }
+  }
+
+  name = (try @by_rank.first()).key.1
+  producer = @known.get(name) else panic("a producer that has a rank is known")
+  if producer.is_active { (name, producer) } else { none }
+}

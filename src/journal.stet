@@ -7,6 +7,7 @@ part restarts
 import bytes { Bytes }
 import server/wal
 import ./aggregate { Aggregate, Value }
+import ./producers { Name, Producer }
 import ./shape { Shape, Start, Time }
 import ./stream { Stream }
 
@@ -17,9 +18,12 @@ pub type Record =
   // This seals every window that it has passed.
   | watermark(Time)
   | ack(Start)
-  // Only a checkpoint has these two.
+  // This is all that's now known of one producer. The watermark then rises to the slowest one's.
+  | producer(name: Name, state: Producer)
+  // Only a checkpoint has these three.
   | window(start: Start, totals: Aggregate)
   | counts(late: u64, acknowledged: u64)
+  | known_producer(name: Name, state: Producer)
 
 Record is Bytes
 
@@ -30,15 +34,18 @@ pub spec fn Record.leads(self, before: Stream, after: Stream) -> Bool {
     :reading(time, value) => after.is_after_reading(before, time, value)
     :watermark(time) => after.is_after_watermark(before, time)
     :ack(start) => after.is_after_ack(before, start)
-    :shape(_) | :window(_, _) | :counts(_, _) => false
+    :producer(name, producer) => after.is_after_producer(before, name, producer)
+    :shape(_) | :window(_, _) | :counts(_, _) | :known_producer(_, _) => false
   }
 }
 
 spec fn Record.is_change_to(self, stream: Stream) -> Bool {
   match self {
-    :reading(_, _) | :watermark(_) => true
+    :reading(_, _) => true
+    :watermark(_) => every name: Name { not stream.producers.is_active(name) }
     :ack(start) => stream.is_sealed(start) and stream.windows.has(start)
-    :shape(_) | :window(_, _) | :counts(_, _) => false
+    :producer(name, producer) => producer.follows(stream.producers.known.get(name))
+    :shape(_) | :window(_, _) | :counts(_, _) | :known_producer(_, _) => false
   }
 }
 
@@ -63,8 +70,16 @@ pub fn dump(stream: Stream, put: fn([u8])) {
     put(bytes.encode(Record.window(entry.key, entry.value)))
   }
 
-  // This comes last, since nothing can be put in a window once it's sealed.
+  // This comes after the windows, since nothing can be put in one that's sealed, and before the
+  // producers, since an active one would hold it back.
   if stream.watermark is some(time) { put(bytes.encode(Record.watermark(time))) }
+  for at, entry in stream.producers.known.iter() {
+    invariant _rest.is_valid() and not _rest.is_reversed()
+    invariant at <= stream.producers.known.entries().size
+      and identical(_rest.entries(), stream.producers.known.entries()[at..])
+
+    put(bytes.encode(Record.known_producer(entry.key, entry.value)))
+  }
 }
 
 pub fn decode(encoded: [u8]) -> Record? {
@@ -96,13 +111,21 @@ fn replay(edit restored: Stream?, record: Record) -> Bool {
   match record {
     :shape(_) => return false
     :reading(time, value) => _ = stream.add(time, value)
-    :watermark(time) => stream.advance(time)
+    :watermark(time) => {
+      if stream.producers.any_active() { return false }
+      stream.advance(time)
+    }
     :ack(start) => {
       if not (stream.is_sealed(start) and stream.windows.has(start)) { return false }
       stream.acknowledge(start)
     }
+    :producer(name, producer) => {
+      if not producer.follows(stream.producers.known.get(name)) { return false }
+      stream.set_producer(name, producer)
+    }
     :window(start, totals) => return stream.restore_window(start, totals)
     :counts(late, acknowledged) => stream.restore_counts(late, acknowledged)
+    :known_producer(name, producer) => return stream.restore_producer(name, producer)
   }
 
   true

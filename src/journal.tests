@@ -1,3 +1,5 @@
+import codec
+
 const header = Record.shape(Shape { size: 10, slide: 10 })
 
 fn replayed(records: [Record]) -> Stream? {
@@ -21,7 +23,20 @@ test "a log that the server couldn't have written is refused" {
   expect replayed([header, :reading(1, 5), :watermark(11), :ack(0), :ack(0)]) is none
 }
 
-test "a checkpoint rebuilds the stream" (readings: List<(i8, Value)>, watermark: i8?) {
+test "a log in which a producer goes backward, or is overtaken, is refused" {
+  first = Record.producer("a", Producer { watermark: 5, last: 2 })
+  expect replayed([header, first])?.watermark == 5
+  expect replayed([header, first, :producer("a", Producer { watermark: 4, last: 2 })]) is none
+  expect replayed([header, first, :producer("a", Producer { watermark: 5, last: 1 })]) is none
+  expect replayed([header, first, :known_producer("a", Producer { watermark: 6, last: 2 })]) is none
+  expect replayed([header, first, :watermark(6)]) is none
+}
+
+test "a checkpoint rebuilds the stream" (
+  readings: List<(i8, Value)>,
+  watermark: i8?,
+  named: List<Producer>,
+) {
   var stream = Stream(Shape { size: 20, slide: 10, lateness: 3 })
   for at, (time, value) in readings {
     _ = stream.add(time, value)
@@ -32,12 +47,18 @@ test "a checkpoint rebuilds the stream" (readings: List<(i8, Value)>, watermark:
     stream.acknowledge(start)
   }
 
+  // These join in the reverse of the order that they're saved in.
+  for at, producer in reverse named { stream.set_producer(Name("p{at.zero_pad(4)}"), producer) }
+
   var records = List<Record>()
   dump(stream, encoded => records.push(decode(encoded) else panic("a record can be read back")))
   rebuilt = replayed(records) else panic("a checkpoint can be replayed")
   expect rebuilt.shape == stream.shape and rebuilt.watermark == stream.watermark
   expect rebuilt.windows.keys() == stream.windows.keys()
   expect rebuilt.windows.values() == stream.windows.values()
+  expect rebuilt.producers.known.keys() == stream.producers.known.keys()
+  expect rebuilt.producers.known.values() == stream.producers.known.values()
+  expect rebuilt.producers.slowest() == stream.producers.slowest()
   expect rebuilt.late_count == stream.late_count
   expect rebuilt.acknowledged_count == stream.acknowledged_count
 }
@@ -46,4 +67,25 @@ test "a checkpoint can't replace a window, or add one that's sealed" {
   window = Record.window(0, aggregate.with_reading(none, 5))
   expect replayed([header, window, window]) is none
   expect replayed([header, :watermark(11), window]) is none
+}
+
+test "records that were written before producers had names are still read" {
+  saved = [
+    "c1e5448377b2e6fafcfa1960ea001960ea",
+    "c27ae20304",
+    "c2af160084bb34d88c45e4e6e71a404b4c1a404b4c011a404b4c",
+    "c126fc1961ea",
+    "c2c5791948ee1ac0cf6a",
+    "c1486000",
+  ]
+  records: List<Record> = [
+    :shape(Shape { size: 60_000, slide: 60_000 }),
+    :counts(3, 4),
+    :window(0, aggregate.with_reading(none, 5_000_000)),
+    :watermark(60_001),
+    :reading(61_000, 7_000_000),
+    :ack(0),
+  ]
+  expect saved.filter_map(hex => decode(try codec.from_hex(hex))) == records
+  expect replayed(records)?.windows.keys() == [60_000]
 }

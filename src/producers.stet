@@ -2,7 +2,7 @@
 must only panic explicitly
 
 import sorted { SortedMap }
-import ./shape { Time }
+import ./shape { Time, has_reached }
 
 const max_name_size = 64
 const max_number = 999_999_999_999_999
@@ -15,6 +15,13 @@ pub type Last = Int where 0 <= it <= max_number
 pub data Producer { watermark: Time? = none, last: Last = 0, is_active: Bool = true }
 
 fn is_name_byte(c: u8) -> Bool { c is 'a'..='z' | 'A'..='Z' | '0'..='9' | '.' | '_' | '-' }
+
+// Whether a producer that was `before` could have become this. It's none if the name is new.
+pub fn Producer.follows(self, before: Producer?) -> Bool {
+  was = before else return true
+  @last >= was.last
+    and if was.watermark is some(time) { has_reached(@watermark, time) } else { true }
+}
 
 // Orders producers from the slowest to the fastest, and then those that are retired.
 fn Producer.rank(self) -> Int {
@@ -33,12 +40,29 @@ pub type Producers {
     @known.get(entry.key.1) is some(producer) and producer.rank() == entry.key.0
   }
 
-pub fn Producers.new() -> Producers { Producers {} }
+pub fn Producers.new() -> Producers {
+  claim every name: Name { not result.known.has(name) }
+
+  Producers {}
+}
+
+pub spec fn Producers.is_same_as(self, other: Producers) -> Bool {
+  every name: Name { @known.get(name) == other.known.get(name) }
+}
+
+pub spec fn Producers.is_after_put(
+  self,
+  before: Producers,
+  name: Name,
+  producer: Producer,
+) -> Bool {
+  every other: Name {
+    @known.get(other) == if other == name { producer } else { before.known.get(other) }
+  }
+}
 
 pub fn Producers.put(edit self, name: Name, producer: Producer) {
-  claim every other: Name {
-    @known.get(other) == if other == name { producer } else { (old @known).get(other) }
-  }
+  claim @is_after_put(old self, name, producer)
 
   if @known.put(name, producer) is some(before) {
     if before.rank() == producer.rank() { return }
@@ -76,4 +100,24 @@ pub fn Producers.slowest(self) -> (Name, Producer)? {
   name = (try @by_rank.first()).key.1
   producer = @known.get(name) else panic("a producer that has a rank is known")
   if producer.is_active { (name, producer) } else { none }
+}
+
+pub fn Producers.any_active(self) -> Bool {
+  claim result == any name: Name { @is_active(name) }
+
+  @slowest() is not none
+}
+
+// Whether there are active producers, and each has a watermark of `time` or more.
+pub spec fn Producers.have_reached(self, time: Time) -> Bool {
+  (any name: Name { @is_active(name) }) and every name: Name {
+    if @is_active(name) { has_reached(@known.get(name)?.watermark, time) }
+  }
+}
+
+// Returns the smallest of the active producers' watermarks, if each has one.
+pub fn Producers.least_watermark(self) -> Time? {
+  claim every time: Time { has_reached(result, time) == @have_reached(time) }
+
+  (try @slowest()).1.watermark
 }

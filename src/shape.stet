@@ -15,6 +15,11 @@ pub type Lateness = Int where 0 <= it <= max_ms
 pub const min_start = -2 * max_ms
 pub type Start = Int where min_start <= it <= max_ms
 
+// A watermark that's none hasn't reached any time.
+pub fn has_reached(watermark: Time?, time: Time) -> Bool {
+  watermark is some(mark) and mark >= time
+}
+
 // A window begins at each multiple of `slide`. Windows are fixed if that equals `size`.
 pub data Shape { size: Length, slide: Length, lateness: Lateness = 0 }
   where size % slide == 0 and size / slide <= max_overlap

@@ -4,11 +4,13 @@ must only panic explicitly
 
 import sorted { SortedMap }
 import ./aggregate { Aggregate, Value }
-import ./shape { Shape, Start, Time }
+import ./producers { Name, Producer, Producers }
+import ./shape { Shape, Start, Time, has_reached }
 
 pub type Stream {
   pub readonly shape: Shape,
   pub readonly watermark: Time? = none,
+  pub readonly producers: Producers = Producers.new(),
   // The windows that have a reading, from then until they're acknowledged.
   pub readonly windows: SortedMap<Start, Aggregate> = SortedMap.new(),
   // How many readings came after one or more of their windows had been sealed.
@@ -30,6 +32,20 @@ pub spec fn continues(before: Stream, after: Stream) -> Bool {
   after.shape == before.shape
     // The watermark never moves backward.
     and (if before.watermark is some(was) { after.watermark is some(now) and now >= was })
+    // It never rises past that of an active producer, nor at all while one has none.
+    and (after.watermark == before.watermark or every name: Name {
+      if after.producers.known.get(name) is some(producer) and producer.is_active {
+        producer.watermark is some(own) and after.watermark is some(now) and now <= own
+      }
+    })
+    // No producer is forgotten, and neither its watermark nor its last number falls.
+    and (every name: Name {
+      if before.producers.known.get(name) is some(was) {
+        after.producers.known.get(name) is some(now)
+          and now.last >= was.last
+          and if was.watermark is some(time) { now.watermark is some(own) and own >= time }
+      }
+    })
     // A sealed window's contents never change. It can only go, and then it never comes back.
     and every start: Start {
       if before.is_sealed(start) and after.windows.has(start) {
@@ -38,13 +54,14 @@ pub spec fn continues(before: Stream, after: Stream) -> Bool {
     }
 }
 
-// The next three say all that each change does, so that every layer above can promise the same.
+// The next four say all that each change does, so that every layer above can promise the same.
 
 // The reading is counted once in each of its open windows, and tallied if any of them is sealed.
 pub spec fn Stream.is_after_reading(self, before: Stream, time: Time, value: Value) -> Bool {
   is_late = any start: Start { before.shape.covers(start, time) and before.is_sealed(start) }
   @shape == before.shape
     and @watermark == before.watermark
+    and @producers.is_same_as(before.producers)
     and @late_count == before.late_count + (if is_late { 1 } else { 0 })
     and @acknowledged_count == before.acknowledged_count
     and every start: Start {
@@ -60,6 +77,21 @@ pub spec fn Stream.is_after_reading(self, before: Stream, time: Time, value: Val
 pub spec fn Stream.is_after_watermark(self, before: Stream, time: Time) -> Bool {
   @shape == before.shape
     and @watermark == max(before.watermark else time, time)
+    and @producers.is_same_as(before.producers)
+    and @late_count == before.late_count
+    and @acknowledged_count == before.acknowledged_count
+    and every start: Start { @windows.get(start) == before.windows.get(start) }
+}
+
+// One producer has changed, and the watermark has risen to any time that all the active ones have
+// reached.
+pub spec fn Stream.is_after_producer(self, before: Stream, name: Name, producer: Producer) -> Bool {
+  @shape == before.shape
+    and (every time: Time {
+      has_reached(@watermark, time)
+        == (has_reached(before.watermark, time) or @producers.have_reached(time))
+    })
+    and @producers.is_after_put(before.producers, name, producer)
     and @late_count == before.late_count
     and @acknowledged_count == before.acknowledged_count
     and every start: Start { @windows.get(start) == before.windows.get(start) }
@@ -69,6 +101,7 @@ pub spec fn Stream.is_after_watermark(self, before: Stream, time: Time) -> Bool 
 pub spec fn Stream.is_after_ack(self, before: Stream, start: Start) -> Bool {
   @shape == before.shape
     and @watermark == before.watermark
+    and @producers.is_same_as(before.producers)
     and @late_count == before.late_count
     and @acknowledged_count == before.acknowledged_count + 1
     and every other: Start {
@@ -80,6 +113,7 @@ pub spec fn Stream.is_after_ack(self, before: Stream, start: Start) -> Bool {
 pub spec fn Stream.is_same_as(self, other: Stream) -> Bool {
   @shape == other.shape
     and @watermark == other.watermark
+    and @producers.is_same_as(other.producers)
     and @late_count == other.late_count
     and @acknowledged_count == other.acknowledged_count
     and every start: Start { @windows.get(start) == other.windows.get(start) }
@@ -88,6 +122,7 @@ pub spec fn Stream.is_same_as(self, other: Stream) -> Bool {
 // Whether nothing has happened to a stream yet.
 pub spec fn Stream.is_blank(self) -> Bool {
   @watermark is none
+    and (every name: Name { not @producers.known.has(name) })
     and @late_count == 0
     and @acknowledged_count == 0
     and every start: Start { not @windows.has(start) }
@@ -133,11 +168,21 @@ pub fn Stream.add(edit self, time: Time, value: Value) -> Size {
 
 // Moves the watermark to `time`, unless it's already further on.
 pub fn Stream.advance(edit self, time: Time) {
+  proved require not @producers.any_active()
   claim @is_after_watermark(old self, time)
   claim identical(self, Stream { ..old self, watermark: @watermark })
 
   if @watermark is some(current) and current >= time { return }
   @watermark = time
+}
+
+// Adds or changes a producer, and moves the watermark up to that of the slowest.
+pub fn Stream.set_producer(edit self, name: Name, producer: Producer) {
+  proved require producer.follows(@producers.known.get(name))
+  claim @is_after_producer(old self, name, producer)
+
+  @producers.put(name, producer)
+  if @producers.least_watermark() is some(time) { @watermark = max(@watermark else time, time) }
 }
 
 // Removes a sealed window.
@@ -192,6 +237,22 @@ pub fn Stream.restore_window(edit self, start: Start, totals: Aggregate) -> Bool
 
   if @is_sealed(start) or @windows.has(start) { return false }
   _ = @windows.put(start, totals)
+  true
+}
+
+// Returns false, and does nothing, if the producer is already there. It leaves the watermark alone,
+// since a slower producer may be still to come.
+pub fn Stream.restore_producer(edit self, name: Name, producer: Producer) -> Bool {
+  claim result == not (old @producers.known).has(name)
+  claim identical(self, Stream { ..old self, producers: @producers })
+  claim if result {
+    @producers.is_after_put(old @producers, name, producer)
+  } else {
+    identical(@producers, old @producers)
+  }
+
+  if @producers.known.has(name) { return false }
+  @producers.put(name, producer)
   true
 }
 

@@ -35,3 +35,16 @@ test "a late reading is tallied once, and only goes into the windows that are st
   expect stream.windows.keys() == [0, 10]
   expect stream.windows.values().map(window => window.sum) == [7, 8]
 }
+
+test "the watermark rises to the smallest of the active producers', once each has one" {
+  var stream = sliding()
+  stream.set_producer("a", Producer {})
+  stream.set_producer("b", Producer { watermark: 50 })
+  expect stream.watermark is none
+  stream.set_producer("a", Producer { watermark: 20 })
+  expect stream.watermark == 20
+  stream.set_producer("a", Producer { watermark: 20, is_active: false })
+  expect stream.watermark == 50
+  stream.set_producer("a", Producer { watermark: 30 })
+  expect stream.watermark == 50
+}

@@ -4,6 +4,7 @@ must only panic explicitly
 import sorted { SortedMap }
 import ./aggregate { Aggregate, Value }
 import ./leases { Consumer, Lease, Leases }
+import ./producers { Name, Producer }
 import ./shape { Start, Time }
 import ./stream { Stream, continues }
 
@@ -66,10 +67,19 @@ pub fn Handoff.add(edit self, time: Time, value: Value) -> Size {
 }
 
 pub fn Handoff.advance(edit self, time: Time) {
+  proved require not @stream.producers.any_active()
   claim @stream.is_after_watermark(old @stream, time)
   claim identical(@leases, old @leases)
 
   @stream.advance(time)
+}
+
+pub fn Handoff.set_producer(edit self, name: Name, producer: Producer) {
+  proved require producer.follows(@stream.producers.known.get(name))
+  claim @stream.is_after_producer(old @stream, name, producer)
+  claim identical(@leases, old @leases)
+
+  @stream.set_producer(name, producer)
 }
 
 // ## Consumers

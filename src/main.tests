@@ -126,6 +126,86 @@ test "a time is too far even on a full disk, and doesn't tie a new folder to its
   })
 }
 
+// ## Named producers
+
+// The reply that describes a producer.
+fn producer(name: Str, watermark: Str = "none", last: Int = 0) -> Text {
+  "PRODUCER {name} watermark={watermark} last={last}"
+}
+
+test "a window waits for the slowest producer, though it has disconnected" {
+  with_server(() => {
+    expect send("fast", "SLOWEST\nPRODUCER a") == "NONE\n{producer("a")}"
+    expect send("slow", "PRODUCER A\nWATERMARK 5") == "{producer("A")}\nOK none"
+    close("slow")
+    expect send("fast", "WATERMARK 50\nREADING 5 1\nSLOWEST") == "OK 5\nOK\n{producer("A", "5")}"
+    expect send("ann", "WATERMARK 50\nNEXT") == "ERR no_producer"
+    expect send("slow", "PRODUCER A\nWATERMARK 11") == "{producer("A", "5")}\nOK 11"
+    expect receive("ann") == window(0)
+  })
+}
+
+test "a connection speaks for the name that it gave last, and several may share one" {
+  with_server(() => {
+    expect send("gateway", "PRODUCER a\nWATERMARK 1\nPRODUCER b\nWATERMARK 9\nSLOWEST")
+      == "{producer("a")}\nOK 1\n{producer("b")}\nOK 1\n{producer("a", "1")}"
+    expect send("twin", "PRODUCER b\nWATERMARK 20\nRETIRE a") == "{producer("b", "9")}\nOK 1\nOK 20"
+    expect send("gateway", "WATERMARK 15\nWATERMARK 21") == "OK 20\nOK 21"
+  })
+}
+
+test "retiring a producer can seal a window, and so can bringing one back" {
+  with_server(() => {
+    expect send("b", "READING 0 1\nREADING 10 1\nPRODUCER b").ends_with(producer("b"))
+    expect send("a", "PRODUCER a\nWATERMARK 21\nPRODUCER c\nWATERMARK 11").ends_with("OK none")
+    expect send("ann", "NEXT\nNEXT") == ""
+    expect send("b", "RETIRE a\nRETIRE b") == "OK none\nOK 11"
+    expect receive("ann") == window(0)
+    expect send("b", "RETIRE c\nPRODUCER a") == "OK 11\n{producer("a", "21")}"
+    expect receive("ann") == window(10)
+  })
+}
+
+test "a seal by RETIRE that couldn't be confirmed takes effect when the disk recovers" {
+  with_server(() => {
+    expect send("a", "READING 0 1\nPRODUCER b\nPRODUCER a\nWATERMARK 11").ends_with("OK none")
+    set_disk_fault(:error)
+    expect send("a", "RETIRE b", patience: 1m) == "ERR unconfirmed"
+    expect send("ann", "NEXT") == ""
+    set_disk_fault(:ok)
+    wait(10s)
+    expect receive("ann") == window(0)
+  })
+}
+
+test "a producer's watermark is judged against the clock once, when it's sent" {
+  with_server("--size 1m", () => {
+    time = now_ms()
+    expect send("a", "PRODUCER b\nPRODUCER a\nWATERMARK {year_2100}\nWATERMARK {time}")
+      == "{producer("b")}\n{producer("a")}\nERR too_far\nOK none"
+    expect send("stranger", "WATERMARK {year_2100}\nWATERMARK 5") == "ERR too_far\nERR no_producer"
+    move_clock(-24h)
+    expect send("a", "WATERMARK {time}\nRETIRE b\nWATERMARK {time}")
+      == "ERR too_far\nOK {time}\nOK {time}"
+  })
+}
+
+test "a full disk refuses what would change a producer, and a refused PRODUCER closes" {
+  name = each("retired", "new")
+  with_server(() => {
+    expect send("a", "PRODUCER retired\nRETIRE retired\nPRODUCER a\nWATERMARK 5").ends_with("OK 5")
+    set_disk_fault(:full)
+    expect send("a", "WATERMARK 6\nRETIRE a\nWATERMARK 5\nRETIRE retired\nPRODUCER a")
+      == "ERR not_saved\nERR not_saved\nOK 5\nOK 5\n{producer("a", "5")}"
+    refused = write_bytes("a", "PRODUCER {name}\nSTATS\n", 1s)
+    expect refused.bytes() == "ERR not_saved\n" and refused.is_closed()
+
+    set_disk_fault(:ok)
+    wait(5s)
+    expect send("b", "SLOWEST\nRETIRE new") == "{producer("a", "5")}\nERR no_producer"
+  })
+}
+
 // ## Consumers
 
 test "a waiting consumer gets a window when it's sealed, and acknowledges it once" {

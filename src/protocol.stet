@@ -4,29 +4,51 @@ must only panic explicitly
 import decimal
 import ./aggregate { Value, decimal_places }
 import ./handoff { Stats, Window }
+import ./producers { Name, Producer }
 import ./shape { Start, Time }
 
 pub const max_line_size = 1_024
 
 // `next` waits for a window, and a command is carried out at once.
 pub type Request = next(timeout: Duration) | command(Command)
-pub type Command = reading(time: Time, value: Value) | watermark(Time) | ack(Start) | stats
+
+pub type Command =
+  | reading(time: Time, value: Value)
+  | watermark(Time)
+  | producer(Name)
+  | retire(Name)
+  | slowest
+  | ack(Start)
+  | stats
 
 pub type Reply =
   | ok
   | late(missed: Size)
-  | watermark(Time)
+  | watermark(Time?)
+  | producer(name: Name, state: Producer)
+  | none_active
   | window(Window)
   | no_window
   | stats(Stats)
   | error(Refusal)
 
-pub type Refusal = bad_request | not_held | too_far | busy | full | not_saved | unconfirmed
+pub type Refusal =
+  | bad_request
+  | not_held
+  | no_producer
+  | too_far
+  | busy
+  | full
+  | not_saved
+  | unconfirmed
 
 pub fn parse(line: [u8]) -> Request? {
   match (try line.utf8()).words().list() {
     ["READING", time, value] => :command(:reading(try parse_time(time), try parse_value(value)))
     ["WATERMARK", time] => :command(:watermark(try parse_time(time)))
+    ["PRODUCER", name] => :command(:producer(try Name.of(name)))
+    ["RETIRE", name] => :command(:retire(try Name.of(name)))
+    ["SLOWEST"] => :command(:slowest)
     ["NEXT"] => :next(forever)
     ["NEXT", ms] => :next(Duration.from_ms(try ms.parse_digits(10)))
     ["ACK", start] => :command(:ack(try Start.of(try start.to_int())))
@@ -51,9 +73,11 @@ pub fn Reply.line(self) -> Text {
   match self {
     :ok => "OK\n"
     :late(missed) => "LATE {missed}\n"
-    :watermark(time) => "OK {time}\n"
+    :watermark(watermark) => "OK {watermark_text(watermark)}\n"
+    :producer(name, producer) =>
+      "PRODUCER {name} watermark={watermark_text(producer.watermark)} last={producer.last}\n"
     :window(window) => "WINDOW {window_fields(window)}\n"
-    :no_window => "NONE\n"
+    :no_window | :none_active => "NONE\n"
     :stats(stats) => "STATS {stats_fields(stats)}\n"
     :error(refusal) => "ERR {refusal.name}\n"
   }
@@ -69,8 +93,12 @@ fn value_text(millionths: i128) -> Text {
   decimal.text(millionths, decimal_places).without_trailing_zeros()
 }
 
+fn watermark_text(watermark: Time?) -> Text {
+  if watermark is some(time) { "{time}" } else { "none" }
+}
+
 fn stats_fields(stats: Stats) -> Text {
-  watermark = if stats.watermark is some(time) { "{time}" } else { "none" }
+  watermark = watermark_text(stats.watermark)
   "watermark={watermark} late={stats.late} open={stats.open} ready={stats.ready} out={stats.out}"
     + " acknowledged={stats.acknowledged}"
 }

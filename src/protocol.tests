@@ -24,6 +24,9 @@ test "other lines aren't requests" {
       "STATS 1",
       "NEXT -1",
       "ACK",
+      "PRODUCER a b",
+      "RETIRE",
+      "SLOWEST a",
     )
   ) is none
 }

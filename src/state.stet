@@ -11,8 +11,9 @@ import ./handoff { Handoff, Window }
 import ./horizon { MaxAhead }
 import ./journal { Record }
 import ./leases { Consumer, Lease }
+import ./producers { Name, Producer }
 import ./protocol { Command, Reply }
-import ./shape { Shape, Start, Time }
+import ./shape { Shape, Start, Time, has_reached }
 import ./stream { Stream }
 
 // All consumers wait in one queue.
@@ -30,9 +31,9 @@ const max_bytes_per_window = 128  // This allows for the spare room in a SortedM
 const min_spare_bytes = 4 << 20
 
 // A checkpoint is made once the readings since the last one come to this many window updates, and
-// this many for each window. Saving a window costs about ten updates.
+// this many for each window or producer. Saving one costs about ten updates.
 const min_updates_per_checkpoint = 1_000_000
-const updates_per_saved_window = 100
+const updates_per_saved_record = 100
 
 const watermark_moved = tasks.Notify.new()
 
@@ -72,9 +73,15 @@ pub type State {
   claim every method except [log] { matches_log(old @handoff.stream, @handoff.stream) }
   claim every method except [log] { @is_log_empty == old @is_log_empty or State.log called }
   // Only a command changes the stream.
-  claim every method except [run, add_reading, advance, acknowledge] {
-    identical(@handoff.stream, old @handoff.stream)
-  }
+  claim every method except [
+    run,
+    add_reading,
+    advance,
+    activate,
+    retire,
+    set_producer,
+    acknowledge,
+  ] { identical(@handoff.stream, old @handoff.stream) }
   // No window is out until its seal is on disk.
   claim every start, _ in @handoff.leases.held { @is_seal_saved(start) }
   claim every method except [mark_saved] { @saved == old @saved }
@@ -163,20 +170,28 @@ fn State.leave(edit self, consumer: Consumer) {
 
 // ## Commands
 
-// The reply mustn't be sent until `wait_until_saved` has returned true.
-fn State.run(edit self, command: Command, consumer: Consumer) -> Reply {
+// `sender` is the name that the connection speaks for, if it has given one. The reply mustn't be
+// sent until `wait_until_saved` has returned true.
+fn State.run(edit self, command: Command, consumer: Consumer, sender: Name?) -> Reply {
   // A command that's refused changes nothing in the stream, and isn't logged.
   claim if result is :error(_) {
     identical(@handoff.stream, old @handoff.stream) and State.log never returned true
   }
 
   claim match command {
-    :reading(time, value) => answers_reading(result, time, value, old @handoff, @handoff)
-    :watermark(time) => answers_watermark(result, time, old @handoff, @handoff)
+    :reading(time, value) =>
+      answers_reading(result, time, value, old @handoff.stream, @handoff.stream)
+    :watermark(time) =>
+      answers_watermark(result, time, sender, old @handoff.stream, @handoff.stream)
+    :producer(name) => answers_producer(result, name, old @handoff.stream, @handoff.stream)
+    :retire(name) => answers_retire(result, name, old @handoff.stream, @handoff.stream)
+    :slowest => answers_slowest(result, @handoff.stream) and identical(self, old self)
     :ack(start) => answers_ack(result, start, consumer, old @handoff, @handoff)
     :stats =>
       result is :stats(stats) and @handoff.is_counted_by(stats) and identical(self, old self)
   }
+
+  claim command is :ack(_) or identical(@handoff.leases, old @handoff.leases)
 
   // A time is refused as too far exactly when it is, whatever else could refuse it.
   claim if command is :reading(time, _) | :watermark(time) {
@@ -185,14 +200,19 @@ fn State.run(edit self, command: Command, consumer: Consumer) -> Reply {
     }
   }
 
-  // It leaves no trace, not even the shape that begins a log.
-  claim if result is :error(:too_far) { identical(self, old self) and State.log never called }
+  // These leave no trace, not even the shape that begins a log.
+  claim if result is :error(:too_far | :no_producer) {
+    identical(self, old self) and State.log never called
+  }
 
-  // No command moves the watermark further past the clock than is allowed.
-  claim if @max_ahead is :limit(ahead)
-      and @handoff.stream.watermark is some(time)
-      and @handoff.stream.watermark != old @handoff.stream.watermark {
-    any Clock.now returned now { time * 1_000 <= now.micros() + ahead.micros() }
+  // No command brings in a watermark, the server's or a producer's, that's further past the clock
+  // than is allowed. One that's already held isn't judged again.
+  claim every time: Time {
+    if @max_ahead is :limit(ahead)
+        and @handoff.stream.has_watermark_from(time)
+        and not (old @handoff.stream).has_watermark_from(time) {
+      any Clock.now returned now { time * 1_000 <= now.micros() + ahead.micros() }
+    }
   }
 
   // The n of `LATE n` is how many of the reading's windows were sealed, and `OK` means none.
@@ -204,24 +224,30 @@ fn State.run(edit self, command: Command, consumer: Consumer) -> Reply {
   match command {
     :reading(time, _) | :watermark(time) if @is_too_far(time) => :error(:too_far)
     :reading(time, value) => @add_reading(time, value)
-    :watermark(time) => @advance(time)
+    :watermark(time) => @advance(time, sender)
+    :producer(name) => @activate(name)
+    :retire(name) => @retire(name)
+    :slowest => match @handoff.stream.producers.slowest() {
+      some((name, producer)) => :producer(name, producer)
+      none => :none_active
+    }
     :ack(start) => @acknowledge(start, consumer)
     :stats => :stats(@handoff.stats())
   }
 }
 
-// The next three say what each reply means. None of them allows a refusal without its cause,
+// The next functions say what each reply means. None of them allows a refusal without its cause,
 // except `too_far`, whose cause is claimed above.
 
 spec fn answers_reading(
   reply: Reply,
   time: Time,
   value: Value,
-  before: Handoff,
-  after: Handoff,
+  before: Stream,
+  after: Stream,
 ) -> Bool {
-  identical(after.leases, before.leases) and match reply {
-    :ok | :late(_) => after.stream.is_after_reading(before.stream, time, value)
+  match reply {
+    :ok | :late(_) => after.is_after_reading(before, time, value)
     :error(:too_far) => true
     :error(:full) => config.has_memory_for_growth returned false
     :error(:not_saved) => State.log returned false
@@ -229,12 +255,77 @@ spec fn answers_reading(
   }
 }
 
-spec fn answers_watermark(reply: Reply, time: Time, before: Handoff, after: Handoff) -> Bool {
-  identical(after.leases, before.leases) and match reply {
-    :watermark(largest) =>
-      after.stream.is_after_watermark(before.stream, time) and after.stream.watermark == largest
-    :error(:too_far) => true
-    :error(:not_saved) => State.log returned false
+spec fn answers_watermark(
+  reply: Reply,
+  time: Time,
+  sender: Name?,
+  before: Stream,
+  after: Stream,
+) -> Bool {
+  if reply is :error(:too_far) {
+    true
+  } else if sender is some(name)
+      and before.producers.known.get(name) is some(was)
+      and was.is_active {
+    raised = Producer { ..was, watermark: max(was.watermark else time, time) }
+    answers_change(reply, name, raised, before, after)
+  } else if before.producers.any_active() {
+    reply is :error(:no_producer)
+  } else {
+    match reply {
+      :watermark(largest) => after.is_after_watermark(before, time) and after.watermark == largest
+      :error(:not_saved) => State.log returned false
+      else => false
+    }
+  }
+}
+
+spec fn answers_producer(reply: Reply, name: Name, before: Stream, after: Stream) -> Bool {
+  was = before.producers.known.get(name)
+  active = Producer { watermark: was?.watermark, last: was?.last else 0, is_active: true }
+  match reply {
+    :producer(named, producer) =>
+      named == name and producer == active and sets_producer(name, active, before, after)
+    :error(:full) => was is none and config.has_memory_for_growth returned false
+    :error(:not_saved) => was != active and State.log returned false
+    else => false
+  }
+}
+
+spec fn answers_retire(reply: Reply, name: Name, before: Stream, after: Stream) -> Bool {
+  match before.producers.known.get(name) {
+    some(was) => answers_change(reply, name, Producer { ..was, is_active: false }, before, after)
+    none => reply is :error(:no_producer)
+  }
+}
+
+spec fn answers_change(
+  reply: Reply,
+  name: Name,
+  producer: Producer,
+  before: Stream,
+  after: Stream,
+) -> Bool {
+  match reply {
+    :watermark(watermark) =>
+      sets_producer(name, producer, before, after) and after.watermark == watermark
+    :error(:not_saved) => before.producers.known.get(name) != producer and State.log returned false
+    else => false
+  }
+}
+
+spec fn sets_producer(name: Name, producer: Producer, before: Stream, after: Stream) -> Bool {
+  if before.producers.known.get(name) == producer {
+    identical(after, before)
+  } else {
+    after.is_after_producer(before, name, producer)
+  }
+}
+
+spec fn answers_slowest(reply: Reply, stream: Stream) -> Bool {
+  match reply {
+    :producer(name, producer) => stream.producers.is_slowest(name, producer)
+    :none_active => every name: Name { not stream.producers.is_active(name) }
     else => false
   }
 }
@@ -265,20 +356,61 @@ fn State.is_too_far(self, time: Time) -> Bool {
   @max_ahead.refuses(time, @handoff.stream.watermark, Clock.now())
 }
 
-fn State.add_reading(edit self, time: Time, value: Value) -> Reply {
+fn State.is_memory_short(self) -> Bool {
   growth = @handoff.stream.shape.overlap() * max_bytes_per_window
-  if not config.has_memory_for_growth(max(growth, min_spare_bytes)) { return :error(:full) }
+  not config.has_memory_for_growth(max(growth, min_spare_bytes))
+}
+
+fn State.add_reading(edit self, time: Time, value: Value) -> Reply {
+  if @is_memory_short() { return :error(:full) }
   if not @log(:reading(time, value)) { return :error(:not_saved) }
   missed = @handoff.add(time, value)
   if missed == 0 { :ok } else { :late(missed) }
 }
 
-fn State.advance(edit self, time: Time) -> Reply {
-  if @handoff.stream.watermark is some(current) and current >= time { return :watermark(current) }
-  if not @log(:watermark(time)) { return :error(:not_saved) }
-  @handoff.advance(time)
+fn State.advance(edit self, time: Time, sender: Name?) -> Reply {
+  if sender is some(name) and @producer(name) is some(producer) and producer.is_active {
+    raised = Producer { ..producer, watermark: max(producer.watermark else time, time) }
+    if not @set_producer(name, raised) { return :error(:not_saved) }
+  } else if @handoff.stream.producers.any_active() {
+    return :error(:no_producer)
+  } else if not has_reached(@watermark(), time) {
+    if not @log(:watermark(time)) { return :error(:not_saved) }
+    @handoff.advance(time)
+    watermark_moved.wake_all()
+  }
+
+  :watermark(@watermark())
+}
+
+fn State.activate(edit self, name: Name) -> Reply {
+  known = @producer(name)
+  if known is none and @is_memory_short() { return :error(:full) }
+  producer = Producer { ..(known else Producer {}), is_active: true }
+  if not @set_producer(name, producer) { return :error(:not_saved) }
+  :producer(name, producer)
+}
+
+fn State.retire(edit self, name: Name) -> Reply {
+  producer = @producer(name) else return :error(:no_producer)
+  if not @set_producer(name, Producer { ..producer, is_active: false }) {
+    return :error(:not_saved)
+  }
+
+  :watermark(@watermark())
+}
+
+fn State.producer(self, name: Name) -> Producer? { @handoff.stream.producers.known.get(name) }
+
+// Returns false if the log refused the change.
+fn State.set_producer(edit self, name: Name, producer: Producer) -> Bool {
+  proved require producer.follows(@producer(name))
+
+  if @producer(name) == producer { return true }
+  if not @log(:producer(name, producer)) { return false }
+  @handoff.set_producer(name, producer)
   watermark_moved.wake_all()
-  :watermark(time)
+  true
 }
 
 fn State.acknowledge(edit self, start: Start, consumer: Consumer) -> Reply {
@@ -349,8 +481,8 @@ fn State.added_count(self) -> u64 { @handoff.stream.added_count }
 // would.
 fn State.is_replay_slow(self, covered: u64) -> Bool {
   updates = (i128(@added_count()) - covered) * @handoff.stream.shape.overlap()
-  updates >= min_updates_per_checkpoint
-    and updates >= i128(@handoff.stream.windows.size) * updates_per_saved_window
+  records = i128(@handoff.stream.windows.size) + @handoff.stream.producers.known.size
+  updates >= min_updates_per_checkpoint and updates >= records * updates_per_saved_record
 }
 
 // Runs until it's canceled. The log times its own checkpoints by its size and age, and doesn't know

@@ -128,6 +128,12 @@ pub spec fn Stream.is_blank(self) -> Bool {
     and every start: Start { not @windows.has(start) }
 }
 
+// Whether the stream's watermark, or any producer's, is `time` or more.
+pub spec fn Stream.has_watermark_from(self, time: Time) -> Bool {
+  has_reached(@watermark, time)
+    or any name: Name { has_reached(@producers.known.get(name)?.watermark, time) }
+}
+
 pub fn Stream.new(shape: Shape) -> Stream {
   claim result.shape == shape and result.is_blank()
 

@@ -6,6 +6,7 @@ import server/waiters
 import ./handoff { Window }
 import ./leases { Consumer }
 import ./lookahead
+import ./producers { Name }
 import ./protocol { Reply, Request }
 import ./shape { Start }
 import ./state { Shared }
@@ -36,11 +37,12 @@ pub fn handle_connection(edit connection: listener.Connection, ack_timeout: Dura
 
   // A connection only ever acts as the one consumer that it joined as, and always leaves.
   claim Shared.join.calls.size == 1
-  claim before Shared.run(_, consumer) { Shared.join returned consumer }
+  claim before Shared.run(_, consumer, _) { Shared.join returned consumer }
   claim before Shared.offer(consumer) { Shared.join returned consumer }
   claim after Shared.join returned consumer { Shared.leave(consumer) called }
 
   session = Session { consumer: Shared.join() }
+  var speaks_for: Name? = none
 
   // The ACK that a NEXT last gave way to, until it's run. Without this, each of thousands of NEXTs
   // would search for it again, which could take until after its deadline.
@@ -48,7 +50,8 @@ pub fn handle_connection(edit connection: listener.Connection, ack_timeout: Dura
   loop {
     connection.mark_idle()  // A shutdown doesn't wait for a connection that is between requests.
     var replies = List<Reply>()
-    after = run_batch(edit connection, session.consumer, edit ack_behind, edit replies)
+    after =
+      run_batch(edit connection, session.consumer, edit speaks_for, edit ack_behind, edit replies)
     if not replies.is_empty() {
       if not state.wait_until_saved() { return connection.send(Reply.error(:unconfirmed).line()) }
       for reply in replies { connection.send(reply.line()) }
@@ -71,12 +74,13 @@ pub fn handle_connection(edit connection: listener.Connection, ack_timeout: Dura
 fn run_batch(
   edit connection: listener.Connection,
   consumer: Consumer,
+  edit speaks_for: Name?,
   edit ack_behind: Start?,
   edit replies: List<Reply>,
 ) -> AfterBatch {
   // Each line that's read is run as it was parsed, and at most once.
-  claim before Shared.run(_, _) { Shared.run.calls.size < read_request.calls.size }
-  claim before Shared.run(command, _) {
+  claim before Shared.run(_, _, _) { Shared.run.calls.size < read_request.calls.size }
+  claim before Shared.run(command, _, _) {
     last read_request returned some(:command(asked)) and asked == command
   }
 
@@ -98,9 +102,15 @@ fn run_batch(
     // A shutdown may not leave time to confirm a reading, and it counts twice if it's sent again.
     if command is :reading(_, _) and listener.is_draining() { return :close }
 
-    reply = Shared.run(command, consumer)
+    reply = Shared.run(command, consumer, speaks_for)
     replies.push(reply)
     if command is :ack(start) and ack_behind == start { ack_behind = none }
+
+    if command is :producer(name) {
+      // The requests behind a refused name would be run for the wrong producer.
+      if reply is :error(_) { return :close }
+      speaks_for = name
+    }
 
     // A watermark that's next in the input would seal a refused reading's windows without it.
     // One that's too far ahead is different: it's wrong, and isn't meant to be sent again.

@@ -4,7 +4,7 @@ must only panic explicitly
 import sorted { SortedMap }
 import ./aggregate { Aggregate, Value }
 import ./leases { Consumer, Lease, Leases }
-import ./producers { Name, Producer }
+import ./producers { Name, Producer, Serial }
 import ./shape { Start, Time }
 import ./stream { Stream, continues }
 
@@ -58,12 +58,13 @@ pub spec fn Handoff.is_ready(self, start: Start) -> Bool {
 // ## Producers
 
 // Returns how many of the reading's windows were already sealed.
-pub fn Handoff.add(edit self, time: Time, value: Value) -> Size {
-  claim @stream.is_after_reading(old @stream, time, value)
+pub fn Handoff.add(edit self, time: Time, value: Value, serial: Serial? = none) -> Size {
+  proved require if serial is some(given) { @stream.producers.is_new(given) }
+  claim @stream.is_after_reading(old @stream, time, value, serial)
   claim result == @stream.shape.windows_of(time).count(start => @stream.is_sealed(start))
   claim identical(@leases, old @leases)
 
-  @stream.add(time, value)
+  @stream.add(time, value, serial)
 }
 
 pub fn Handoff.advance(edit self, time: Time) {

@@ -7,7 +7,7 @@ part restarts
 import bytes { Bytes }
 import server/wal
 import ./aggregate { Aggregate, Value }
-import ./producers { Name, Producer }
+import ./producers { Name, Producer, Serial }
 import ./shape { Shape, Start, Time }
 import ./stream { Stream }
 
@@ -15,6 +15,8 @@ pub type Record =
   // This comes first, and says how the records after it were cut into windows.
   | shape(Shape)
   | reading(time: Time, value: Value)
+  // One record has both, so that no crash can keep a reading without its number.
+  | numbered_reading(time: Time, value: Value, serial: Serial)
   // This seals every window that it has passed.
   | watermark(Time)
   | ack(Start)
@@ -31,7 +33,8 @@ Record is Bytes
 // and restarts are both held to this.
 pub spec fn Record.leads(self, before: Stream, after: Stream) -> Bool {
   @is_change_to(before) and match self {
-    :reading(time, value) => after.is_after_reading(before, time, value)
+    :reading(time, value) => after.is_after_reading(before, time, value, none)
+    :numbered_reading(time, value, serial) => after.is_after_reading(before, time, value, serial)
     :watermark(time) => after.is_after_watermark(before, time)
     :ack(start) => after.is_after_ack(before, start)
     :producer(name, producer) => after.is_after_producer(before, name, producer)
@@ -42,6 +45,7 @@ pub spec fn Record.leads(self, before: Stream, after: Stream) -> Bool {
 spec fn Record.is_change_to(self, stream: Stream) -> Bool {
   match self {
     :reading(_, _) => true
+    :numbered_reading(_, _, serial) => stream.producers.is_new(serial)
     :watermark(_) => every name: Name { not stream.producers.is_active(name) }
     :ack(start) => stream.is_sealed(start) and stream.windows.has(start)
     :producer(name, producer) => producer.follows(stream.producers.known.get(name))
@@ -111,6 +115,10 @@ fn replay(edit restored: Stream?, record: Record) -> Bool {
   match record {
     :shape(_) => return false
     :reading(time, value) => _ = stream.add(time, value)
+    :numbered_reading(time, value, serial) => {
+      if not stream.producers.is_new(serial) { return false }
+      _ = stream.add(time, value, serial)
+    }
     :watermark(time) => {
       if stream.producers.any_active() { return false }
       stream.advance(time)

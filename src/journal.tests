@@ -32,6 +32,14 @@ test "a log in which a producer goes backward, or is overtaken, is refused" {
   expect replayed([header, first, :watermark(6)]) is none
 }
 
+test "a log can't count a numbered reading twice, or for a producer that it doesn't know" {
+  named = Record.producer("a", Producer {})
+  reading = Record.numbered_reading(1, 5, Serial { name: "a", number: 7 })
+  expect replayed([header, named, reading])?.producers.known.get("a")?.last == 7
+  expect replayed([header, named, reading, reading]) is none
+  expect replayed([header, reading]) is none
+}
+
 test "a checkpoint rebuilds the stream" (
   readings: List<(i8, Value)>,
   watermark: i8?,

@@ -206,6 +206,104 @@ test "a full disk refuses what would change a producer, and a refused PRODUCER c
   })
 }
 
+// ## Numbered readings
+
+test "two gateways share a server through resends, restarts and retirement" {
+  with_server("--size 1m", () => {
+    // A window waits for both.
+    expect send("A", "PRODUCER a") == "PRODUCER a watermark=none last=0"
+    expect send("B", "PRODUCER b") == "PRODUCER b watermark=none last=0"
+    expect send("A", "READING 1000 5 1\nWATERMARK 130000") == "OK\nOK none"
+    expect send("O", "SLOWEST") == "PRODUCER b watermark=none last=0"
+    expect send("O", "NEXT") == ""
+    expect send("B", "WATERMARK 20000\nREADING 30000 7 1") == "OK 20000\nOK" and receive("O") == ""
+    expect send("B", "WATERMARK 60001") == "OK 60001"
+    expect receive("O") == "WINDOW 0 60000 count=2 sum=12 min=5 max=7"
+    expect send("O", "ACK 0") == "OK"
+
+    // A number counts once, and a refusal doesn't use it up.
+    expect send("A", "READING 130000 2 5\nREADING 130000 2 5") == "OK\nDUPLICATE"
+    expect send("A", "READING 131000 9 3") == "DUPLICATE"
+    expect send("A", "READING 2000 1 6\nREADING 2000 1 6") == "LATE 1\nDUPLICATE"
+    expect send("A", "READING 4102444800000 1 7") == "ERR too_far"
+    expect send("A", "READING 132000 4 7\nREADING 133000 1") == "OK\nOK"
+    expect send("A", "STATS") == "STATS watermark=60001 late=1 open=1 ready=0 out=0 acknowledged=1"
+
+    // A restart remembers both.
+    kill()
+    for name in ["A", "B", "O"] { close(name) }
+    start([])
+    expect send("O", "WATERMARK 200000") == "ERR no_producer"
+    expect send("O", "SLOWEST") == "PRODUCER b watermark=60001 last=1"
+    expect send("A", "PRODUCER a") == "PRODUCER a watermark=130000 last=7"
+    expect send("A", "READING 132000 4 7\nWATERMARK 190000") == "DUPLICATE\nOK 60001"
+
+    // The slower one is retired.
+    expect send("B", "PRODUCER b") == "PRODUCER b watermark=60001 last=1"
+    expect send("O", "RETIRE b\nRETIRE b\nRETIRE z") == "OK 190000\nOK 190000\nERR no_producer"
+    expect send("O", "NEXT") == "WINDOW 120000 180000 count=3 sum=7 min=1 max=4"
+    expect send("B", "WATERMARK 70000\nREADING 30000 7 1") == "ERR no_producer\nDUPLICATE"
+
+    // It comes back behind the server's watermark.
+    expect send("B", "PRODUCER b") == "PRODUCER b watermark=60001 last=1"
+    expect send("A", "WATERMARK 300000") == "OK 190000"
+    expect send("B", "READING 70000 3 2\nWATERMARK 100000") == "LATE 1\nOK 190000"
+    expect send("B", "WATERMARK 300000\nWATERMARK 5") == "OK 300000\nOK 300000"
+    expect send("O", "SLOWEST") == "PRODUCER a watermark=300000 last=7"
+
+    // With both retired, anyone can send a watermark.
+    expect send("O", "RETIRE a\nRETIRE b\nSLOWEST") == "OK 300000\nOK 300000\nNONE"
+    expect send("O", "WATERMARK 400000") == "OK 400000"
+    send_sigterm()
+    start([])
+    expect send("new", "SLOWEST\nPRODUCER b") == "NONE\nPRODUCER b watermark=300000 last=2"
+  })
+}
+
+test "a bad name, a bad number, or a number with no name is a bad request" {
+  (lines, before) = each(
+    ("PRODUCER", ""),
+    ("PRODUCER a/b", ""),
+    ("PRODUCER {"a".repeat(65)}", ""),
+    ("RETIRE a/b", ""),
+    ("READING 1 1 1", ""),
+    ("READING {year_2100} 1 1", ""),
+    ("PRODUCER b\nREADING 1 1 0", "{producer("b")}\n"),
+  )
+  with_server(() => {
+    expect send("b", "PRODUCER b") == producer("b")
+    reply = write_bytes("stranger", "{lines}\nREADING 1 1\n", 1s)
+    expect reply.bytes() == "{before}ERR bad_request\n".bytes and reply.is_closed()
+    expect send("b", "STATS") == "STATS watermark=none late=0 open=0 ready=0 out=0 acknowledged=0"
+  })
+}
+
+test "a duplicate is one even on a full disk, and no higher number overtakes a refused one" {
+  with_server(() => {
+    expect send("a", "PRODUCER a\nREADING 1 1 5") == "{producer("a")}\nOK"
+    set_disk_fault(:full)
+    expect send("a", "READING 1 1 5\nREADING {year_2100} 1 4") == "DUPLICATE\nDUPLICATE"
+    refused = write_bytes("a", "READING 1 1 6\nREADING 1 1 7\n", 1s)
+    expect refused.bytes() == "ERR not_saved\n" and refused.is_closed()
+
+    set_disk_fault(:ok)
+    wait(5s)
+    expect send("again", "PRODUCER a\nREADING 1 1 6") == "{producer("a", last: 5)}\nOK"
+  })
+}
+
+test "no connection hears of a number until its reading is on disk" {
+  with_server(() => {
+    for name in ["a", "twin"] { expect send(name, "PRODUCER a") == producer("a") }
+    set_disk_fault(:slow(5s))
+    expect send("a", "READING 1 1 1") == ""
+    expect send("twin", "READING 1 1 1") == "" and send("new", "PRODUCER a") == ""
+    wait(3s)
+    expect ["a", "twin", "new"].map(name => receive(name))
+      == ["OK", "DUPLICATE", producer("a", last: 1)]
+  })
+}
+
 // ## Consumers
 
 test "a waiting consumer gets a window when it's sealed, and acknowledges it once" {

@@ -9,6 +9,11 @@ const max_number = 999_999_999_999_999
 
 pub type Name = Text where 1 <= it.size <= max_name_size and it.bytes.all(c => is_name_byte(c))
 
+pub type Number = Int where 1 <= it <= max_number
+
+// What tells a numbered reading from every other.
+pub data Serial { name: Name, number: Number }
+
 // A producer's highest accepted reading number, or 0.
 pub type Last = Int where 0 <= it <= max_number
 
@@ -70,6 +75,29 @@ pub fn Producers.put(edit self, name: Name, producer: Producer) {
   }
 
   _ = @by_rank.put((producer.rank(), name), ())
+}
+
+// Whether a reading's producer is known, and has had none accepted with as high a number.
+pub fn Producers.is_new(self, serial: Serial) -> Bool {
+  @known.get(serial.name) is some(producer) and serial.number > producer.last
+}
+
+// The reading's number, if it has one, has become its producer's last.
+pub spec fn Producers.is_after_reading(self, before: Producers, serial: Serial?) -> Bool {
+  if serial is some(Serial { name, number }) {
+    before.known.get(name) is some(was)
+      and @is_after_put(before, name, Producer { ..was, last: number })
+  } else {
+    @is_same_as(before)
+  }
+}
+
+pub fn Producers.accept(edit self, serial: Serial) {
+  proved require @is_new(serial)
+  claim @is_after_reading(old self, serial)
+
+  producer = @known.get(serial.name) else panic("a new reading's producer is known")
+  @put(serial.name, Producer { ..producer, last: serial.number })
 }
 
 pub spec fn Producers.is_active(self, name: Name) -> Bool {

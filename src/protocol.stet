@@ -4,7 +4,7 @@ must only panic explicitly
 import decimal
 import ./aggregate { Value, decimal_places }
 import ./handoff { Stats, Window }
-import ./producers { Name, Producer }
+import ./producers { Name, Number, Producer }
 import ./shape { Start, Time }
 
 pub const max_line_size = 1_024
@@ -13,7 +13,7 @@ pub const max_line_size = 1_024
 pub type Request = next(timeout: Duration) | command(Command)
 
 pub type Command =
-  | reading(time: Time, value: Value)
+  | reading(time: Time, value: Value, number: Number?)
   | watermark(Time)
   | producer(Name)
   | retire(Name)
@@ -24,6 +24,7 @@ pub type Command =
 pub type Reply =
   | ok
   | late(missed: Size)
+  | duplicate
   | watermark(Time?)
   | producer(name: Name, state: Producer)
   | none_active
@@ -44,7 +45,10 @@ pub type Refusal =
 
 pub fn parse(line: [u8]) -> Request? {
   match (try line.utf8()).words().list() {
-    ["READING", time, value] => :command(:reading(try parse_time(time), try parse_value(value)))
+    ["READING", time, value] =>
+      :command(:reading(try parse_time(time), try parse_value(value), none))
+    ["READING", time, value, number] =>
+      :command(:reading(try parse_time(time), try parse_value(value), try parse_number(number)))
     ["WATERMARK", time] => :command(:watermark(try parse_time(time)))
     ["PRODUCER", name] => :command(:producer(try Name.of(name)))
     ["RETIRE", name] => :command(:retire(try Name.of(name)))
@@ -69,10 +73,13 @@ fn parse_time(word: Str) -> Time? { Time.of(try word.to_int()) }
 
 fn parse_value(word: Str) -> Value? { Value.of(try decimal.read(word, decimal_places)) }
 
+fn parse_number(word: Str) -> Number? { Number.of(try word.parse_digits(10)) }
+
 pub fn Reply.line(self) -> Text {
   match self {
     :ok => "OK\n"
     :late(missed) => "LATE {missed}\n"
+    :duplicate => "DUPLICATE\n"
     :watermark(watermark) => "OK {watermark_text(watermark)}\n"
     :producer(name, producer) =>
       "PRODUCER {name} watermark={watermark_text(producer.watermark)} last={producer.last}\n"

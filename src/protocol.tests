@@ -1,10 +1,18 @@
 import ./aggregate { Aggregate }
 
 test "a reading has a time and an exact value" {
-  expect parse("READING 1500 21.5") == :command(:reading(1500, 21_500_000))
-  expect parse("READING -1 -0.000001") == :command(:reading(-1, -1))
+  expect parse("READING 1500 21.5") == :command(:reading(1500, 21_500_000, none))
+  expect parse("READING -1 -0.000001") == :command(:reading(-1, -1, none))
   expect parse("READING 999999999999999 999999999999.999999")
-    == :command(:reading(999_999_999_999_999, 999_999_999_999_999_999))
+    == :command(:reading(999_999_999_999_999, 999_999_999_999_999_999, none))
+}
+
+test "a reading's number is from 1 to 15 nines" {
+  number: Number = each(1, 999_999_999_999_999)
+  expect parse("READING 1 0 {number}") == :command(:reading(1, 0, number))
+  expect parse(
+    "READING 1 0 {each("0", "-1", "+1", "1.0", "x", "1000000000000000", "9".repeat(30))}"
+  ) is none
 }
 
 test "a number that doesn't fit is refused, and never rounded" {
@@ -18,7 +26,7 @@ test "other lines aren't requests" {
       "",
       "READING",
       "READING 1",
-      "READING 1 2 3",
+      "READING 1 2 3 4",
       "reading 1 2",
       "WATERMARK",
       "STATS 1",

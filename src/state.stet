@@ -11,7 +11,7 @@ import ./handoff { Handoff, Window }
 import ./horizon { MaxAhead }
 import ./journal { Record }
 import ./leases { Consumer, Lease }
-import ./producers { Name, Producer }
+import ./producers { Name, Number, Producer, Serial }
 import ./protocol { Command, Reply }
 import ./shape { Shape, Start, Time, has_reached }
 import ./stream { Stream }
@@ -76,6 +76,7 @@ pub type State {
   claim every method except [
     run,
     add_reading,
+    add_numbered_reading,
     advance,
     activate,
     retire,
@@ -179,8 +180,10 @@ fn State.run(edit self, command: Command, consumer: Consumer, sender: Name?) -> 
   }
 
   claim match command {
-    :reading(time, value) =>
-      answers_reading(result, time, value, old @handoff.stream, @handoff.stream)
+    :reading(time, value, none) =>
+      answers_reading(result, time, value, none, old @handoff.stream, @handoff.stream)
+    :reading(time, value, some(number)) =>
+      answers_numbered(result, time, value, number, sender, old @handoff.stream, @handoff.stream)
     :watermark(time) =>
       answers_watermark(result, time, sender, old @handoff.stream, @handoff.stream)
     :producer(name) => answers_producer(result, name, old @handoff.stream, @handoff.stream)
@@ -193,15 +196,16 @@ fn State.run(edit self, command: Command, consumer: Consumer, sender: Name?) -> 
 
   claim command is :ack(_) or identical(@handoff.leases, old @handoff.leases)
 
-  // A time is refused as too far exactly when it is, whatever else could refuse it.
-  claim if command is :reading(time, _) | :watermark(time) {
+  // A time is refused as too far exactly when it is. Only a reading's number is looked at first.
+  claim if command is :reading(time, _, _) | :watermark(time)
+      and result is not :duplicate | :error(:bad_request) {
     any Clock.now returned now {
       (result is :error(:too_far)) == @max_ahead.refuses(time, old @handoff.stream.watermark, now)
     }
   }
 
   // These leave no trace, not even the shape that begins a log.
-  claim if result is :error(:too_far | :no_producer) {
+  claim if result is :duplicate | :error(:too_far | :no_producer | :bad_request) {
     identical(self, old self) and State.log never called
   }
 
@@ -216,14 +220,14 @@ fn State.run(edit self, command: Command, consumer: Consumer, sender: Name?) -> 
   }
 
   // The n of `LATE n` is how many of the reading's windows were sealed, and `OK` means none.
-  claim if command is :reading(time, _) and result is not :error(_) {
+  claim if command is :reading(time, _, _) and result is not :duplicate | :error(_) {
     missed = @handoff.stream.shape.windows_of(time).count(start => @handoff.stream.is_sealed(start))
     if missed == 0 { result is :ok } else { result is :late(count) and count == missed }
   }
 
   match command {
-    :reading(time, _) | :watermark(time) if @is_too_far(time) => :error(:too_far)
-    :reading(time, value) => @add_reading(time, value)
+    :reading(time, value, none) => @add_reading(time, value, none)
+    :reading(time, value, some(number)) => @add_numbered_reading(time, value, number, sender)
     :watermark(time) => @advance(time, sender)
     :producer(name) => @activate(name)
     :retire(name) => @retire(name)
@@ -243,15 +247,36 @@ spec fn answers_reading(
   reply: Reply,
   time: Time,
   value: Value,
+  serial: Serial?,
   before: Stream,
   after: Stream,
 ) -> Bool {
   match reply {
-    :ok | :late(_) => after.is_after_reading(before, time, value)
+    :ok | :late(_) => after.is_after_reading(before, time, value, serial)
     :error(:too_far) => true
     :error(:full) => config.has_memory_for_growth returned false
     :error(:not_saved) => State.log returned false
     else => false
+  }
+}
+
+spec fn answers_numbered(
+  reply: Reply,
+  time: Time,
+  value: Value,
+  number: Number,
+  sender: Name?,
+  before: Stream,
+  after: Stream,
+) -> Bool {
+  if sender is some(name) and before.producers.known.get(name) is some(producer) {
+    if number <= producer.last {
+      reply is :duplicate
+    } else {
+      answers_reading(reply, time, value, Serial { name, number }, before, after)
+    }
+  } else {
+    reply is :error(:bad_request)
   }
 }
 
@@ -361,14 +386,39 @@ fn State.is_memory_short(self) -> Bool {
   not config.has_memory_for_growth(max(growth, min_spare_bytes))
 }
 
-fn State.add_reading(edit self, time: Time, value: Value) -> Reply {
+fn State.add_reading(edit self, time: Time, value: Value, serial: Serial?) -> Reply {
+  proved require if serial is some(given) { @handoff.stream.producers.is_new(given) }
+
+  if @is_too_far(time) { return :error(:too_far) }
   if @is_memory_short() { return :error(:full) }
-  if not @log(:reading(time, value)) { return :error(:not_saved) }
-  missed = @handoff.add(time, value)
+  record: Record = if serial is some(given) {
+    :numbered_reading(time, value, given)
+  } else {
+    :reading(time, value)
+  }
+
+  if not @log(record) { return :error(:not_saved) }
+  missed = @handoff.add(time, value, serial)
   if missed == 0 { :ok } else { :late(missed) }
 }
 
+fn State.add_numbered_reading(
+  edit self,
+  time: Time,
+  value: Value,
+  number: Number,
+  sender: Name?,
+) -> Reply {
+  if sender is some(name) and @producer(name) is some(producer) {
+    if number <= producer.last { return :duplicate }
+    @add_reading(time, value, Serial { name, number })
+  } else {
+    :error(:bad_request)
+  }
+}
+
 fn State.advance(edit self, time: Time, sender: Name?) -> Reply {
+  if @is_too_far(time) { return :error(:too_far) }
   if sender is some(name) and @producer(name) is some(producer) and producer.is_active {
     raised = Producer { ..producer, watermark: max(producer.watermark else time, time) }
     if not @set_producer(name, raised) { return :error(:not_saved) }

@@ -4,7 +4,7 @@ must only panic explicitly
 
 import sorted { SortedMap }
 import ./aggregate { Aggregate, Value }
-import ./producers { Name, Producer, Producers }
+import ./producers { Name, Producer, Producers, Serial }
 import ./shape { Shape, Start, Time, has_reached }
 
 pub type Stream {
@@ -57,11 +57,17 @@ pub spec fn continues(before: Stream, after: Stream) -> Bool {
 // The next four say all that each change does, so that every layer above can promise the same.
 
 // The reading is counted once in each of its open windows, and tallied if any of them is sealed.
-pub spec fn Stream.is_after_reading(self, before: Stream, time: Time, value: Value) -> Bool {
+pub spec fn Stream.is_after_reading(
+  self,
+  before: Stream,
+  time: Time,
+  value: Value,
+  serial: Serial?,
+) -> Bool {
   is_late = any start: Start { before.shape.covers(start, time) and before.is_sealed(start) }
   @shape == before.shape
     and @watermark == before.watermark
-    and @producers.is_same_as(before.producers)
+    and @producers.is_after_reading(before.producers, serial)
     and @late_count == before.late_count + (if is_late { 1 } else { 0 })
     and @acknowledged_count == before.acknowledged_count
     and every start: Start {
@@ -147,8 +153,10 @@ pub fn Stream.is_sealed(self, start: Start) -> Bool {
 }
 
 // Adds a reading to each of its windows that's still open, and returns how many were sealed.
-pub fn Stream.add(edit self, time: Time, value: Value) -> Size {
-  claim @is_after_reading(old self, time, value)
+pub fn Stream.add(edit self, time: Time, value: Value, serial: Serial? = none) -> Size {
+  // No numbered reading is added twice, since its number becomes the last, and that never falls.
+  proved require if serial is some(given) { @producers.is_new(given) }
+  claim @is_after_reading(old self, time, value, serial)
   claim result == @shape.windows_of(time).count(start => @is_sealed(start))
   claim (result > 0) == any start: Start { @shape.covers(start, time) and @is_sealed(start) }
 
@@ -168,6 +176,7 @@ pub fn Stream.add(edit self, time: Time, value: Value) -> Size {
 
   missed = starts.count(start => @is_sealed(start))
   if missed > 0 { @late_count = one_more(@late_count) }
+  if serial is some(given) { @producers.accept(given) }
   @added_count = one_more(@added_count)
   missed
 }

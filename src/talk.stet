@@ -99,8 +99,9 @@ fn run_batch(
       :command(given) => given
     }
 
-    // A shutdown may not leave time to confirm a reading, and it counts twice if it's sent again.
-    if command is :reading(_, _) and listener.is_draining() { return :close }
+    // A shutdown may not leave time to confirm a reading, and one without a number counts twice
+    // if it's sent again.
+    if command is :reading(_, _, _) and listener.is_draining() { return :close }
 
     reply = Shared.run(command, consumer, speaks_for)
     replies.push(reply)
@@ -112,9 +113,10 @@ fn run_batch(
       speaks_for = name
     }
 
-    // A watermark that's next in the input would seal a refused reading's windows without it.
-    // One that's too far ahead is different: it's wrong, and isn't meant to be sent again.
-    if command is :reading(_, _) and reply is :error(refusal) and refusal != :too_far {
+    // A watermark that's next in the input would seal a refused reading's windows without it, and
+    // a higher number would make it a duplicate. One that's too far ahead is different: it's wrong,
+    // and isn't meant to be sent again.
+    if command is :reading(_, _, _) and reply is :error(refusal) and refusal != :too_far {
       return :close
     }
 

@@ -80,7 +80,8 @@ pub fn Reply.line(self) -> Text {
     :ok => "OK\n"
     :late(missed) => "LATE {missed}\n"
     :duplicate => "DUPLICATE\n"
-    :watermark(watermark) => "OK {watermark_text(watermark)}\n"
+    :watermark(some(time)) => "OK {time}\n"
+    :watermark(none) => "OK none\n"
     :producer(name, producer) =>
       "PRODUCER {name} watermark={watermark_text(producer.watermark)} last={producer.last}\n"
     :window(window) => "WINDOW {window_fields(window)}\n"

@@ -26,8 +26,12 @@ const memory_limit_per_lease = 4_096
 
 const max_bytes_per_window = 128  // This allows for the spare room in a SortedMap.
 
-// Readings leave at least this much more free, so that even a small server has room for the
-// connections that drain it.
+// The producers' order takes more memory as they change places, since its nodes end up part empty.
+// That can't be refused, so this much is kept free for each.
+const spare_bytes_per_producer = 64
+
+// Readings and new names leave at least this much more free, so that even a small server has room
+// for the connections that drain it.
 const min_spare_bytes = 4 << 20
 
 // A checkpoint is made once the readings since the last one come to this many window updates, and
@@ -383,7 +387,8 @@ fn State.is_too_far(self, time: Time) -> Bool {
 
 fn State.is_memory_short(self) -> Bool {
   growth = @handoff.stream.shape.overlap() * max_bytes_per_window
-  not config.has_memory_for_growth(max(growth, min_spare_bytes))
+  spare = @handoff.stream.producers.known.size * spare_bytes_per_producer
+  not config.has_memory_for_growth(max(growth, min_spare_bytes) + spare)
 }
 
 fn State.add_reading(edit self, time: Time, value: Value, serial: Serial?) -> Reply {

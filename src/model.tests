@@ -1,5 +1,5 @@
 // Compares the whole server with a slow model that keeps every reading. The model is written from
-// SPEC.md and README.md, and calls none of the server's code.
+// SPEC.md, README.md and the tickets, and calls none of the server's code.
 import server/scenarios {
   checkpoint, close, main_host, move_clock, power_loss, start, wait, write_bytes,
 }
@@ -321,5 +321,138 @@ test "whatever the clock does, just the times that the model finds too far are r
     expect send("producer", "WATERMARK {origin + 4 * 3_600_000}")
       == model.advance(origin + 4 * 3_600_000)
     for _ in 0..=model.ready().size { play(edit model, :next(:bo)) }
+  })
+}
+
+// ## Named producers
+
+// These are in byte order.
+type Gateway = a | b | c
+type Number = Int where 1 <= it <= 6
+
+// The Name is the connection that sends it.
+type Step =
+  | producer(Name, Gateway)
+  | watermark(Name, Instant)
+  | reading(Name, time: Instant, number: Number?)
+  | retire(Name, Gateway)
+  | far_watermark(Name)
+  | far_reading(Name, Number)
+  | checkpoint
+  | restart
+
+type Steps = List<Step> where it.size <= 24
+
+// All that a producer has had accepted.
+type History { gateway: Gateway, is_active: Bool, watermarks: List<Int>, numbers: List<Int> }
+
+type Fleet {
+  model: Model = Model {},
+  histories: List<History> = [],
+  speaks_for: Map<Name, Gateway> = Map(),
+}
+
+fn or_none(watermark: Int?) -> Text {
+  if watermark is some(time) { "{time}" } else { "none" }
+}
+
+fn History.line(self) -> Text {
+  "PRODUCER {@gateway.name} watermark={or_none(@watermarks.max())} last={@numbers.max() else 0}"
+}
+
+fn Fleet.find(self, gateway: Gateway?) -> Int? { @histories.find_where(h => h.gateway == gateway) }
+
+fn Fleet.active(self) -> List<History> { @histories.filter(history => history.is_active) }
+
+// Raises the server's watermark if it can, and returns the reply that reports it.
+fn Fleet.catch_up(edit self) -> Text {
+  marks = @active().filter_map(history => history.watermarks.max())
+  if marks.size == @active().size and marks.min() is some(least) { _ = @model.advance(least) }
+  "OK {or_none(@model.watermark)}"
+}
+
+fn Fleet.producer(edit self, name: Name, gateway: Gateway) -> Text {
+  @speaks_for[name] = gateway
+  at = @find(gateway) else @histories.size
+  @histories.grow_to(at + 1, History { gateway, is_active: true, watermarks: [], numbers: [] })
+  @histories[at].is_active = true
+  _ = @catch_up()
+  @histories[at].line()
+}
+
+fn Fleet.watermark(edit self, name: Name, time: Int) -> Text {
+  if @active().is_empty() { return @model.advance(time) }
+  at = @find(@speaks_for.get(name)) else return "ERR no_producer"
+  if not @histories[at].is_active { return "ERR no_producer" }
+  @histories[at].watermarks.push(time)
+  @catch_up()
+}
+
+// The time is none if it's too far ahead.
+fn Fleet.numbered_reading(edit self, name: Name, time: Int?, number: Int) -> Text {
+  at = @find(@speaks_for.get(name)) else return "ERR bad_request"
+  if @histories[at].numbers.any(earlier => earlier >= number) { return "DUPLICATE" }
+  near = time else return "ERR too_far"
+  @histories[at].numbers.push(number)
+  @model.reading(near, number)
+}
+
+fn Fleet.retire(edit self, gateway: Gateway) -> Text {
+  at = @find(gateway) else return "ERR no_producer"
+  @histories[at].is_active = false
+  @catch_up()
+}
+
+fn Fleet.slowest(self) -> Text {
+  @active().min_by(h => (h.watermarks.max() else -99, Int(h.gateway)))?.line() else "NONE"
+}
+
+const far = 4_102_444_800_000
+
+fn Fleet.play(edit self, step: Step) {
+  (name, line, expected) = match step {
+    :producer(name, gateway) => (name, "PRODUCER {gateway.name}", @producer(name, gateway))
+    :watermark(name, time) => (name, "WATERMARK {time}", @watermark(name, time))
+    :reading(name, time, none) => (name, "READING {time} 100", @model.reading(time, 100))
+    :reading(name, time, some(number)) =>
+      (name, "READING {time} {number} {number}", @numbered_reading(name, time, number))
+    :retire(name, gateway) => (name, "RETIRE {gateway.name}", @retire(gateway))
+    :far_watermark(name) => (name, "WATERMARK {far}", Text("ERR too_far"))
+    :far_reading(name, number) =>
+      (name, "READING {far} 1 {number}", @numbered_reading(name, none, number))
+    :checkpoint | :restart => {
+      play(edit @model, if step is :restart { :restart } else { :checkpoint })
+      @speaks_for.clear()
+      return
+    }
+  }
+
+  expect send(name.name, line) == expected
+  if expected == "ERR bad_request" { close(name.name) }
+}
+
+test "the server agrees with the model, whatever named producers do" (
+  first_names: [Gateway?; 2],
+  steps: Steps,
+  has_checkpoint: Bool,
+) {
+  flags = "--listen 127.0.0.1:8090 --size {size}ms --slide {slide}ms --lateness {lateness}ms"
+  scenarios.run(main.main, settings: flags.words().list(), () => {
+    var fleet = Fleet {}
+    opening = Name.all.filter_map(name => Step.producer(name, try first_names[Int(name)]))
+    ending: List<Step> = if has_checkpoint { [:checkpoint, :restart] } else { [:restart] }
+    for step in opening + steps + ending {
+      fleet.play(step)
+      expect send("producer", "SLOWEST\nSTATS") == "{fleet.slowest()}\n{fleet.model.stats()}"
+    }
+
+    // Each producer was kept, and each window has just the readings that were accepted.
+    for gateway in Gateway.all {
+      fleet.play(:producer(:ann, gateway))
+      fleet.play(:retire(:ann, gateway))
+    }
+
+    expect send("producer", "WATERMARK 99") == fleet.model.advance(99)
+    for _ in 0..=fleet.model.ready().size { play(edit fleet.model, :next(:bo)) }
   })
 }

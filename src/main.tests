@@ -304,6 +304,72 @@ test "no connection hears of a number until its reading is on disk" {
   })
 }
 
+test "connections that send the same numbers at once have each counted once" {
+  with_server(() => {
+    lines = "PRODUCER a\nREADING 0 1 1\nREADING 0 10 2\nREADING 0 100 3"
+    replies = simulate(only: [], () => tasks.map_index(3, i => send("twin-{i}", lines)))
+    all = replies.join("\n")
+    expect all.count("OK") == 3 and all.count("DUPLICATE") == 6
+    expect send("twin-0", "WATERMARK 11\nNEXT")
+      == "OK 11\nWINDOW 0 10 count=3 sum=111 min=1 max=100"
+  })
+}
+
+// `lag` is how many readings it's behind, and `answered` is how many of its lines have had a reply.
+type Gateway { name: Text, lag: Size, answered: Size = 0 }
+
+// Gives the name, and sends each line before `end` that has had no reply. Returns the replies.
+fn Gateway.resume(edit self, lines: [Text], end: Size, patience: Duration) -> List<Text> {
+  request = ["PRODUCER {@name}"] + lines[@answered..end]
+  replies = send(@name, request.join("\n"), patience).lines().map(line => Text(line))
+  if replies.is_empty() { return [] }
+  @answered += replies.size - 1
+  copy replies[1..]
+}
+
+test "a gateway that runs behind has nothing late, lost or doubled, through drops and crashes" {
+  var lines = List<Text>()
+  for i in 1..=12_000 {
+    lines.push("READING {100 * i} 1 {i}")
+    if i % 10 == 0 { lines.push("WATERMARK {100 * i}") }
+  }
+
+  with_server("--size 1m", () => {
+    var gateways = [Gateway { name: "a", lag: 0 }, Gateway { name: "b", lag: 200 }]
+    for name in ["a", "b"] { expect send(name, "PRODUCER {name}") == producer(name) }
+    var has_unconfirmed = false
+    for round in 1..=25 {
+      // In these rounds some lines are run, but the connections end before their replies are sent.
+      trouble = if round % 4 == 0 { ["drop", "kill", "power failure"][round % 3] } else { "none" }
+      if trouble != "none" { set_disk_fault(:slow(1s)) }
+      for edit gateway in gateways {
+        end = min((round * 500 - gateway.lag) / 10 * 11, lines.size)
+        replies = gateway.resume(lines, end, patience: 200ms)
+        expect replies.all(reply => reply.starts_with("OK") or reply == "DUPLICATE")
+        if has_unconfirmed { expect replies[0] == "DUPLICATE" }
+      }
+
+      has_unconfirmed = trouble is "drop" | "kill"
+      if trouble == "none" { continue }
+      for name in ["a", "b"] { close(name) }
+      if trouble == "kill" { kill() } else if trouble == "power failure" { power_loss() }
+      set_disk_fault(:ok)
+      if trouble == "drop" { wait(2s) } else { start([]) }
+    }
+
+    expect gateways.all(gateway => gateway.answered == lines.size)
+    expect send("a", "WATERMARK 1260001") == "OK 1200000"
+    expect send("b", "WATERMARK 1260001") == "OK 1260001"
+    expect send("ann", "STATS")
+      == "STATS watermark=1260001 late=0 open=0 ready=21 out=0 acknowledged=0"
+    for i in 0..21 {
+      count = if i == 0 { 1_198 } else if i == 20 { 2 } else { 1_200 }
+      expect send("ann", "NEXT")
+        == "WINDOW {i * 60_000} {i * 60_000 + 60_000} count={count} sum={count} min=1 max=1"
+    }
+  })
+}
+
 // ## Consumers
 
 test "a waiting consumer gets a window when it's sealed, and acknowledges it once" {
@@ -876,7 +942,7 @@ fn write_log_ending_in(last: [u8]) -> u8 {
   }
 }
 
-// `simulate` runs the next three many times, with a crash, a power failure or a bad disk at each
+// `simulate` runs the next five many times, with a crash, a power failure or a bad disk at each
 // step.
 
 test "whatever fails, what's confirmed is kept, and a window that has gone out never changes" {
@@ -931,6 +997,47 @@ test "whatever fails during a checkpoint, nothing is lost or brought back" {
     restart_after_power_failure()
     expect send("bo", "NEXT 0\nNEXT 0") == "{window(10)}\nNONE"
     expect send("bo", "STATS") == "STATS watermark=21 late=1 open=0 ready=0 out=1 acknowledged=1"
+  })
+}
+
+test "whatever fails, a numbered reading that's resent is counted once, in a window or as late" {
+  with_server(() => {
+    expect send("setup", "WATERMARK 11\nPRODUCER a") == "OK 11\n{producer("a")}"
+    lines = "PRODUCER a\nREADING 10 1 1\nREADING 0 1 2\nREADING 10 10 3"
+    heard = simulate(() => tasks.map_index(2, i => send("twin-{i}", lines)))
+
+    restart_after_power_failure()
+    resent = send("again", lines).lines().map(line => Text(line))
+    for at in 1..=3 {
+      replies = heard.filter_map(text => Text(try text.lines().get(at))) + [resent[at]]
+      expect replies.count(reply => reply is "OK" | "LATE 1") <= 1
+    }
+
+    expect send("again", "WATERMARK 21\nNEXT 0\nSTATS")
+      == "OK 21\nWINDOW 10 20 count=2 sum=11 min=1 max=10"
+        + "\nSTATS watermark=21 late=1 open=0 ready=0 out=1 acknowledged=0"
+  })
+}
+
+test "whatever fails, the watermark stays with the slowest producer that a restart finds" {
+  with_server(() => {
+    expect send("b", "READING 0 1\nPRODUCER b\nWATERMARK 5").ends_with("OK 5")
+    expect send("a", "PRODUCER a\nWATERMARK 30") == "{producer("a")}\nOK 5"
+    (offered, confirmed) = simulate(
+      () => tasks.all(
+        () => send("ann", "NEXT", patience: 5s),
+        () => send("b", "WATERMARK 11\nRETIRE b"),
+      )
+    )
+
+    restart_after_power_failure()
+    found = send("bo", "SLOWEST\nSTATS")
+    (name, time) = [("b", 5), ("b", 11), ("a", 30)].first_where(
+      ((name, time)) => found.starts_with(producer(name, "{time}"))
+    ) else panic("a restart finds a state that the server was in")
+    expect found.contains("STATS watermark={time} ")
+    if offered.starts_with("WINDOW") or confirmed.starts_with("OK 11") { expect time >= 11 }
+    if confirmed == "OK 11\nOK 30" { expect name == "a" }
   })
 }
 

@@ -8,7 +8,7 @@ import bytes { Bytes }
 import server/wal
 import ./aggregate { Aggregate, Value }
 import ./producers { Name, Producer, Serial }
-import ./shape { Shape, Start, Time }
+import ./shape { Shape, Start, Time, has_reached }
 import ./stream { Stream }
 
 pub type Record =

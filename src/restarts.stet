@@ -21,10 +21,39 @@ fn replay_changes(
   for at, change in changes {
     invariant restored is some(stream) and stream.is_same_as(streams[at])
 
+    spec before = restored else streams[at]
+    proof is_change_to_both(change, before, streams[at])
     if not restore(edit restored, bytes.encode(change)) { return false }
+    proof leads_one_way(change, before, restored else before, streams[at], streams[at + 1])
   }
 
   true
+}
+
+proof fn is_change_to_both(change: Record, a: Stream, b: Stream) {
+  require a.is_same_as(b) and change.is_change_to(b)
+  claim change.is_change_to(a)
+}
+
+// A record leaves streams the same if it finds them the same.
+proof fn leads_one_way(change: Record, a: Stream, after_a: Stream, b: Stream, after_b: Stream) {
+  require a.is_same_as(b) and change.leads(a, after_a) and change.leads(b, after_b)
+  claim after_a.is_same_as(after_b)
+
+  if change is :producer(_, _) {
+    prove after_a.producers.is_same_as(after_b.producers)
+    prove every time: Time {
+      after_a.producers.have_reached(time) == after_b.producers.have_reached(time)
+    }
+
+    if after_a.watermark is some(time) {
+      prove has_reached(after_a.watermark, time) and has_reached(after_b.watermark, time)
+    }
+
+    if after_b.watermark is some(time) {
+      prove has_reached(after_b.watermark, time) and has_reached(after_a.watermark, time)
+    }
+  }
 }
 
 // A log that has never had a checkpoint begins with the shape, and a restart loses nothing in it.
@@ -62,10 +91,14 @@ fn load_checkpoint(stream: Stream) -> Stream? {
   records = checkpoint_of(stream)
   spec entries = stream.windows.entries()
   proof stream.windows.is_ascending_when_valid()
+  proof stream.producers.known.is_ascending_when_valid()
   var restored: Stream? = none
   for at, encoded in records {
     invariant (at == 0) == (restored is none)
     invariant if restored is some(rebuilt) { is_loaded_up_to(rebuilt, at, stream) }
+    invariant if restored is some(rebuilt) {
+      has_producers_up_to(rebuilt, at - producers_begin(stream), stream)
+    }
 
     prove bytes.spells(encoded, checkpoint_record(stream, at))
     if not restore(edit restored, encoded) { return none }
@@ -90,8 +123,23 @@ spec fn is_loaded_up_to(rebuilt: Stream, count: Int, stream: Stream) -> Bool {
     }
 }
 
+// The same, for the first `count` of its producers.
+spec fn has_producers_up_to(rebuilt: Stream, count: Int, stream: Stream) -> Bool {
+  (every name: Name {
+    if rebuilt.producers.known.has(name) { count > 0 and stream.producers.known.has(name) }
+  })
+    and every at, entry in stream.producers.known.entries() {
+      rebuilt.producers.known.get(entry.key) == if at < count { entry.value } else { none }
+    }
+}
+
+// How many of a checkpoint's records come before its producers.
+spec fn producers_begin(stream: Stream) -> Int {
+  2 + stream.windows.entries().size + Int(stream.watermark is not none)
+}
+
 fn checkpoint_of(stream: Stream) -> List<List<u8>> {
-  claim result.size == 2 + stream.windows.entries().size + Int(stream.watermark is not none)
+  claim result.size == producers_begin(stream) + stream.producers.known.entries().size
   claim every at, encoded in result { bytes.spells(encoded, checkpoint_record(stream, at)) }
 
   var records = List<List<u8>>()
@@ -102,6 +150,10 @@ fn checkpoint_of(stream: Stream) -> List<List<u8>> {
 spec fn checkpoint_record(stream: Stream, at: Int) -> Record {
   if at == 0 { return :shape(stream.shape) }
   if at == 1 { return :counts(stream.late_count, stream.acknowledged_count) }
+  if stream.producers.known.entries().get(at - producers_begin(stream)) is some(named) {
+    return :known_producer(named.key, named.value)
+  }
+
   entry = stream.windows.entries().get(at - 2) else return :watermark(stream.watermark else 0)
   :window(entry.key, entry.value)
 }

@@ -17,6 +17,8 @@ pub type Start = Int where min_start <= it <= max_ms
 
 // A watermark that's none hasn't reached any time.
 pub fn has_reached(watermark: Time?, time: Time) -> Bool {
+  claim result == (watermark is some(mark) and max(mark, time) == mark)
+
   watermark is some(mark) and mark >= time
 }
 

@@ -87,6 +87,10 @@ pub type State {
     set_producer,
     acknowledge,
   ] { identical(@handoff.stream, old @handoff.stream) }
+  // No change leaves the watermark behind all of the active producers.
+  claim every method {
+    if (old @handoff.stream).is_caught_up() { @handoff.stream.is_caught_up() }
+  }
   // No window is out until its seal is on disk.
   claim every start, _ in @handoff.leases.held { @is_seal_saved(start) }
   claim every method except [mark_saved] { @saved == old @saved }
@@ -178,11 +182,7 @@ fn State.leave(edit self, consumer: Consumer) {
 // `sender` is the name that the connection speaks for, if it has given one. The reply mustn't be
 // sent until `wait_until_saved` has returned true.
 fn State.run(edit self, command: Command, consumer: Consumer, sender: Name?) -> Reply {
-  // A command that's refused changes nothing in the stream, and isn't logged.
-  claim if result is :error(_) {
-    identical(@handoff.stream, old @handoff.stream) and State.log never returned true
-  }
-
+  claim refuses_cleanly(result, old @handoff.stream, @handoff.stream)
   claim match command {
     :reading(time, value, none) =>
       answers_reading(result, time, value, none, old @handoff.stream, @handoff.stream)
@@ -242,6 +242,11 @@ fn State.run(edit self, command: Command, consumer: Consumer, sender: Name?) -> 
     :ack(start) => @acknowledge(start, consumer)
     :stats => :stats(@handoff.stats())
   }
+}
+
+// A command that's refused changes nothing in the stream, and isn't logged.
+spec fn refuses_cleanly(reply: Reply, before: Stream, after: Stream) -> Bool {
+  if reply is :error(_) { identical(after, before) and State.log never returned true }
 }
 
 // The next functions say what each reply means. None of them allows a refusal without its cause,
@@ -423,6 +428,9 @@ fn State.add_numbered_reading(
 }
 
 fn State.advance(edit self, time: Time, sender: Name?) -> Reply {
+  claim refuses_cleanly(result, old @handoff.stream, @handoff.stream)
+  claim answers_watermark(result, time, sender, old @handoff.stream, @handoff.stream)
+
   if @is_too_far(time) { return :error(:too_far) }
   if sender is some(name) and @producer(name) is some(producer) and producer.is_active {
     raised = Producer { ..producer, watermark: max(producer.watermark else time, time) }
@@ -439,6 +447,9 @@ fn State.advance(edit self, time: Time, sender: Name?) -> Reply {
 }
 
 fn State.activate(edit self, name: Name) -> Reply {
+  claim refuses_cleanly(result, old @handoff.stream, @handoff.stream)
+  claim answers_producer(result, name, old @handoff.stream, @handoff.stream)
+
   known = @producer(name)
   if known is none and @is_memory_short() { return :error(:full) }
   producer = Producer { ..(known else Producer {}), is_active: true }
@@ -447,6 +458,9 @@ fn State.activate(edit self, name: Name) -> Reply {
 }
 
 fn State.retire(edit self, name: Name) -> Reply {
+  claim refuses_cleanly(result, old @handoff.stream, @handoff.stream)
+  claim answers_retire(result, name, old @handoff.stream, @handoff.stream)
+
   producer = @producer(name) else return :error(:no_producer)
   if not @set_producer(name, Producer { ..producer, is_active: false }) {
     return :error(:not_saved)
@@ -469,6 +483,9 @@ fn State.set_producer(edit self, name: Name, producer: Producer) -> Bool {
 }
 
 fn State.acknowledge(edit self, start: Start, consumer: Consumer) -> Reply {
+  claim refuses_cleanly(result, old @handoff.stream, @handoff.stream)
+  claim answers_ack(result, start, consumer, old @handoff, @handoff)
+
   _ = @expire()  // A missed deadline counts even if the timer hasn't run yet.
   if not @handoff.is_out_with(start, consumer) { return :error(:not_held) }
   if not @log(:ack(start)) { return :error(:not_saved) }

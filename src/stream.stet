@@ -134,6 +134,13 @@ pub spec fn Stream.is_blank(self) -> Bool {
     and every start: Start { not @windows.has(start) }
 }
 
+// Whether the watermark has reached any time that all of the active producers have.
+pub spec fn Stream.is_caught_up(self) -> Bool {
+  every time: Time {
+    if @producers.have_reached(time) { has_reached(@watermark, time) }
+  }
+}
+
 // Whether the stream's watermark, or any producer's, is `time` or more.
 pub spec fn Stream.has_watermark_from(self, time: Time) -> Bool {
   has_reached(@watermark, time)
@@ -141,7 +148,7 @@ pub spec fn Stream.has_watermark_from(self, time: Time) -> Bool {
 }
 
 pub fn Stream.new(shape: Shape) -> Stream {
-  claim result.shape == shape and result.is_blank()
+  claim result.shape == shape and result.is_blank() and result.is_caught_up()
 
   Stream { shape }
 }

@@ -21,7 +21,7 @@
 - A reading that's late for only some of its sliding windows goes into those that are still open, and counts once in the late tally.
 - A server has one stream, and a window covers all of its readings. Each series that needs its own reports needs its own server.
 - While no producer is active, the server's watermark is the largest that it has accepted from anyone. So a fast client with no name can make a slow one's readings late.
-- Whenever there are active producers and each has a watermark, the server's rises to the smallest. So `RETIRE` can seal windows, and so can a `PRODUCER` that brings one back. Retiring the last one leaves it where it was.
+- A `PRODUCER` that brings back a retired one can seal windows, if no other is active. Retiring the last active one leaves the server's watermark where it was.
 - `ERR too_far` compares a time with the server's watermark, and never with a producer's own. A producer's watermark isn't judged again when the server's rises to it.
 - A reading without a number counts twice if it's sent twice. A producer that got no reply can't tell whether it was kept.
 - A reading's number is written in digits alone, with no sign.
@@ -35,7 +35,7 @@
 - A consumer that misses a deadline stays connected, and may be given the same window again.
 - A connection is closed after 5 silent minutes, or 5 minutes plus the acknowledgement timeout once it has sent `NEXT`. Waiting for a window doesn't count as silence.
 - A connection is closed if its replies have backed up and it reads none for 60 s.
-- There's room for at most 16 connections for each MB of the memory limit.
+- There's room for about 8 connections for each MB of the memory limit.
 - A line can have up to 1,024 bytes, and has to arrive within 30 s of its first byte. That time doesn't run while a `NEXT` before it is waiting.
 - A line that's cut off by a timeout, a disconnect or a shutdown isn't run.
 - Once a shutdown has begun, a reading isn't run, even if it has a number, and closes its connection. The readings before it are confirmed if the disk syncs them within about 3 s, and then a producer can safely send the rest again.

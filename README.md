@@ -7,7 +7,7 @@ A TCP server that cuts timestamped readings into fixed or sliding windows, seals
 
 Add `--slide 10s` for sliding windows. The size has to be a multiple of the slide, and at most 100,000 slides. A consumer has `--ack-timeout` (30s by default) to acknowledge a window. The data folder remembers the size, the slide and the lateness, and won't open with others.
 
-A reading or a watermark is refused if its time is more than `--max-ahead` (1h by default) past the server's calendar clock, and is also greater than the watermark, if there is one. `--max-ahead off` accepts any time. The data folder doesn't remember this option, and what was accepted stays after a restart, whatever the option or the clock then says.
+A reading or a watermark is refused if its time is more than `--max-ahead` (1h by default) past the server's calendar clock, and is also greater than the server's watermark, if there is one. `--max-ahead off` accepts any time. The data folder doesn't remember this option, and what was accepted stays after a restart, whatever the option or the clock then says.
 
 **After a crash, leave the data folder as it is.** The server starts without anyone's approval, and can't tell a log that was cut short, emptied or removed from a write that the crash interrupted. It starts without those records, which can bring back an acknowledged window or reopen a sealed one.
 
@@ -27,12 +27,18 @@ Each request and each reply is a line. Connect with `nc 127.0.0.1 7000`, and typ
 | Request | Reply |
 |-|-|
 | `READING time value` | `OK`, or `LATE n` if n of its windows were already sealed. It still goes into the others. |
-| `WATERMARK time` | `OK` and the watermark, which is the largest so far. |
+| `READING time value number` | The same, or `DUPLICATE` if the number is no greater than the producer's `last`, and then nothing changes. It needs a named connection, which may be retired. |
+| `WATERMARK time` | `OK` and the server's watermark, or `OK none`. It raises an active producer's own watermark, or the server's while no producer is active. A smaller one is ignored. |
+| `PRODUCER name` | `PRODUCER name watermark=W last=N`, with that producer's own watermark or `none`, and its highest accepted reading number or 0. The connection speaks for the name until it gives another, and the producer is active until it's retired, connected or not. |
+| `SLOWEST` | The `PRODUCER` line of the active producer with the smallest watermark, or `NONE` if none is active. `none` is smallest, and a tie goes to the first name in byte order. |
+| `RETIRE name` | As for `WATERMARK`. The server stops waiting for that producer, which keeps its watermark and its `last`. `PRODUCER name` makes it active again. |
 | `NEXT`, or `NEXT ms` to wait at most that long | The oldest sealed window that isn't out, as `WINDOW start end` and its aggregates. It's `NONE` if the time runs out, the server stops, or it gives way to an `ACK` (see below). Consumers are served in the order that they asked. |
 | `ACK start` | `OK`, once the window will never be offered again. |
-| `STATS` | The watermark, the tally of late readings, and how many windows are open, ready, out and acknowledged. |
+| `STATS` | The server's watermark, the tally of late readings, and how many windows are open, ready, out and acknowledged. |
 
 A time is milliseconds since 1970, in up to 15 digits. A value has up to 12 digits before the point and 6 after it. Either may be negative. Windows start at multiples of the slide, and include their start but not their end.
+
+A name has 1 to 64 ASCII letters, digits, `.`, `_` or `-`, and case matters. Several connections may share one. A reading's number is from 1 to 999,999,999,999,999, and gaps are allowed.
 
 A change is on disk before it's confirmed. Send many requests without waiting, and they share a sync. Read the replies as you go, since the server stops reading while they back up. Requests are carried out and answered in order.
 
@@ -43,48 +49,86 @@ A window belongs to the connection that received it, so keep that open in both d
 | Error | Meaning | The connection |
 |-|-|-|
 | `ERR not_held` | That window isn't out with this connection. Its deadline may have passed. | stays open |
-| `ERR too_far` | The time is further ahead than `--max-ahead` allows, and nothing was done. This comes before `ERR not_saved` and `ERR full`. | stays open |
-| `ERR not_saved` | The disk refused the change, and nothing was done. Try again. | closes, if it was a reading |
-| `ERR full` | Memory is short, so readings are refused until windows are acknowledged. `STET_MEMORY=2G` sets the limit. | closes |
+| `ERR no_producer` | `RETIRE` had an unknown name, or an unnamed or retired connection sent `WATERMARK` while a producer is active. Nothing was done. | stays open |
+| `ERR too_far` | The time is further ahead than `--max-ahead` allows, and nothing was done. This comes after `DUPLICATE`, and before `ERR no_producer`, `ERR not_saved` and `ERR full`. | stays open |
+| `ERR not_saved` | The disk refused the change, and nothing was done. Try again. | closes, if it was a reading or `PRODUCER` |
+| `ERR full` | Memory is short, so readings and new names are refused until windows are acknowledged. `STET_MEMORY=2G` sets the limit. | closes |
 | `ERR unconfirmed` | A sync failed or took over 30 s. The requests that have had no reply may or may not have taken effect. | closes |
-| `ERR bad_request` | The line isn't a request, or a number doesn't fit. | closes |
+| `ERR bad_request` | The line isn't a request, a name or a number doesn't fit, or a numbered reading came on an unnamed connection. | closes |
 | `ERR busy` | There's no room for this connection. | closes |
+
+## Several gateways
+Give each gateway a name. Once each active producer has a watermark, the server's rises to the smallest of theirs, so a window waits for the slowest. Here are two, on a new folder with `--size 1m`:
+
+    east  PRODUCER east        PRODUCER east watermark=none last=0
+    west  PRODUCER west        PRODUCER west watermark=none last=0
+    east  READING 1000 5 1     OK
+    east  WATERMARK 130000     OK none
+    west  WATERMARK 20000      OK 20000
+    west  READING 30000 7 1    OK
+    west  WATERMARK 60001      OK 60001
+
+**Name them all before any sends a watermark,** which protects the last to start. The server only waits for the producers that it knows, and its watermark never falls, so one that joins behind it can have late readings. A single connection can send `PRODUCER` for each name, and then close.
+
+**To resume after a drop or a crash,** give the name again, and resend in order all that had no reply. You can skip the readings up to `last`, but needn't:
+
+    west  READING 61000 3 2    (the link drops before the reply)
+    west  PRODUCER west        PRODUCER west watermark=60001 last=2
+    west  READING 61000 3 2    DUPLICATE
+    west  READING 62000 4 3    OK
+
+The server only remembers the highest number. So send a name's readings in order, and keep counting from `last` when a gateway itself restarts. A reading that got `ERR too_far` needs a new number once a higher one has been accepted.
+
+**A gateway that has died holds up every window.** Any connection can find it, and retire it:
+
+    SLOWEST                    PRODUCER west watermark=60001 last=3
+    RETIRE west                OK 130000
+
+A data folder from before there were names opens as it is. Once it has a name in it, a server from back then won't open it.
 
 ## What's proved, and what's tested
 ### Proved
 Windows:
 - A reading's windows are exactly those that contain its timestamp, and there are size ÷ slide of them.
 - A reading that's accepted is counted once in the aggregates of each of its open windows, and in no other. The n of `LATE n` is how many were sealed, and the late tally goes up by one exactly when any was.
-- The watermark is the largest that has been accepted. A window is sealed exactly when the watermark is past its end plus lateness, and its contents never change after that.
-- A reading or a watermark gets `ERR too_far` exactly when its time is more than the limit past the clock and greater than any watermark, even if memory or the disk is full. It then changes nothing, and nothing is logged. So no command moves the watermark further past the clock than the limit.
+- While no producer is active, a `WATERMARK` makes the server's the larger of the two. It never falls. A window is sealed exactly when the watermark is past its end plus lateness, and its contents never change after that.
+- A reading or a watermark gets `ERR too_far` exactly when its time is more than the limit past the clock and greater than the server's watermark, even if memory or the disk is full. The exceptions are a duplicate, and a number with no name. It then changes nothing, and nothing is logged. So no command takes the greatest watermark, of the server's and the producers', further past the clock than the limit.
 - The open, ready and out counts of `STATS` are what you'd get by counting the windows one by one, and its other numbers are the stream's own.
+
+Producers:
+- The server's watermark never rises past that of an active producer, nor at all while one has none. Once each has one, it rises to the smallest of theirs, whether `WATERMARK`, `RETIRE` or `PRODUCER` made that so.
+- Each of those three changes just the one producer, as the table of requests says. No producer is forgotten, and neither its watermark nor its `last` ever falls.
+- A numbered reading gets `DUPLICATE` exactly when its number is no greater than `last`, and then nothing changes. One that's accepted makes its number the `last`, in the same record of the log, so it can't be counted again.
+- `SLOWEST` gives the active producer with the smallest watermark, or the first by name in a tie.
+- `ERR no_producer` is given just when the table of errors says, and changes nothing. A known name never gets `ERR full`.
 
 Consumers:
 - The window that's offered is the oldest that's sealed and not out, so it's out with one consumer at a time. A consumer whose turn has come always gets one if there's one whose seal is known to be on disk, unless as many are out as the server allows. That's 100,000 if it has 400 MB of memory or more.
 - Each connection acts as one consumer, whose number no other has.
 - Only the consumer that has a window can acknowledge it, and only before its deadline. Nothing else removes a window, and an acknowledged one never comes back.
 - When a connection ends, exactly its windows are taken back. Checking the deadlines takes back exactly the overdue ones.
-- A reading, a watermark or an acknowledgement that's refused changes no window, watermark or tally, and isn't logged. It's only refused if its time is too far ahead, memory was reported short, the log refused it, or the window isn't held.
+- A command that's refused changes no window, watermark, producer or tally, and isn't logged. It's only refused if its time is too far ahead, memory was reported short, the log refused it, the window isn't held, or it lacks the producer that it needs.
 
 The log and restarts:
-- Only a command changes the windows, the watermark or the tallies. Each such change is written to the log once, as a record that says just what was done. No other change is written.
+- Only a command changes the windows, the watermark, the producers or the tallies. Each such change is written to the log once, as a record that says just what was done. No other change is written.
 - A command's reply isn't sent until the log has said that it's synced, and a window isn't out until the log has said that of a watermark that seals it.
-- Replaying the records of any run is never refused, and gives the same windows, watermark and tallies as the run had after the last of them. That holds from the log's first record, and from a checkpoint of any stream. Nothing is out after a restart, so every sealed window that wasn't acknowledged is ready again.
+- Replaying the records of any run is never refused, and gives the same windows, watermark, producers and tallies as the run had after the last of them. That holds from the log's first record, and from a checkpoint of any stream. Nothing is out after a restart, so every sealed window that wasn't acknowledged is ready again.
 
 ### Where the proofs stop
-- They begin with a request that has been parsed and passed on to be run, and end with a reply that hasn't been turned into a line yet.
+- They begin with a request that has been parsed and passed on to be run with its connection's name, and end with a reply that hasn't been turned into a line yet.
 - They take `server/wal` at its word: that it keeps what it has synced, gives the records back in order, and puts a checkpoint in place of just the records before it.
 - The restart proofs in restarts.stet feed the real writers to the real reader. They're about a run in which each record says what was done, which is what state.stet proves of each step. That main.stet joins the two to the log is only tested.
 - They say what a step does, and not that it's taken in time, such as that a waiter is woken or that the timer runs.
-- They cover calls that return. The rules can only panic if a count passes 2^63, or if a ready window has no reading. That's checked at run time, and would end the server. A connection that panics gives up its windows by a cleanup, which isn't proved.
+- They cover calls that return. The rules can only panic if a count passes 2^63, if a ready window has no reading, or if a producer that was just found is missing. That's checked at run time, and would end the server. A connection that panics gives up its windows by a cleanup, which isn't proved.
 
 ### Only tested
 - Parsing, that each request is run, the text of replies, and that each reply is sent, in order.
 - That a shutdown keeps only the readings that it confirmed.
-- That a full server has room for its consumers, and that a restart has little to replay.
+- That a full server has room for its consumers and its known producers, and that a restart has little to replay.
 - That a `NEXT` gives way to an `ACK` behind it, in time, and to nothing else.
 - The order of waiters, waking them, and the timers for deadlines, slow lines and silent connections.
-- That the connection stays open after `ERR too_far`.
+- Which name a connection speaks for, and which replies close it.
+- That resends through real drops and crashes are counted once, which joins the proofs about producers to those about the log.
 - The options, the exit codes, `ERR full` and `ERR busy`.
 - What the disk really keeps through a crash, a power failure or a fault, and the refusal of damaged data.
 
@@ -93,8 +137,11 @@ The tests compare the server with a plain model, race readings against their sea
 ## Size and speed
 On a small machine, one connection sent 230,000 readings a second into fixed windows. A window takes about 55 bytes of memory until it's acknowledged. With two million of them, a checkpoint of the log can pause the server briefly, and a restart takes about 2 s. A reading's cost grows with size ÷ slide, to 10 ms at the limit. A restart pays that again for each reading since the last checkpoint, so costly readings bring checkpoints forward: with 100,000 windows, a restart replays for about 2 s at most.
 
+Numbered readings ran at 135,000 a second. 10,000 producers, each on its own connection and sending a watermark every second, took about a third of a core. That many connections need a memory limit of 1,280 MB or more, and a hard limit of about 14,000 open files. The memory limit is the machine's or the container's, unless `STET_MEMORY` is set. A name takes 180 to 300 bytes of it for good, even once it's retired.
+
 ## The code
 - **shape.stet**, **aggregate.stet** and **stream.stet** cut readings into windows, and seal them.
+- **producers.stet** keeps the named producers, and finds the slowest.
 - **horizon.stet** decides which times are too far ahead.
 - **handoff.stet** and **leases.stet** decide which window is out with whom.
 - **journal.stet** has the log's records, and **restarts.stet** has the proofs about replaying them.

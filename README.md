@@ -128,7 +128,7 @@ The log and restarts:
 - That a `NEXT` gives way to an `ACK` behind it, in time, and to nothing else.
 - The order of waiters, waking them, and the timers for deadlines, slow lines and silent connections.
 - Which name a connection speaks for, and which replies close it.
-- That resends through real drops and crashes are counted once, which joins the proofs about producers to those about the log.
+- That resends through drops and crashes are counted once, which joins the proofs about producers to those about the log.
 - The options, the exit codes, `ERR full` and `ERR busy`.
 - What the disk really keeps through a crash, a power failure or a fault, and the refusal of damaged data.
 

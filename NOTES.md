@@ -1,12 +1,13 @@
 # Notes
 
 ## Open questions about the spec
-- Should a producer ever be forgotten? A retired one keeps its `last`, so each name takes memory for good. A client that keeps making up names can fill the server, and acknowledging windows doesn't free that room. For now no name is forgotten, since that could count a resent reading twice.
+- Should a longer lateness reopen the windows that are already sealed? For now it doesn't, since rules 3 and 5 forbid that: a window that was reported could change, or be offered again. So it only delays the windows that are still open.
+- Should a folder with no data yet remember a `--lateness`? For now it doesn't, just as it doesn't remember `--size`. If it's restarted without the option before its first change, it gets 0s, though rule 12 could be read to keep the first one.
 
 ## Rules that must always hold
 1. A reading goes into the windows that contain its timestamp and no others, and there are exactly size ÷ slide of them.
 2. The watermark never moves backward.
-3. No window is handed out before the watermark has passed its end plus lateness, and its contents never change after that. A reading that comes too late is tallied.
+3. No window is handed out before it's sealed, which is when the watermark has passed its end plus the lateness that's then in use. It stays sealed and its contents never change, whatever the lateness becomes. A reading that comes too late is tallied.
 4. A window is out with at most one consumer at a time.
 5. A window is acknowledged at most once, and is never offered after that, even after a restart.
 6. No window is lost. If its consumer disconnects or misses the deadline, or the server restarts, it's offered again, ahead of newer windows.
@@ -15,9 +16,12 @@
 9. A time that's too far ahead leaves no trace, and a time that isn't is never refused as too far.
 10. The server's watermark never rises past that of an active producer, nor at all while one has none.
 11. However often a numbered reading is resent, through any disconnects and crashes, it's counted at most once, and exactly once if it ever got `OK` or `LATE n`.
+12. Once the server has listened with a new lateness on a folder that has data, the folder keeps it through any crash, until another is given.
+13. A restart with the lateness that the folder already has is like any other. It logs nothing, and doesn't need room on the disk.
 
 ## Other rules
 - To seal a window, the watermark has to be greater than its end plus the lateness. Being equal isn't enough.
+- A start that exits with 1, or is killed before it listens, may or may not have changed the lateness. If it has, the windows that were then due are sealed for good.
 - A reading that's late for only some of its sliding windows goes into those that are still open, and counts once in the late tally.
 - A server has one stream, and a window covers all of its readings. Each series that needs its own reports needs its own server.
 - While no producer is active, the server's watermark is the largest that it has accepted from anyone. So a fast client with no name can make a slow one's readings late.
@@ -25,6 +29,7 @@
 - `ERR too_far` compares a time with the server's watermark, and never with a producer's own. A producer's watermark isn't judged again when the server's rises to it.
 - A reading without a number counts twice if it's sent twice. A producer that got no reply can't tell whether it was kept.
 - A reading's number is written in digits alone, with no sign.
+- A producer's name is never forgotten, even once it's retired. So a client that keeps making up names can fill the server for good.
 - Memory is short for a new name just when it's short for a reading.
 - A request that changes nothing never gets `ERR not_saved`. That includes `PRODUCER` for one that's active, `RETIRE` for one that's retired, and a watermark that's ignored.
 - After a crash the server starts without anyone's approval, and without any records that its log has lost from its end. Damage in the records of the last sync counts as such a loss. After a clean stop, any loss counts as damage.
@@ -39,4 +44,4 @@
 - A line can have up to 1,024 bytes, and has to arrive within 30 s of its first byte. That time doesn't run while a `NEXT` before it is waiting.
 - A line that's cut off by a timeout, a disconnect or a shutdown isn't run.
 - Once a shutdown has begun, a reading isn't run, even if it has a number, and closes its connection. The readings before it are confirmed if the disk syncs them within about 3 s, and then a producer can safely send the rest again.
-- The exit code is 2 for a bad option or one that doesn't match the data, 3 if another server has the data open, 4 if it's damaged, and 1 for any other failure.
+- The exit code is 2 for a bad option, or a size or slide that doesn't match the data, 3 if another server has the data open, 4 if it's damaged, and 1 for any other failure.

@@ -30,6 +30,7 @@ pub type Handoff {
   }
   claim every start: Start { not (@leases.held.has(start) and @returned.has(start)) }
   claim every method { continues(old @stream, @stream) }
+  claim every method { @stream.seals_like(old @stream) }
   // No window is lost: only an acknowledgement removes one.
   claim every method except [acknowledge] {
     every start: Start {

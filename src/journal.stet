@@ -8,7 +8,7 @@ import bytes { Bytes }
 import server/wal
 import ./aggregate { Aggregate, Value }
 import ./producers { Name, Producer, Serial }
-import ./shape { Shape, Start, Time, has_reached }
+import ./shape { Lateness, Shape, Start, Time, has_reached, min_start }
 import ./stream { Stream }
 
 pub type Record =
@@ -22,10 +22,13 @@ pub type Record =
   | ack(Start)
   // This is all that's now known of one producer. The watermark then rises to the slowest one's.
   | producer(name: Name, state: Producer)
-  // Only a checkpoint has these three.
+  // This takes the place of the shape's lateness, for the windows that are still open.
+  | lateness(Lateness)
+  // Only a checkpoint has these four.
   | window(start: Start, totals: Aggregate)
   | counts(late: u64, acknowledged: u64)
   | known_producer(name: Name, state: Producer)
+  | sealed_before(Start)
 
 Record is Bytes
 
@@ -38,18 +41,19 @@ pub spec fn Record.leads(self, before: Stream, after: Stream) -> Bool {
     :watermark(time) => after.is_after_watermark(before, time)
     :ack(start) => after.is_after_ack(before, start)
     :producer(name, producer) => after.is_after_producer(before, name, producer)
-    :shape(_) | :window(_, _) | :counts(_, _) | :known_producer(_, _) => false
+    :lateness(lateness) => after.is_after_lateness(before, lateness)
+    :shape(_) | :window(_, _) | :counts(_, _) | :known_producer(_, _) | :sealed_before(_) => false
   }
 }
 
 spec fn Record.is_change_to(self, stream: Stream) -> Bool {
   match self {
-    :reading(_, _) => true
+    :reading(_, _) | :lateness(_) => true
     :numbered_reading(_, _, serial) => stream.producers.is_new(serial)
     :watermark(_) => every name: Name { not stream.producers.is_active(name) }
     :ack(start) => stream.is_sealed(start) and stream.windows.has(start)
     :producer(name, producer) => producer.follows(stream.producers.known.get(name))
-    :shape(_) | :window(_, _) | :counts(_, _) | :known_producer(_, _) => false
+    :shape(_) | :window(_, _) | :counts(_, _) | :known_producer(_, _) | :sealed_before(_) => false
   }
 }
 
@@ -74,9 +78,13 @@ pub fn dump(stream: Stream, put: fn([u8])) {
     put(bytes.encode(Record.window(entry.key, entry.value)))
   }
 
-  // This comes after the windows, since nothing can be put in one that's sealed, and before the
-  // producers, since an active one would hold it back.
+  // These come after the windows, since nothing can be put in one that's sealed, and before the
+  // producers, since an active one would hold the watermark back.
   if stream.watermark is some(time) { put(bytes.encode(Record.watermark(time))) }
+  if stream.sealed_before > min_start {
+    put(bytes.encode(Record.sealed_before(stream.sealed_before)))
+  }
+
   for at, entry in stream.producers.known.iter() {
     invariant _rest.is_valid() and not _rest.is_reversed()
     invariant at <= stream.producers.known.entries().size
@@ -131,9 +139,11 @@ fn replay(edit restored: Stream?, record: Record) -> Bool {
       if not producer.follows(stream.producers.known.get(name)) { return false }
       stream.set_producer(name, producer)
     }
+    :lateness(lateness) => stream.set_lateness(lateness)
     :window(start, totals) => return stream.restore_window(start, totals)
     :counts(late, acknowledged) => stream.restore_counts(late, acknowledged)
     :known_producer(name, producer) => return stream.restore_producer(name, producer)
+    :sealed_before(start) => return stream.restore_seals(start)
   }
 
   true

@@ -43,6 +43,7 @@ test "a log can't count a numbered reading twice, or for a producer that it does
 test "a checkpoint rebuilds the stream" (
   readings: List<(i8, Value)>,
   watermark: i8?,
+  lateness: u8?,
   named: List<Producer>,
 ) {
   var stream = Stream(Shape { size: 20, slide: 10, lateness: 3 })
@@ -51,6 +52,7 @@ test "a checkpoint rebuilds the stream" (
     if at == readings.size / 2 and watermark is some(mark) { stream.advance(mark) }
   }
 
+  if lateness is some(changed) { stream.set_lateness(changed) }
   if stream.oldest_after(none) is some(start) and stream.is_sealed(start) {
     stream.acknowledge(start)
   }
@@ -62,6 +64,7 @@ test "a checkpoint rebuilds the stream" (
   dump(stream, encoded => records.push(decode(encoded) else panic("a record can be read back")))
   rebuilt = replayed(records) else panic("a checkpoint can be replayed")
   expect rebuilt.shape == stream.shape and rebuilt.watermark == stream.watermark
+  expect rebuilt.first_open() == stream.first_open()
   expect rebuilt.windows.keys() == stream.windows.keys()
   expect rebuilt.windows.values() == stream.windows.values()
   expect rebuilt.producers.known.keys() == stream.producers.known.keys()
@@ -75,6 +78,19 @@ test "a checkpoint can't replace a window, or add one that's sealed" {
   window = Record.window(0, aggregate.with_reading(none, 5))
   expect replayed([header, window, window]) is none
   expect replayed([header, :watermark(11), window]) is none
+}
+
+test "a replay judges each reading by the lateness of its time" {
+  records: List<Record> = [header, :watermark(11), :lateness(20), :watermark(21)]
+  stream = replayed(records + [:reading(1, 5), :reading(11, 6), :lateness(0), :reading(12, 7)])
+  expect stream?.late_count == 2 and stream?.windows.values() == [aggregate.with_reading(none, 6)]
+}
+
+test "a checkpoint can't reopen a window, or seal one that hasn't ended" {
+  expect replayed([header, :watermark(20), :sealed_before(10)])?.first_open() == 10
+  expect replayed([header, :watermark(20), :sealed_before(11)]) is none
+  expect replayed([header, :watermark(20), :sealed_before(10), :sealed_before(0)]) is none
+  expect replayed([header, :sealed_before(0)]) is none
 }
 
 test "records that were written before producers had names are still read" {

@@ -112,6 +112,8 @@ spec fn is_loaded_up_to(rebuilt: Stream, count: Int, stream: Stream) -> Bool {
   entries = stream.windows.entries()
   rebuilt.shape == stream.shape
     and rebuilt.watermark == (if count > entries.size + 2 { stream.watermark } else { none })
+    and rebuilt.sealed_before
+      == (if count > entries.size + 3 { stream.sealed_before } else { min_start })
     and (count < 2
       or (rebuilt.late_count == stream.late_count
         and rebuilt.acknowledged_count == stream.acknowledged_count))
@@ -135,7 +137,8 @@ spec fn has_producers_up_to(rebuilt: Stream, count: Int, stream: Stream) -> Bool
 
 // How many of a checkpoint's records come before its producers.
 spec fn producers_begin(stream: Stream) -> Int {
-  2 + stream.windows.entries().size + Int(stream.watermark is not none)
+  seal_records = Int(stream.watermark is not none) + Int(stream.sealed_before > min_start)
+  2 + stream.windows.entries().size + seal_records
 }
 
 fn checkpoint_of(stream: Stream) -> List<List<u8>> {
@@ -154,6 +157,7 @@ spec fn checkpoint_record(stream: Stream, at: Int) -> Record {
     return :known_producer(named.key, named.value)
   }
 
+  if at == stream.windows.entries().size + 3 { return :sealed_before(stream.sealed_before) }
   entry = stream.windows.entries().get(at - 2) else return :watermark(stream.watermark else 0)
   :window(entry.key, entry.value)
 }

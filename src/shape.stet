@@ -26,6 +26,12 @@ pub fn has_reached(watermark: Time?, time: Time) -> Bool {
 pub data Shape { size: Length, slide: Length, lateness: Lateness = 0 }
   where size % slide == 0 and size / slide <= max_overlap
 
+pub fn Shape.has_same_windows(self, other: Shape) -> Bool {
+  claim result == (other == Shape { ..self, lateness: other.lateness })
+
+  @size == other.size and @slide == other.slide
+}
+
 // How many windows contain any one time.
 pub fn Shape.overlap(self) -> Size { @size / @slide }
 

@@ -1,15 +1,18 @@
-// The stream of readings, cut into windows. A window is sealed by the watermark alone, so one
-// that never had a reading is sealed too.
+// The stream of readings, cut into windows. A window is sealed by time alone, so one that never had
+// a reading is sealed too.
 must only panic explicitly
 
 import sorted { SortedMap }
 import ./aggregate { Aggregate, Value }
 import ./producers { Name, Producer, Producers, Serial }
-import ./shape { Shape, Start, Time, has_reached }
+import ./shape { Lateness, Shape, Start, Time, has_reached, min_start }
 
 pub type Stream {
   pub readonly shape: Shape,
   pub readonly watermark: Time? = none,
+  // The windows that start before this were sealed when the lateness was last set. They stay
+  // sealed, though a longer lateness would leave them open.
+  pub readonly sealed_before: Start = min_start,
   pub readonly producers: Producers = Producers.new(),
   // The windows that have a reading, from then until they're acknowledged.
   pub readonly windows: SortedMap<Start, Aggregate> = SortedMap.new(),
@@ -20,7 +23,11 @@ pub type Stream {
   pub readonly added_count: u64 = 0,
 }
   claim @windows.is_valid()
+  // Whatever the lateness has been, no window is sealed until the watermark has passed its end.
+  claim @sealed_before == min_start
+    or (@watermark is some(time) and @sealed_before + @shape.size <= time)
   claim every method { continues(old self, self) }
+  claim every method except [set_lateness, restore_seals] { @seals_like(old self) }
   claim every method except [acknowledge] {
     every start: Start {
       if (old @windows).has(start) { @windows.has(start) }
@@ -29,7 +36,7 @@ pub type Stream {
 
 // What no change to a stream may do, whatever its purpose.
 pub spec fn continues(before: Stream, after: Stream) -> Bool {
-  after.shape == before.shape
+  after.shape.has_same_windows(before.shape)
     // The watermark never moves backward.
     and (if before.watermark is some(was) { after.watermark is some(now) and now >= was })
     // It never rises past that of an active producer, nor at all while one has none.
@@ -46,6 +53,10 @@ pub spec fn continues(before: Stream, after: Stream) -> Bool {
           and if was.watermark is some(time) { now.watermark is some(own) and own >= time }
       }
     })
+    // A sealed window never reopens.
+    and (every start: Start {
+      if before.is_sealed(start) { after.is_sealed(start) }
+    })
     // A sealed window's contents never change. It can only go, and then it never comes back.
     and every start: Start {
       if before.is_sealed(start) and after.windows.has(start) {
@@ -54,7 +65,12 @@ pub spec fn continues(before: Stream, after: Stream) -> Bool {
     }
 }
 
-// The next four say all that each change does, so that every layer above can promise the same.
+// Whether two streams have the same windows, and any watermark would seal the same ones in both.
+pub spec fn Stream.seals_like(self, other: Stream) -> Bool {
+  @shape == other.shape and @sealed_before == other.sealed_before
+}
+
+// The next five say all that each change does, so that every layer above can promise the same.
 
 // The reading is counted once in each of its open windows, and tallied if any of them is sealed.
 pub spec fn Stream.is_after_reading(
@@ -65,7 +81,7 @@ pub spec fn Stream.is_after_reading(
   serial: Serial?,
 ) -> Bool {
   is_late = any start: Start { before.shape.covers(start, time) and before.is_sealed(start) }
-  @shape == before.shape
+  @seals_like(before)
     and @watermark == before.watermark
     and @producers.is_after_reading(before.producers, serial)
     and @late_count == before.late_count + (if is_late { 1 } else { 0 })
@@ -81,7 +97,7 @@ pub spec fn Stream.is_after_reading(
 
 // The watermark is the larger of the two.
 pub spec fn Stream.is_after_watermark(self, before: Stream, time: Time) -> Bool {
-  @shape == before.shape
+  @seals_like(before)
     and @watermark == max(before.watermark else time, time)
     and @producers.is_same_as(before.producers)
     and @late_count == before.late_count
@@ -92,7 +108,7 @@ pub spec fn Stream.is_after_watermark(self, before: Stream, time: Time) -> Bool 
 // One producer has changed, and the watermark has risen to any time that all the active ones have
 // reached.
 pub spec fn Stream.is_after_producer(self, before: Stream, name: Name, producer: Producer) -> Bool {
-  @shape == before.shape
+  @seals_like(before)
     and (every time: Time {
       has_reached(@watermark, time)
         == (has_reached(before.watermark, time) or @producers.have_reached(time))
@@ -105,7 +121,7 @@ pub spec fn Stream.is_after_producer(self, before: Stream, name: Name, producer:
 
 // The window has gone, and is counted as acknowledged.
 pub spec fn Stream.is_after_ack(self, before: Stream, start: Start) -> Bool {
-  @shape == before.shape
+  @seals_like(before)
     and @watermark == before.watermark
     and @producers.is_same_as(before.producers)
     and @late_count == before.late_count
@@ -115,9 +131,20 @@ pub spec fn Stream.is_after_ack(self, before: Stream, start: Start) -> Bool {
     }
 }
 
+// The lateness is the new one, and just the windows that were sealed are kept so.
+pub spec fn Stream.is_after_lateness(self, before: Stream, lateness: Lateness) -> Bool {
+  @shape == Shape { ..before.shape, lateness }
+    and @sealed_before == before.first_open()
+    and @watermark == before.watermark
+    and @producers.is_same_as(before.producers)
+    and @late_count == before.late_count
+    and @acknowledged_count == before.acknowledged_count
+    and every start: Start { @windows.get(start) == before.windows.get(start) }
+}
+
 // Whether no client could tell two streams apart. Their maps may be laid out differently.
 pub spec fn Stream.is_same_as(self, other: Stream) -> Bool {
-  @shape == other.shape
+  @seals_like(other)
     and @watermark == other.watermark
     and @producers.is_same_as(other.producers)
     and @late_count == other.late_count
@@ -128,6 +155,7 @@ pub spec fn Stream.is_same_as(self, other: Stream) -> Bool {
 // Whether nothing has happened to a stream yet.
 pub spec fn Stream.is_blank(self) -> Bool {
   @watermark is none
+    and @sealed_before == min_start
     and (every name: Name { not @producers.known.has(name) })
     and @late_count == 0
     and @acknowledged_count == 0
@@ -154,9 +182,18 @@ pub fn Stream.new(shape: Shape) -> Stream {
 }
 
 pub fn Stream.is_sealed(self, start: Start) -> Bool {
-  claim result == (@watermark is some(time) and time > start + @shape.size + @shape.lateness)
+  claim result
+    == (start < @sealed_before
+      or (@watermark is some(time) and time > start + @shape.size + @shape.lateness))
 
-  @shape.is_sealed(start, @watermark)
+  start < @sealed_before or @shape.is_sealed(start, @watermark)
+}
+
+// Returns the least start that isn't sealed. It needn't be a multiple of the slide.
+pub fn Stream.first_open(self) -> Start {
+  claim every start: Start { @is_sealed(start) == (start < result) }
+
+  max(@sealed_before, @shape.first_open(@watermark))
 }
 
 // Adds a reading to each of its windows that's still open, and returns how many were sealed.
@@ -168,16 +205,17 @@ pub fn Stream.add(edit self, time: Time, value: Value, serial: Serial? = none) -
   claim (result > 0) == any start: Start { @shape.covers(start, time) and @is_sealed(start) }
 
   starts = @shape.windows_of(time)
+  first_open = @first_open()
   for at, start in starts {
     invariant every other: Start {
-      if starts[..at].has(other) and not @shape.is_sealed(other, @watermark) {
+      if starts[..at].has(other) and other >= first_open {
         @windows.get(other) is some(now) and now.extends((old @windows).get(other), value)
       } else {
         @windows.get(other) == (old @windows).get(other)
       }
     }
 
-    if @shape.is_sealed(start, @watermark) { continue }
+    if start < first_open { continue }
     _ = @windows.put(start, aggregate.with_reading(@windows.get(start), value))
   }
 
@@ -205,6 +243,18 @@ pub fn Stream.set_producer(edit self, name: Name, producer: Producer) {
 
   @producers.put(name, producer)
   if @producers.least_watermark() is some(time) { @watermark = max(@watermark else time, time) }
+}
+
+// A shorter lateness seals the windows that are then due, and a longer one reopens none.
+pub fn Stream.set_lateness(edit self, lateness: Lateness) {
+  claim @is_after_lateness(old self, lateness)
+  claim every start: Start {
+    is_due = @watermark is some(time) and time > start + @shape.size + lateness
+    @is_sealed(start) == ((old self).is_sealed(start) or is_due)
+  }
+
+  @sealed_before = @first_open()
+  @shape = Shape { ..@shape, lateness }
 }
 
 // Removes a sealed window.
@@ -238,7 +288,7 @@ pub fn Stream.oldest_after(self, bound: Start?) -> Start? {
 pub fn Stream.sealed_count(self) -> Size {
   claim result == @windows.entries().count(entry => @is_sealed(entry.key))
 
-  first_open = @shape.first_open(@watermark)
+  first_open = @first_open()
   spec entries = @windows.entries()
   spec sealed = sorted.entries_below(entries, first_open)
   proof sorted.ranges_split_at_key(entries, sorted.WrappedKey { key: first_open })
@@ -259,6 +309,19 @@ pub fn Stream.restore_window(edit self, start: Start, totals: Aggregate) -> Bool
 
   if @is_sealed(start) or @windows.has(start) { return false }
   _ = @windows.put(start, totals)
+  true
+}
+
+// Returns false, and does nothing, if that would reopen a window, or seal one that hasn't ended.
+pub fn Stream.restore_seals(edit self, before: Start) -> Bool {
+  claim result
+    == (before > old @sealed_before and @watermark is some(time) and before + @shape.size <= time)
+  claim @sealed_before == if result { before } else { old @sealed_before }
+  claim identical(self, Stream { ..old self, sealed_before: @sealed_before })
+
+  if before <= @sealed_before { return false }
+  if not (@watermark is some(time) and @shape.end_of(before) <= time) { return false }
+  @sealed_before = before
   true
 }
 

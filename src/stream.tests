@@ -48,3 +48,22 @@ test "the watermark rises to the smallest of the active producers', once each ha
   stream.set_producer("a", Producer { watermark: 30 })
   expect stream.watermark == 50
 }
+
+test "a shorter lateness seals the windows that are due, and a longer one reopens none" {
+  var stream = Stream(Shape { size: 20, slide: 10, lateness: 15 })
+  expect stream.add(15, 7) == 0
+  stream.advance(21)
+  expect stream.sealed_count() == 0
+  stream.set_lateness(0)
+  expect stream.sealed_count() == 1
+  for lateness in [50, 100] {
+    stream.set_lateness(Lateness(lateness))
+    expect stream.sealed_count() == 1 and stream.add(15, 1) == 1 and stream.add(-5, 1) == 2
+  }
+
+  stream.advance(130)
+  expect stream.sealed_count() == 1
+  stream.advance(131)
+  expect stream.sealed_count() == 2
+  expect stream.windows.values().map(window => window.sum) == [7, 9]
+}

@@ -22,7 +22,7 @@ claim never uses wal.Checkpoint.put except [State.dump]
 claim never uses Shared.run except [talk.handle_connection]
 claim never uses Shared.offer except [talk.handle_connection]
 
-// A watermark only counts as saved once the log has been synced.
+// A seal only counts as saved once the log has been synced.
 claim never uses Shared.mark_saved except [state.wait_until_saved]
 
 // Cuts readings into time windows, and hands each sealed window to one consumer.

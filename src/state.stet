@@ -13,7 +13,7 @@ import ./journal { Record }
 import ./leases { Consumer, Lease }
 import ./producers { Name, Number, Producer, Serial }
 import ./protocol { Command, Reply }
-import ./shape { Shape, Start, Time, has_reached }
+import ./shape { Shape, Start, Time, has_reached, min_start }
 import ./stream { Stream }
 
 // All consumers wait in one queue.
@@ -39,7 +39,7 @@ const min_spare_bytes = 4 << 20
 const min_updates_per_checkpoint = 1_000_000
 const updates_per_saved_record = 100
 
-const watermark_moved = tasks.Notify.new()
+const seals_moved = tasks.Notify.new()
 
 pub shared port Shared = State {
   join,
@@ -51,8 +51,8 @@ pub shared port Shared = State {
   holds_any,
   answer_waiter,
   expire,
-  watermark,
-  saved_watermark,
+  first_open,
+  saved_before,
   mark_saved,
   dump,
   added_count,
@@ -67,8 +67,8 @@ pub type State {
   max_out: Size,
   // The log gets its first record along with the first change, so a start never has to write.
   is_log_empty: Bool,
-  // Only the windows that this has sealed are offered. A power failure could reopen the others.
-  saved: Time? = none,
+  // Only the windows that start before this are offered. A power failure could reopen the others.
+  saved: Start = min_start,
   waiting: Waiters = Waiters.new(),
   joined_count: u64 = 0,
 }
@@ -106,9 +106,7 @@ pub type State {
       and @max_out == old @max_out
   }
 
-spec fn State.is_seal_saved(self, start: Start) -> Bool {
-  @handoff.stream.shape.is_sealed(start, @saved)
-}
+spec fn State.is_seal_saved(self, start: Start) -> Bool { start < @saved }
 
 // Either the stream is unchanged and the log has no new change, or the log has accepted one record,
 // which says just what was done.
@@ -141,7 +139,7 @@ pub fn State.new(
   claim result.ack_timeout == ack_timeout and result.max_out == max_out_within(memory_limit)
   claim result.max_ahead == max_ahead
   claim result.is_log_empty == (old restored is none)
-  claim result.saved is none and result.handoff.leases.held.is_empty()
+  claim result.saved == min_start and result.handoff.leases.held.is_empty()
   claim if old restored is some(stream) {
     identical(result.handoff.stream, stream)
   } else {
@@ -440,7 +438,7 @@ fn State.advance(edit self, time: Time, sender: Name?) -> Reply {
   } else if not has_reached(@watermark(), time) {
     if not @log(:watermark(time)) { return :error(:not_saved) }
     @handoff.advance(time)
-    watermark_moved.wake_all()
+    seals_moved.wake_all()
   }
 
   :watermark(@watermark())
@@ -478,7 +476,7 @@ fn State.set_producer(edit self, name: Name, producer: Producer) -> Bool {
   if @producer(name) == producer { return true }
   if not @log(:producer(name, producer)) { return false }
   @handoff.set_producer(name, producer)
-  watermark_moved.wake_all()
+  seals_moved.wake_all()
   true
 }
 
@@ -574,12 +572,18 @@ fn State.watermark(self) -> Time? {
   @handoff.stream.watermark
 }
 
-fn State.saved_watermark(self) -> Time? { @saved }
+fn State.first_open(self) -> Start {
+  claim every start: Start { @handoff.stream.is_sealed(start) == (start < result) }
 
-fn State.mark_saved(edit self, watermark: Time) {
-  claim @saved == max(old @saved else watermark, watermark)
+  @handoff.stream.first_open()
+}
 
-  @saved = max(@saved else watermark, watermark)
+fn State.saved_before(self) -> Start { @saved }
+
+fn State.mark_saved(edit self, first_open: Start) {
+  claim @saved == max(old @saved, first_open)
+
+  @saved = max(@saved, first_open)
   @wake_waiter()
 }
 
@@ -592,24 +596,24 @@ pub fn wait_until_saved() -> Bool {
     wal.wait_synced returned false
   }
 
-  // The watermark is read first, so its record is among those that are synced.
-  claim before Shared.mark_saved(time) {
-    Shared.watermark returned some(time)
-      and after Shared.watermark returned _ {
+  // The seals are read first, so the records that made them are among those that are synced.
+  claim before Shared.mark_saved(start) {
+    Shared.first_open returned start
+      and after Shared.first_open returned _ {
         any wal.last_seq returned seq { wal.wait_synced(seq) returned true }
       }
   }
 
-  watermark = Shared.watermark()
+  first_open = Shared.first_open()
   if not wal.wait_synced(wal.last_seq()) { return false }
-  if watermark is some(time) { Shared.mark_saved(time) }
+  Shared.mark_saved(first_open)
   true
 }
 
 // Runs until it's canceled. It releases the windows that no connection is waiting to save, as after
 // a restart, or when a producer's wait for the disk has failed.
 pub fn release_saved_windows() {
-  while watermark_moved.wait_until(() => Shared.saved_watermark() != Shared.watermark()) {
+  while seals_moved.wait_until(() => Shared.saved_before() != Shared.first_open()) {
     if not wait_until_saved() and tasks.sleep(100ms) is not :woke { return }
   }
 }
@@ -628,7 +632,7 @@ fn State.available(self) -> Size {
 
   if @handoff.leases.held.size >= @max_out { return 0 }
   start = @handoff.oldest_ready() else return 0
-  if @handoff.stream.shape.is_sealed(start, @saved) { 1 } else { 0 }
+  if start < @saved { 1 } else { 0 }
 }
 
 // Whether a window is ready that nobody is waiting for.

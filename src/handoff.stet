@@ -5,7 +5,7 @@ import sorted { SortedMap }
 import ./aggregate { Aggregate, Value }
 import ./leases { Consumer, Lease, Leases }
 import ./producers { Name, Producer, Serial }
-import ./shape { Start, Time }
+import ./shape { Lateness, Start, Time }
 import ./stream { Stream, continues }
 
 // A sealed window, as a consumer gets it.
@@ -30,7 +30,7 @@ pub type Handoff {
   }
   claim every start: Start { not (@leases.held.has(start) and @returned.has(start)) }
   claim every method { continues(old @stream, @stream) }
-  claim every method { @stream.seals_like(old @stream) }
+  claim every method except [set_lateness] { @stream.seals_like(old @stream) }
   // No window is lost: only an acknowledgement removes one.
   claim every method except [acknowledge] {
     every start: Start {
@@ -54,6 +54,13 @@ pub fn Handoff.new(take stream: Stream) -> Handoff {
 // Whether a window is waiting for a consumer.
 pub spec fn Handoff.is_ready(self, start: Start) -> Bool {
   @stream.windows.has(start) and @stream.is_sealed(start) and not @leases.held.has(start)
+}
+
+pub fn Handoff.set_lateness(edit self, lateness: Lateness) {
+  claim @stream.is_after_lateness(old @stream, lateness)
+  claim identical(@leases, old @leases)
+
+  @stream.set_lateness(lateness)
 }
 
 // ## Producers

@@ -22,6 +22,9 @@ claim never uses wal.Checkpoint.put except [State.dump]
 claim never uses Shared.run except [talk.handle_connection]
 claim never uses Shared.offer except [talk.handle_connection]
 
+// The lateness only changes by way of the function that waits for the disk.
+claim never uses Shared.set_lateness except [state.save_lateness]
+
 // A seal only counts as saved once the log has been synced.
 claim never uses Shared.mark_saved except [state.wait_until_saved]
 
@@ -31,7 +34,7 @@ data Options is cli.Cli {
   data: cli.File?,                   // the folder that holds the log (data by default)
   size: Duration,                    // the length of a window
   slide: Duration?,                  // the time between two windows' starts (--size by default)
-  lateness: Duration = 0s,           // how long after its end a window still takes readings
+  lateness: Duration?,               // how long a window is open past its end (as before, or 0s)
   ack_timeout: Duration = 30s,       // how long a consumer has to acknowledge a window
   max_ahead: MaxAhead = :limit(1h),  // how far past the clock a time may be, or off
 } where ack_timeout >= 1ms, "--ack-timeout has to be at least 1ms"
@@ -39,7 +42,8 @@ data Options is cli.Cli {
 fn Options.shape(self) -> Shape {
   size = Length.of(whole_ms(@size)) else fail invalid("--size is out of range")
   slide = Length.of(whole_ms(@slide else @size)) else fail invalid("--slide is out of range")
-  lateness = Lateness.of(whole_ms(@lateness)) else fail invalid("--lateness is out of range")
+  lateness =
+    Lateness.of(whole_ms(@lateness else 0s)) else fail invalid("--lateness is out of range")
   if size % slide != 0 { fail invalid("--size has to be a multiple of --slide") }
   if size / slide > max_overlap { fail invalid("--size can be at most {max_overlap} slides") }
   Shape { size, slide, lateness }
@@ -55,7 +59,19 @@ fn whole_ms(duration: Duration) -> Int {
 
 fn invalid(message: LogLine) -> cli.Error { cli.invalid("handoff", message) }
 
-fn serve(address: net.Address, ack_timeout: Duration) -> Bool {
+// Returns false if the server couldn't start.
+fn serve(address: net.Address, ack_timeout: Duration, new_lateness: Lateness?) -> Bool {
+  claim before listener.serve() {
+    if new_lateness is some(lateness) { state.save_lateness(lateness) returned true }
+  }
+
+  claim if new_lateness is none { state.save_lateness never called }
+
+  if new_lateness is some(lateness) and not state.save_lateness(lateness) {
+    Log.line("the new lateness couldn't be saved")
+    return false
+  }
+
   // Without this, a server that keeps being killed would have a longer log to replay each time.
   if wal.is_checkpoint_due() { _ = wal.checkpoint_now() }
 
@@ -82,18 +98,23 @@ fn main() {
   var restored: Stream? = none
   var log = wal.open(folder, "windows", encoded => journal.restore(edit restored, encoded))
 
-  // Under another shape, the saved windows would have other ends, and sealed ones could reopen.
-  if restored?.shape is some(saved) and saved != shape {
-    fail invalid(
-      "the data needs --size {saved.size}ms --slide {saved.slide}ms --lateness {saved.lateness}ms"
-    )
+  var new_lateness: Lateness? = none
+  if restored?.shape is some(saved) {
+    // Under another size or slide, the saved windows would have other starts and ends.
+    if not saved.has_same_windows(shape) {
+      fail invalid("the data needs --size {saved.size}ms --slide {saved.slide}ms")
+    }
+
+    if options.lateness is not none and saved != shape { new_lateness = shape.lateness }
   }
 
   with wal.Wal = edit log {
     memory_limit = runtime.read(:memory_limit)
     with Shared = State(shape, restored, options.ack_timeout, options.max_ahead, memory_limit) {
-      has_listened =
-        tasks.cancel_when(() => serve(options.listen, options.ack_timeout), state.run_log_writer)
+      has_listened = tasks.cancel_when(
+        () => serve(options.listen, options.ack_timeout, new_lateness),
+        state.run_log_writer,
+      )
       if not has_listened { tasks.quit(1) }
     }
   }

@@ -709,6 +709,11 @@ test "however often it's restarted, a server with few windows has little to repl
 }
 
 fn restart_after(stop: Str) {
+  stop_by(stop)
+  start([])
+}
+
+fn stop_by(stop: Str) {
   match stop {
     "power failure" => power_loss()
     "kill" => kill()
@@ -716,7 +721,6 @@ fn restart_after(stop: Str) {
   }
 
   close("producer")
-  start([])
 }
 
 fn send_readings(count: Size) {
@@ -853,14 +857,15 @@ test "a full disk refuses changes, and a consumer can try its acknowledgement ag
 }
 
 test "saved data can't be opened with other windows, or by a second server" {
-  flags = each("--size 20ms", "--size 10ms --slide 5ms", "--size 10ms --lateness 1s")
+  flags = each("--size 20ms", "--size 10ms --slide 5ms")
   with_server(() => {
     seal_windows(1)
     expect run_command("--listen 127.0.0.1:8091 --size 10ms").exit_code == 3
     send_sigterm()
     outcome = run_command("--listen 127.0.0.1:8090 {flags}")
     expect outcome.exit_code == 2
-    expect outcome.stderr.contains("needs --size 10ms --slide 10ms --lateness 0ms")
+    expect outcome.stderr.contains("needs --size 10ms --slide 10ms")
+    expect not outcome.stderr.contains("--lateness")
   })
 }
 
@@ -1044,6 +1049,141 @@ test "whatever fails, the watermark stays with the slowest producer that a resta
 fn restart_after_power_failure() {
   power_loss()
   start([])
+}
+
+// ## Changing the lateness
+
+// Starts the server with other flags, and connects the producer.
+fn start_with(flags: Str) {
+  start("--listen 127.0.0.1:8090 {flags}".words().map(word => Text(word)))
+  _ = write_bytes("producer", "", 0s)
+}
+
+fn restart_with(flags: Str, stop: Str = "shutdown") {
+  stop_by(stop)
+  start_with(flags)
+}
+
+test "a folder's lateness can be made longer, kept and made shorter" {
+  with_server("--size 1m --lateness 5s", () => {
+    // It's made longer.
+    expect send("producer", "PRODUCER a\nREADING 1000 5 1\nWATERMARK 62000")
+      == "PRODUCER a watermark=none last=0\nOK\nOK 62000"
+    restart_with("--size 1m --lateness 30s")
+    expect send("producer", "PRODUCER a\nWATERMARK 90000\nNEXT 0")
+      == "PRODUCER a watermark=62000 last=1\nOK 90000\nNONE"
+    expect send("producer", "READING 2000 7 2\nWATERMARK 90001") == "OK\nOK 90001"
+    expect send("producer", "NEXT\nACK 0") == "WINDOW 0 60000 count=2 sum=12 min=5 max=7\nOK"
+
+    // It's left out.
+    expect send("producer", "READING 70000 3 3\nREADING 71000 4 4\nWATERMARK 130000")
+      == "OK\nOK\nOK 130000"
+    restart_with("--size 1m", stop: "kill")
+    stats = "STATS watermark=130000 late=0 open=1 ready=0 out=0 acknowledged=1"
+    expect send("producer", "STATS") == stats
+
+    // It comes with other windows.
+    send_sigterm()
+    for flags in ["--size 2m", "--size 1m --slide 10s"] {
+      expect run_command("--listen 127.0.0.1:8090 {flags} --lateness 0s").exit_code == 2
+    }
+
+    close("producer")
+    start([])
+    expect send("producer", "STATS") == stats
+
+    // It's made shorter.
+    restart_with("--size 1m --lateness 10s")
+    expect send("producer", "NEXT 0") == "NONE"
+    restart_with("--size 1m --lateness 9999ms")
+    restart_with("--size 1m", stop: "kill")
+    sealed = "WINDOW 60000 120000 count=2 sum=7 min=3 max=4"
+    expect send("producer", "NEXT\nREADING 72000 9") == "{sealed}\nLATE 1"
+
+    // It's given again.
+    restart_with("--size 1m --lateness 9999ms", stop: "kill")
+    expect send("producer", "STATS")
+      == "STATS watermark=130000 late=1 open=0 ready=1 out=0 acknowledged=1"
+    expect send("producer", "NEXT\nACK 60000") == "{sealed}\nOK"
+  })
+}
+
+test "a shorter lateness seals just the sliding windows that are due, and offers them at once" {
+  with_server("--size 30s --slide 10s --lateness 1m", () => {
+    expect send("producer", "READING 25000 1\nWATERMARK 45000") == "OK\nOK 45000"
+    restart_with("--size 30s --slide 10s --lateness 0s")
+    expect send("ann", "NEXT 0") == "WINDOW 0 30000 count=1 sum=1 min=1 max=1"
+    close("ann")
+    expect send("producer", "READING 26000 2\nSTATS")
+      == "LATE 2\nSTATS watermark=45000 late=1 open=1 ready=2 out=0 acknowledged=0"
+  })
+}
+
+test "a longer lateness reopens no window, whether it was acknowledged, out, ready or empty" {
+  (stop, has_checkpoint) = (each("power failure", "kill", "shutdown"), each(false, true))
+  with_server(() => {
+    seal_windows(3)
+    expect send("producer", "WATERMARK 41\nNEXT\nNEXT\nACK 0")
+      == "OK 41\n{window(0)}\n{window(10)}\nOK"
+    restart_with("--size 10ms --lateness 1s", stop)
+    expect send("producer", "READING 0 9") == "LATE 1"
+    if has_checkpoint { wait(2h, jumps: 4) }
+    expect is_in_log(:sealed_before(31)) == has_checkpoint
+    restart_with("--size 10ms --lateness 2s", stop)
+
+    expect send("producer", "NEXT 0\nNEXT 0") == "{window(10)}\n{window(20)}"
+    for time in [0, 10, 20, 30] { expect send("producer", "READING {time} 9") == "LATE 1" }
+    expect send("producer", "READING 40 1\nWATERMARK 2050\nNEXT 0") == "OK\nOK 2050\nNONE"
+    expect send("producer", "WATERMARK 2051\nNEXT 0\nNEXT 0") == "OK 2051\n{window(40)}\nNONE"
+  })
+}
+
+test "a folder with no data yet gets no lateness, and isn't tied to its windows" {
+  with_server("--size 1m --lateness 5s", () => {
+    start_with("--size 20ms --lateness 1s")
+    restart_with("--size 10ms")
+    seal_windows(1)
+    expect send("ann", "NEXT 0") == window(0)
+  })
+}
+
+// Stops a server whose window at 0 is open, and which a lateness under 5 ms would seal.
+fn with_stopped_server(stop: Str, scene: fn()) {
+  with_server("--size 10ms --lateness 5ms", () => {
+    expect send("producer", "READING 0 1\nWATERMARK 15") == "OK\nOK 15"
+    stop_by(stop)
+    scene()
+  })
+}
+
+const shorter = "--size 10ms --lateness 0s"
+
+test "a server that can't save a new lateness exits with 1, and never listens" {
+  (stop, fault) = (each("kill", "shutdown"), each(scenarios.DiskFault.full, :error))
+  with_stopped_server(stop, () => {
+    set_disk_fault(fault)
+    outcome = run_command("--listen 127.0.0.1:8090 {shorter}")
+    expect outcome.exit_code == 1 and outcome.stdout == ""
+    set_disk_fault(:ok)
+    start_with(shorter)
+    expect send("ann", "NEXT 0") == window(0)
+  })
+}
+
+test "a restart with the same lateness logs nothing, and needs no room on the disk" {
+  (stop, flag) = (each("power failure", "kill", "shutdown"), each("", "--lateness 7ms"))
+  with_server(() => {
+    seal_windows(1)
+    restart_with("--size 10ms --lateness 7ms")
+    logged = count_in_log(:lateness(7))
+    restart_with("--size 10ms {flag}")
+    expect count_in_log(:lateness(7)) == logged
+
+    stop_by(stop)
+    set_disk_fault(:full, optional: true)
+    start([])
+    expect scenarios.program_is_running()
+  })
 }
 
 // ## Starting, stopping and strangers

@@ -13,7 +13,7 @@ import ./journal { Record }
 import ./leases { Consumer, Lease }
 import ./producers { Name, Number, Producer, Serial }
 import ./protocol { Command, Reply }
-import ./shape { Shape, Start, Time, has_reached, min_start }
+import ./shape { Lateness, Shape, Start, Time, has_reached, min_start }
 import ./stream { Stream }
 
 // All consumers wait in one queue.
@@ -45,6 +45,7 @@ pub shared port Shared = State {
   join,
   leave,
   run,
+  set_lateness,
   offer,
   has_spare_window,
   holds,
@@ -76,7 +77,7 @@ pub type State {
   claim if @is_log_empty { @handoff.stream.is_blank() }
   claim every method except [log] { matches_log(old @handoff.stream, @handoff.stream) }
   claim every method except [log] { @is_log_empty == old @is_log_empty or State.log called }
-  // Only a command changes the stream.
+  // Only a command or a new lateness changes the stream.
   claim every method except [
     run,
     add_reading,
@@ -86,7 +87,9 @@ pub type State {
     retire,
     set_producer,
     acknowledge,
+    set_lateness,
   ] { identical(@handoff.stream, old @handoff.stream) }
+  claim every method except [set_lateness] { @handoff.stream.seals_like(old @handoff.stream) }
   // No change leaves the watermark behind all of the active producers.
   claim every method {
     if (old @handoff.stream).is_caught_up() { @handoff.stream.is_caught_up() }
@@ -490,6 +493,34 @@ fn State.acknowledge(edit self, start: Start, consumer: Consumer) -> Reply {
   @handoff.acknowledge(start, consumer)
   @wake_waiter()
   :ok
+}
+
+// ## The lateness
+
+// Returns false if the log refused the change.
+fn State.set_lateness(edit self, lateness: Lateness) -> Bool {
+  claim result == State.log returned true
+  claim if result {
+    @handoff.stream.is_after_lateness(old @handoff.stream, lateness)
+  } else {
+    identical(@handoff.stream, old @handoff.stream)
+  }
+
+  if not @log(:lateness(lateness)) { return false }
+  @handoff.set_lateness(lateness)
+  seals_moved.wake_all()
+  true
+}
+
+// Changes the lateness, and waits until that's on disk. If it returns false, a restart may or may
+// not have the change.
+pub fn save_lateness(lateness: Lateness) -> Bool {
+  claim if result { Shared.set_lateness(lateness) returned true }
+  claim if result {
+    after Shared.set_lateness returned _ { wait_until_saved returned true }
+  }
+
+  Shared.set_lateness(lateness) and wait_until_saved()
 }
 
 // ## Saving

@@ -1159,11 +1159,19 @@ fn with_stopped_server(stop: Str, scene: fn()) {
 const shorter = "--size 10ms --lateness 0s"
 
 test "a server that can't save a new lateness exits with 1, and never listens" {
-  (stop, fault) = (each("kill", "shutdown"), each(scenarios.DiskFault.full, :error))
+  // Opening the log takes three syncs after a shutdown, and the change has the next.
+  (stop, fault) = each(
+    ("kill", scenarios.DiskFault.full),
+    ("kill", :error),
+    ("shutdown", :full),
+    ("shutdown", :error),
+    ("shutdown", :error_after(3)),
+  )
   with_stopped_server(stop, () => {
     set_disk_fault(fault)
     outcome = run_command("--listen 127.0.0.1:8090 {shorter}")
     expect outcome.exit_code == 1 and outcome.stdout == ""
+    if fault is :error_after(_) { expect outcome.stderr.contains("lateness couldn't be saved") }
     set_disk_fault(:ok)
     start_with(shorter)
     expect send("ann", "NEXT 0") == window(0)
@@ -1183,6 +1191,60 @@ test "a restart with the same lateness logs nothing, and needs no room on the di
     set_disk_fault(:full, optional: true)
     start([])
     expect scenarios.program_is_running()
+  })
+}
+
+// Starts a server, kills it a little later, and returns whether it had listened.
+fn has_listened_with(flags: Str) -> Bool {
+  server = scenarios.start_command("--listen 127.0.0.1:8090 {flags}")
+  if server.wait_for_exit(2s) is none { server.signal(:kill) }
+  _ = server.wait_for_exit(1m)
+  server.stdout().contains("listening")
+}
+
+test "a server doesn't listen until a slow disk has its new lateness" {
+  with_stopped_server("shutdown", () => {
+    set_disk_fault(:slow(1s))
+    server = scenarios.start_command("--listen 127.0.0.1:8090 {shorter}")
+    scenarios.wait_for(1m, () => is_in_log(:lateness(0)))
+    expect scenarios.consistently(500ms, () => server.stdout() == "")
+    expect scenarios.becomes_true(1s, () => server.stdout().contains("listening"))
+  })
+}
+
+test "whatever fails, a lateness that the server has listened with is kept, even after a retry" {
+  stop = each("kill", "shutdown")
+  with_stopped_server(stop, () => {
+    has_listened = simulate(() => has_listened_with(shorter))
+
+    // This may find a change that was never confirmed, and has no room to write it again.
+    set_disk_fault(:full, optional: true)
+    has_retry_listened = has_listened_with(shorter)
+    power_loss()
+    set_disk_fault(:ok)
+
+    start_with("--size 10ms")
+    found = send("ann", "NEXT 0\nREADING 10 1\nWATERMARK 21\nREADING 10 1")
+    is_new = found == "{window(0)}\nOK\nOK 21\nLATE 1"
+    is_old = found == "NONE\nOK\nOK 21\nOK"
+    expect is_new or (is_old and not has_listened and not has_retry_listened)
+  })
+}
+
+test "whatever fails as the lateness grows, or in a checkpoint after that, no window reopens" {
+  with_server(() => {
+    seal_windows(2)
+    expect send("ann", "NEXT\nNEXT\nACK 0") == "{window(0)}\n{window(10)}\nOK"
+    simulate(() => {
+      restart_with("--size 10ms --lateness 1s")
+      _ = send("producer", "READING 0 9")
+      wait(2h, jumps: 4)
+    })
+
+    if not Sim.has_faults() { expect is_in_log(:sealed_before(11)) }
+    restart_after_power_failure()
+    expect send("bo", "READING 0 9\nREADING 10 9\nNEXT 0\nNEXT 0")
+      == "LATE 1\nLATE 1\n{window(10)}\nNONE"
   })
 }
 

@@ -1,7 +1,8 @@
 // Compares the whole server with a slow model that keeps every reading. The model is written from
 // SPEC.md, README.md and the tickets, and calls none of the server's code.
 import server/scenarios {
-  checkpoint, close, main_host, move_clock, power_loss, start, wait, write_bytes,
+  checkpoint, close, kill, main_host, move_clock, power_loss, send_sigterm, start, wait,
+  write_bytes,
 }
 import ./main
 
@@ -28,6 +29,10 @@ type Action =
   | pause
   | checkpoint
   | restart
+  | restart_with(Lateness?, Stop)
+
+type Lateness = Int where 0 <= it <= 6
+type Stop = power_failure | kill | shutdown
 
 data Entry { start: Int, value: Int }
 data Out { start: Int, holder: Name, pauses: Int = 0 }
@@ -35,13 +40,26 @@ data Out { start: Int, holder: Name, pauses: Int = 0 }
 type Model {
   entries: List<Entry> = [],
   watermark: Int? = none,
+  lateness: Int = lateness,
+  // The watermark and the lateness that each earlier server stopped with.
+  earlier: List<(Int?, Int)> = [],
+  has_producers: Bool = false,
   late: Int = 0,
   out: List<Out> = [],
   acknowledged: List<Int> = [],
 }
 
 fn Model.is_sealed(self, start: Int) -> Bool {
-  @watermark is some(time) and time > start + size + lateness
+  (@earlier + [(@watermark, @lateness)]).any(
+    ((watermark, allowed)) => watermark is some(time) and time > start + size + allowed
+  )
+}
+
+fn Model.restart_with(edit self, given: Int?) {
+  has_data = not @entries.is_empty() or @watermark is not none or @has_producers
+  @earlier.push((@watermark, @lateness))
+  @lateness = given else (if has_data { @lateness } else { 0 })
+  @out.clear()
 }
 
 fn Model.starts(self) -> List<Int> { Set.of(@entries.map(entry => entry.start)).keys().sorted() }
@@ -125,12 +143,20 @@ fn play(edit model: Model, action: Action) {
       wait(2h, jumps: 4)  // The log makes a checkpoint within an hour of any change.
       model.out.clear()
     }
-    :restart => {
+    :restart => play(edit model, :restart_with(Lateness(model.lateness), :power_failure))
+    :restart_with(given, stop) => {
       for name in ["producer", "ann", "bo"] { expect send(name, "STATS") == model.stats() }
-      power_loss()
+      match stop {
+        :power_failure => power_loss()
+        :kill => kill()
+        :shutdown => send_sigterm()
+      }
+
       for name in ["producer", "ann", "bo"] { close(name) }
-      start([])
-      model.out.clear()
+      flags = "--listen 127.0.0.1:8090 --ack-timeout 15s --size {size}ms --slide {slide}ms"
+        + if given is some(ms) { " --lateness {ms}ms" } else { "" }
+      start(flags.words().map(word => Text(word)))
+      model.restart_with(given)
     }
   }
 }
@@ -340,6 +366,7 @@ type Step =
   | far_reading(Name, Number)
   | checkpoint
   | restart
+  | restart_with(Lateness?, Stop)
 
 type Steps = List<Step> where it.size <= 24
 
@@ -373,6 +400,7 @@ fn Fleet.catch_up(edit self) -> Text {
 
 fn Fleet.producer(edit self, name: Name, gateway: Gateway) -> Text {
   @speaks_for[name] = gateway
+  @model.has_producers = true
   at = @find(gateway) else @histories.size
   @histories.grow_to(at + 1, History { gateway, is_active: true, watermarks: [], numbers: [] })
   @histories[at].is_active = true
@@ -422,6 +450,11 @@ fn Fleet.play(edit self, step: Step) {
       (name, "READING {far} 1 {number}", @numbered_reading(name, none, number))
     :checkpoint | :restart => {
       play(edit @model, if step is :restart { :restart } else { :checkpoint })
+      @speaks_for.clear()
+      return
+    }
+    :restart_with(given, stop) => {
+      play(edit @model, :restart_with(given, stop))
       @speaks_for.clear()
       return
     }

@@ -8,6 +8,7 @@ import ./helpers { acknowledge, ask, ask_all, check, drain, port, start, with_co
 fn main() {
   many_clients_share_the_windows()
   the_largest_overlap_survives_a_kill()
+  the_lateness_goes_from_the_longest_to_none_and_back()
   an_ack_is_in_time_behind_thousands_of_requests()
   a_full_server_refuses_readings_until_it_is_drained()
   a_crowded_server_turns_away_newcomers_and_keeps_its_consumers()
@@ -61,6 +62,29 @@ fn the_largest_overlap_survives_a_kill() {
     stats = "STATS watermark=999999 late=0 open=0 ready=199999 out=0 acknowledged=1"
     check(ask(edit client, "STATS") == stats, "the rest are ready after a restart")
     check(ask(edit client, "NEXT").starts_with("WINDOW -99998 "), "the oldest of those is first")
+  })
+
+  check(exec.stop(server, :term, 10s) is :exited(0), "the server stops cleanly")
+}
+
+fn the_lateness_goes_from_the_longest_to_none_and_back() {
+  flags: List<Text> = ["--data", "lateness", "--size", "100s", "--slide", "1ms"]
+  longest: List<Text> = ["--lateness", "999999999999999ms"]
+  first = start(flags + longest)
+  with_connection(client => {
+    replies = ask_all(edit client, ["READING 0 1", "READING 100000 1", "WATERMARK 150001", "STATS"])
+    check(replies[3].contains(" open=200000 ready=0 "), "the longest lateness seals nothing")
+  })
+
+  _ = exec.stop(first, :kill, 10s)
+  _ = exec.stop(start(flags + ["--lateness", "0s"]), :kill, 10s)
+
+  server = start(flags + longest)
+  with_connection(client => {
+    check(ask(edit client, "STATS").contains(" open=50000 ready=150000 "), "the seals are kept")
+    check(ask(edit client, "NEXT").starts_with("WINDOW -99999 "), "a sealed window is offered")
+    replies = ask_all(edit client, ["WATERMARK 999999", "READING 100000 1"])
+    check(replies == ["OK 999999", "LATE 50000"], "the rest wait for the new lateness")
   })
 
   check(exec.stop(server, :term, 10s) is :exited(0), "the server stops cleanly")

@@ -5,13 +5,26 @@ A TCP server that cuts timestamped readings into fixed or sliding windows, seals
     stet build
     tmp/main --listen 127.0.0.1:7000 --data data --size 1m --lateness 5s
 
-Add `--slide 10s` for sliding windows. The size has to be a multiple of the slide, and at most 100,000 slides. A consumer has `--ack-timeout` (30s by default) to acknowledge a window. The data folder remembers the size, the slide and the lateness, and won't open with others.
+Add `--slide 10s` for sliding windows. The size has to be a multiple of the slide, and at most 100,000 slides. A consumer has `--ack-timeout` (30s by default) to acknowledge a window. The data folder remembers the size and the slide, and won't open with others.
 
 A reading or a watermark is refused if its time is more than `--max-ahead` (1h by default) past the server's calendar clock, and is also greater than the server's watermark, if there is one. `--max-ahead off` accepts any time. The data folder doesn't remember this option, and what was accepted stays after a restart, whatever the option or the clock then says.
 
 **After a crash, leave the data folder as it is.** The server starts without anyone's approval, and can't tell a log that was cut short, emptied or removed from a write that the crash interrupted. It starts without those records, which can bring back an acknowledged window or reopen a sealed one.
 
 There's no sign-in or encryption, so listen only where you trust every client.
+
+## Changing the lateness
+Restart the server with another `--lateness`, after a clean stop or a crash, and as often as you like:
+
+    tmp/main --listen 127.0.0.1:7000 --data data --size 1m --lateness 30s
+
+- A shorter one seals the windows that are then due, and they're offered at once.
+- A longer one gives more time to the windows that are still open. **A window that's sealed stays sealed,** even an empty one, so going back doesn't undo a lateness that was too short.
+- If you leave the option out, the folder keeps the lateness that it last had. A folder with no data yet remembers nothing, and gets 0s.
+
+The change is on disk before the server listens. If it can't be saved, the server exits with 1, and the folder may have either lateness, so give the option again. If `--size` or `--slide` doesn't match, the server exits with 2, and the lateness stays as it was.
+
+A folder from before the lateness could change opens as it is. Once you've changed it, don't go back to a server from then, which takes the new records for damage.
 
 ## The protocol
 Each request and each reply is a line. Connect with `nc 127.0.0.1 7000`, and type the lines on the left:
@@ -91,7 +104,8 @@ A data folder from before there were names opens as it is. Once it has a name in
 Windows:
 - A reading's windows are exactly those that contain its timestamp, and there are size ÷ slide of them.
 - A reading that's accepted is counted once in the aggregates of each of its open windows, and in no other. The n of `LATE n` is how many were sealed, and the late tally goes up by one exactly when any was.
-- While no producer is active, a `WATERMARK` makes the server's the larger of the two. It never falls. A window is sealed exactly when the watermark is past its end plus lateness, and its contents never change after that.
+- While no producer is active, a `WATERMARK` makes the server's the larger of the two. It never falls. A window is sealed exactly when the watermark is past its end plus lateness, or it was sealed before the lateness changed. It never reopens, and its contents never change after that.
+- A new lateness seals just the windows that are then due, and changes no aggregate, watermark, producer or tally. No request changes the lateness. Whatever it has been, no window is sealed until the watermark has passed its end.
 - A reading or a watermark gets `ERR too_far` exactly when its time is more than the limit past the clock and greater than the server's watermark, even if memory or the disk is full. The exceptions are a duplicate, and a number with no name. It then changes nothing, and nothing is logged. So no command takes the greatest watermark, of the server's and the producers', further past the clock than the limit.
 - The open, ready and out counts of `STATS` are what you'd get by counting the windows one by one, and its other numbers are the stream's own.
 
@@ -110,13 +124,15 @@ Consumers:
 - A command that's refused changes no window, watermark, producer or tally, and isn't logged. It's only refused if its time is too far ahead, memory was reported short, the log refused it, the window isn't held, or it lacks the producer that it needs.
 
 The log and restarts:
-- Only a command changes the windows, the watermark, the producers or the tallies. Each such change is written to the log once, as a record that says just what was done. No other change is written.
-- A command's reply isn't sent until the log has said that it's synced, and a window isn't out until the log has said that of a watermark that seals it.
-- Replaying the records of any run is never refused, and gives the same windows, watermark, producers and tallies as the run had after the last of them. That holds from the log's first record, and from a checkpoint of any stream. Nothing is out after a restart, so every sealed window that wasn't acknowledged is ready again.
+- Only a command or a new lateness changes the windows, the watermark, the producers or the tallies. Each such change is written to the log once, as a record that says just what was done. No other change is written.
+- A command's reply isn't sent until the log has said that it's synced, and a window isn't out until the log has said that of the change that sealed it.
+- A server that has a new lateness doesn't listen until the log has said that it's synced. Telling from the options and the folder that it's new is only tested.
+- Replaying the records of any run is never refused, and gives the same windows, seals, lateness, watermark, producers and tallies as the run had after the last of them. That holds from the log's first record, and from a checkpoint of any stream. Nothing is out after a restart, so every sealed window that wasn't acknowledged is ready again.
 
 ### Where the proofs stop
 - They begin with a request that has been parsed and passed on to be run with its connection's name, and end with a reply that hasn't been turned into a line yet.
 - They take `server/wal` at its word: that it keeps what it has synced, gives the records back in order, and puts a checkpoint in place of just the records before it.
+- A start takes the lateness that it replays to be on disk, since the log syncs what it finds as it opens.
 - The restart proofs in restarts.stet feed the real writers to the real reader. They're about a run in which each record says what was done, which is what state.stet proves of each step. That main.stet joins the two to the log is only tested.
 - They say what a step does, and not that it's taken in time, such as that a waiter is woken or that the timer runs.
 - They cover calls that return. The rules can only panic if a count passes 2^63, if a ready window has no reading, or if a producer that was just found is missing. That's checked at run time, and would end the server. A connection that panics gives up its windows by a cleanup, which isn't proved.
@@ -129,6 +145,7 @@ The log and restarts:
 - The order of waiters, waking them, and the timers for deadlines, slow lines and silent connections.
 - Which name a connection speaks for, and which replies close it.
 - That resends through drops and crashes are counted once, which joins the proofs about producers to those about the log.
+- That a shorter lateness has its windows offered at once, and that a restart with the same one logs nothing.
 - The options, the exit codes, `ERR full` and `ERR busy`.
 - What the disk really keeps through a crash, a power failure or a fault, and the refusal of damaged data.
 

@@ -66,7 +66,7 @@ pub type State {
   max_ahead: MaxAhead,
   // How many windows can be out at once.
   max_out: Size,
-  // The log gets its first record along with the first change, so a start never has to write.
+  // The log gets its first record along with the first change, so a first start needn't write.
   is_log_empty: Bool,
   // Only the windows that start before this are offered. A power failure could reopen the others.
   saved: Start = min_start,

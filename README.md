@@ -104,38 +104,45 @@ A data folder from before there were names opens as it is. Once it has a name in
 Windows:
 - A reading's windows are exactly those that contain its timestamp, and there are size ÷ slide of them.
 - A reading that's accepted is counted once in the aggregates of each of its open windows, and in no other. The n of `LATE n` is how many were sealed, and the late tally goes up by one exactly when any was.
-- While no producer is active, a `WATERMARK` makes the server's the larger of the two. It never falls. A window is sealed exactly when the watermark is past its end plus lateness, or it was sealed before the lateness changed. It never reopens, and its contents never change after that.
+- The server's watermark never falls. While no producer is active, an accepted `WATERMARK` raises it to that time, or is ignored if it's smaller.
+- A window is sealed exactly when the watermark is past its end plus the lateness, or it was already sealed when the lateness changed. Once it's sealed, it never reopens, and its contents never change.
 - A new lateness seals just the windows that are then due, and changes no aggregate, watermark, producer or tally. No request changes the lateness. Whatever it has been, no window is sealed until the watermark has passed its end.
-- A reading or a watermark gets `ERR too_far` exactly when its time is more than the limit past the clock and greater than the server's watermark, even if memory or the disk is full. The exceptions are a duplicate, and a number with no name. It then changes nothing, and nothing is logged. So no command takes the greatest watermark, of the server's and the producers', further past the clock than the limit.
-- The open, ready and out counts of `STATS` are what you'd get by counting the windows one by one, and its other numbers are the stream's own.
+- A reading or a watermark gets `ERR too_far` exactly when its time is more than `--max-ahead` past the clock and greater than the server's watermark, even if memory or the disk is full. That request changes nothing. A numbered reading is first checked for being a duplicate, or having no producer's name.
+- The open, ready and out counts of `STATS` are what you'd get by counting the windows one by one. Its other numbers are the server's current watermark and tallies.
 
 Producers:
 - The server's watermark never rises past that of an active producer, nor at all while one has none. Once each has one, it rises to the smallest of theirs, whether `WATERMARK`, `RETIRE` or `PRODUCER` made that so.
-- Each of those three changes just the one producer, as the table of requests says. No producer is forgotten, and neither its watermark nor its `last` ever falls.
+- Those three requests change no producer but the one that they're for, as the table of requests says. No producer is forgotten, and neither its watermark nor its `last` ever falls.
 - A numbered reading gets `DUPLICATE` exactly when its number is no greater than `last`, and then nothing changes. One that's accepted makes its number the `last`, in the same record of the log, so it can't be counted again.
 - `SLOWEST` gives the active producer with the smallest watermark, or the first by name in a tie.
-- `ERR no_producer` is given just when the table of errors says, and changes nothing. A known name never gets `ERR full`.
+- `ERR no_producer` is given just when the table of errors says, and changes nothing.
+- `PRODUCER` with a known name never gets `ERR full`, though that producer's readings can.
 
 Consumers:
-- The window that's offered is the oldest that's sealed and not out, so it's out with one consumer at a time. A consumer whose turn has come always gets one if there's one whose seal is known to be on disk, unless as many are out as the server allows. That's 100,000 if it has 400 MB of memory or more.
-- Each connection acts as one consumer, whose number no other has.
+- A window is out with one consumer at a time, and each connection is a separate consumer.
+- The window that's offered is the oldest that's sealed and not out. A consumer whose turn has come gets it, provided that its seal is known to be on disk and the limit on windows out hasn't been reached. That limit is 100,000 with 400 MB of memory or more.
 - Only the consumer that has a window can acknowledge it, and only before its deadline. Nothing else removes a window, and an acknowledged one never comes back.
 - When a connection ends, exactly its windows are taken back. Checking the deadlines takes back exactly the overdue ones.
-- A command that's refused changes no window, watermark, producer or tally, and isn't logged. It's only refused if its time is too far ahead, memory was reported short, the log refused it, the window isn't held, or it lacks the producer that it needs.
+
+Refusals:
+- A command, which is any request but `NEXT`, is only refused if its time is too far ahead, memory was reported short, the log refused it, the window isn't held, or it lacks the producer that it needs.
+- A refused command changes no window, watermark, producer or tally, and isn't logged. `ERR unconfirmed` isn't a refusal: the command may have taken effect.
 
 The log and restarts:
 - Only a command or a new lateness changes the windows, the watermark, the producers or the tallies. Each such change is written to the log once, as a record that says just what was done. No other change is written.
 - A command's reply isn't sent until the log has said that it's synced, and a window isn't out until the log has said that of the change that sealed it.
 - A server that has a new lateness doesn't listen until the log has said that it's synced. Telling from the options and the folder that it's new is only tested.
-- Replaying the records of any run is never refused, and gives the same windows, seals, lateness, watermark, producers and tallies as the run had after the last of them. That holds from the log's first record, and from a checkpoint of any stream. Nothing is out after a restart, so every sealed window that wasn't acknowledged is ready again.
+- Replaying the log, from its first record or from a checkpoint, rebuilds the same windows, seals, lateness, watermark, producers and tallies as the server had when it wrote the last record. Nothing is out after a restart, so every sealed window that wasn't acknowledged counts as ready again.
 
 ### Where the proofs stop
-- They begin with a request that has been parsed and passed on to be run with its connection's name, and end with a reply that hasn't been turned into a line yet.
+- **They don't show that a restarted server can serve what it has rebuilt.** A restart can need more memory than the server was using, and one after a crash can need room on the disk. Without those, it may listen and yet hand out no windows (see REVIEWS.md).
+- They cover carrying out a request, and not reading its line or writing its reply.
 - They take `server/wal` at its word: that it keeps what it has synced, gives the records back in order, and puts a checkpoint in place of just the records before it.
-- A start takes the lateness that it replays to be on disk, since the log syncs what it finds as it opens.
-- The restart proofs in restarts.stet feed the real writers to the real reader. They're about a run in which each record says what was done, which is what state.stet proves of each step. That main.stet joins the two to the log is only tested.
+- They assume that a lateness which a start finds in the log is already on disk. After a crash, the log can't promise that until the disk has room for a copy of it.
+- Writing the records and replaying them are each proved. That a start hands the log to that replay, and then serves the result, is only tested.
 - They say what a step does, and not that it's taken in time, such as that a waiter is woken or that the timer runs.
-- They cover calls that return. The rules can only panic if a count passes 2^63, if a ready window has no reading, or if a producer that was just found is missing. That's checked at run time, and would end the server. A connection that panics gives up its windows by a cleanup, which isn't proved.
+- Three things are checked as the server runs, and would end it if they failed: no count passes 2^63, a ready window has a reading, and a producer that was just found is still there.
+- It isn't proved that a connection gives up its windows if a panic or a limit ends it.
 
 ### Only tested
 - Parsing, that each request is run, the text of replies, and that each reply is sent, in order.

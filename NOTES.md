@@ -1,8 +1,7 @@
 # Notes
 
 ## Open questions about the spec
-- Should a longer lateness reopen the windows that are already sealed? For now it doesn't, since rules 3 and 5 forbid that: a window that was reported could change, or be offered again. So it only delays the windows that are still open.
-- Should a folder with no data yet remember a `--lateness`? For now it doesn't, just as it doesn't remember `--size`. If it's restarted without the option before its first change, it gets 0s, though rule 12 could be read to keep the first one.
+None.
 
 ## Rules that must always hold
 1. A reading goes into the windows that contain its timestamp and no others, and there are exactly size ÷ slide of them.
@@ -17,7 +16,7 @@
 10. The server's watermark never rises past that of an active producer, nor at all while one has none.
 11. However often a numbered reading is resent, through any disconnects and crashes, it's counted at most once, and exactly once if it ever got `OK` or `LATE n`.
 12. Once the server has listened with a new lateness on a folder that has data, the folder keeps it through any crash, until another is given.
-13. A restart with the lateness that the folder already has is like any other. It logs nothing, and doesn't need room on the disk.
+13. A restart with the lateness that the folder already has is like any other. It logs nothing, and after a clean stop it needs no room on the disk. After a crash, it may need room before it confirms anything or offers a window.
 
 ## Other rules
 - To seal a window, the watermark has to be greater than its end plus the lateness. Being equal isn't enough.

@@ -11,6 +11,8 @@ A reading or a watermark is refused if its time is more than `--max-ahead` (1h b
 
 **After a crash, leave the data folder as it is.** The server starts without anyone's approval, and can't tell a log that was cut short, emptied or removed from a write that the crash interrupted. It starts without those records, which can bring back an acknowledged window or reopen a sealed one.
 
+A restart needs no room on the disk after a clean stop. After a crash, it may need room for a copy of the log before it confirms anything or offers a window.
+
 There's no sign-in or encryption, so listen only where you trust every client.
 
 ## Changing the lateness

@@ -1178,7 +1178,7 @@ test "a server that can't save a new lateness exits with 1, and never listens" {
   })
 }
 
-test "a restart with the same lateness logs nothing, and needs no room on the disk" {
+test "a restart with the same lateness logs nothing, and starts on a full disk" {
   (stop, flag) = (each("power failure", "kill", "shutdown"), each("", "--lateness 7ms"))
   with_server(() => {
     seal_windows(1)

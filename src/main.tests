@@ -928,6 +928,42 @@ test "a damaged log is refused with exit code 4, and is left as it was" {
   })
 }
 
+const log_files: List<Text> = ["data/windows.0", "data/windows.1"]
+
+fn read_log_files() -> List<List<u8>> {
+  log_files.map(path => read_file_bytes(path) else panic("the log has both of its files"))
+}
+
+test "after a clean stop, a folder that has lost its whole log is refused until it's put back" {
+  loss = each("removed", "emptied")
+  with_server("--size 1m", () => {
+    expect send("producer", "READING 1 1") == "OK"
+    send_sigterm()
+    whole = read_log_files()
+    for path in log_files {
+      if loss == "removed" { remove_file(path) } else { write_file(path, []) }
+    }
+
+    for _ in 0..2 {
+      expect run_command("--listen 127.0.0.1:8090 --size 1m").exit_code == 4
+    }
+
+    for at, path in log_files { write_file(path, whole[at]) }
+    start([])
+    expect send("ann", "STATS") == "STATS watermark=none late=0 open=1 ready=0 out=0 acknowledged=0"
+  })
+}
+
+test "a folder whose server was stopped before any request still opens" {
+  with_server("--size 1m", () => {
+    expect send("producer", "STATS").contains(" open=0 ")
+    for stop in ["shutdown", "kill", "shutdown", "shutdown"] {
+      restart_after(stop)
+      expect send("producer", "STATS").contains(" open=0 ")
+    }
+  })
+}
+
 test "a log that's intact, but that the server couldn't have written, counts as damaged" {
   last = each(bytes.encode(journal.Record.ack(0)), copy "not a record".bytes)
   scenarios.run(main, autostart: false, other_programs: _ => write_log_ending_in(last), () => {

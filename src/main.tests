@@ -954,6 +954,46 @@ test "after a clean stop, a folder that has lost its whole log is refused until 
   })
 }
 
+// What a failed copy can leave of a file. The lengths reach past the header and the first record.
+type Loss = nothing | removed | cut(KeptBytes)
+type KeptBytes = Int where 0 <= it <= 40
+
+test "whatever the log's files lose after a clean stop, a start has all the data or exits with 4" (
+  losses: [Loss; 2],
+  ends_in_checkpoint: Bool,
+) {
+  with_server(() => {
+    seal_windows(1)
+    if ends_in_checkpoint { wait(2h, jumps: 4) }
+    stop_by("shutdown")
+    whole = read_log_files()
+    for at, path in log_files {
+      match losses[at] {
+        :nothing => {}
+        :removed => remove_file(path)
+        :cut(size) => write_file(path, whole[at].first_items(size))
+      }
+    }
+
+    stats = "STATS watermark=11 late=0 open=0 ready=1 out=0 acknowledged=0"
+    for _ in 0..2 {
+      server = scenarios.start_command("--listen 127.0.0.1:8090 --size 10ms")
+      if server.wait_for_exit(2s) is some(code) {
+        expect code == 4 and losses != [:nothing, :nothing]
+      } else {
+        expect send("ann", "STATS") == stats
+        server.signal(:term)
+        expect server.wait_for_exit(1m) == 0
+        return
+      }
+    }
+
+    for at, path in log_files { write_file(path, whole[at]) }
+    start([])
+    expect send("ann", "STATS") == stats
+  })
+}
+
 test "a folder whose server was stopped before any request still opens" {
   with_server("--size 1m", () => {
     expect send("producer", "STATS").contains(" open=0 ")

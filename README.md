@@ -9,7 +9,9 @@ Add `--slide 10s` for sliding windows. The size has to be a multiple of the slid
 
 A reading or a watermark is refused if its time is more than `--max-ahead` (1h by default) past the server's calendar clock, and is also greater than the server's watermark, if there is one. `--max-ahead off` accepts any time. The data folder doesn't remember this option, and what was accepted stays after a restart, whatever the option or the clock then says.
 
-**After a crash, leave the data folder as it is.** The server starts without anyone's approval, and can't tell a log that was cut short, emptied or removed from a write that the crash interrupted. It starts without those records, which can bring back an acknowledged window or reopen a sealed one.
+**After a crash, leave the data folder as it is.** The server starts without anyone's approval, and can't always tell a log that was cut short, emptied or removed from a write that the crash interrupted. It starts without those records, which can bring back an acknowledged window or reopen a sealed one.
+
+After a clean stop, a log that has lost anything makes the server exit with 4. It goes by windows.end or windows.used to tell that a whole log is missing, so copy those along with windows.0 and windows.1. To begin again with no data, remove the whole folder.
 
 A restart needs no room on the disk after a clean stop. After a crash, it may need room for a copy of the log before it confirms anything or offers a window.
 
@@ -171,6 +173,7 @@ Numbered readings ran at 135,000 a second. 10,000 producers, each on its own con
 - **horizon.stet** decides which times are too far ahead.
 - **handoff.stet** and **leases.stet** decide which window is out with whom.
 - **journal.stet** has the log's records, and **restarts.stet** has the proofs about replaying them.
+- **folder.stet** notices that a whole log has been lost.
 - **state.stet** joins the rules to the log, the clock and the waiters.
 - **protocol.stet**, **talk.stet** and **main.stet** have the lines, the connections and the options.
 - **lookahead.stet** finds an `ACK` behind a waiting `NEXT`.

@@ -6,6 +6,7 @@ import system
 import tasks
 import server/listener
 import server/wal
+import ./folder as data_folder
 import ./horizon { MaxAhead }
 import ./journal
 import ./shape { Lateness, Length, Shape, max_overlap }
@@ -95,8 +96,10 @@ fn main() {
   options = cli.read<Options>("handoff")
   shape = options.shape()
   folder: Path = options.data?.path() else "data"
+  data_folder.check_for_lost_log(folder)
   var restored: Stream? = none
-  var log = wal.open(folder, "windows", encoded => journal.restore(edit restored, encoded))
+  var log =
+    wal.open(folder, data_folder.log_name, encoded => journal.restore(edit restored, encoded))
 
   var new_lateness: Lateness? = none
   if restored?.shape is some(saved) {
@@ -111,11 +114,12 @@ fn main() {
   with wal.Wal = edit log {
     memory_limit = runtime.read(:memory_limit)
     with Shared = State(shape, restored, options.ack_timeout, options.max_ahead, memory_limit) {
-      has_listened = tasks.cancel_when(
-        () => serve(options.listen, options.ack_timeout, new_lateness),
+      (has_listened, has_data) = tasks.cancel_when(
+        () => (serve(options.listen, options.ack_timeout, new_lateness), state.has_saved_data()),
         state.run_log_writer,
       )
       if not has_listened { tasks.quit(1) }
+      if has_data { data_folder.note_data(folder) }
     }
   }
 }

@@ -935,9 +935,10 @@ fn read_log_files() -> List<List<u8>> {
 }
 
 test "after a clean stop, a folder that has lost its whole log is refused until it's put back" {
-  loss = each("removed", "emptied")
+  (loss, ends_in_checkpoint) = (each("removed", "emptied"), each(false, true))
   with_server("--size 1m", () => {
     expect send("producer", "READING 1 1") == "OK"
+    if ends_in_checkpoint { wait(2h, jumps: 4) }
     send_sigterm()
     whole = read_log_files()
     for path in log_files {

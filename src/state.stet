@@ -55,6 +55,7 @@ pub shared port Shared = State {
   first_open,
   saved_before,
   mark_saved,
+  has_logged,
   dump,
   added_count,
   is_replay_slow,
@@ -550,6 +551,13 @@ fn State.log(edit self, record: Record) -> Bool {
 
   journal.write(record) catch _ { return false }
   true
+}
+
+fn State.has_logged(self) -> Bool { not @is_log_empty }
+
+// Whether the log has records, and they're all on disk. It doesn't wait for a sync.
+pub fn has_saved_data() -> Bool {
+  Shared.has_logged() and tasks.limit_waits(0s, () => wal.wait_synced(wal.last_seq()))
 }
 
 fn State.dump(self, checkpoint: wal.Checkpoint) {

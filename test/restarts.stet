@@ -1,17 +1,26 @@
 // Restarts the built server on data that takes most of its memory, or more than it has.
 import exec
 import io
-import ./helpers { ask, check, drain, run, send_until_full, start, stop, with_connection }
+import random
+import tasks
+import ./helpers {
+  ask, check, drain, run, send_until_full, start, stop, try_start, with_connection,
+}
 
 fn main() {
   a_restart_serves_a_backlog_that_came_in_three_passes("stopped")
   a_restart_serves_a_backlog_that_came_in_three_passes("killed")
   a_limit_that_is_too_low_loses_nothing()
+  var rng = random.new(1)
+  for kind in Kind.all {
+    whatever_was_accepted_is_served_or_refused_at_the_start(kind, edit rng)
+  }
 }
 
 fn a_restart_serves_a_backlog_that_came_in_three_passes(ending: Literal) {
   flags: List<Text> = ["--data", ending, "--size", "1s"]
   first = start(flags, "64M")
+  name_a_producer()
   var count = send_until_full(350_000, i => "READING {i * 2_000} 1")
   if count == 350_000 {
     count += send_until_full(280_000, i => "READING {(i / 4 * 10 + i % 4 * 2 + 3) * 1_000} 1")
@@ -56,6 +65,63 @@ fn a_limit_that_is_too_low_loses_nothing() {
   stop(server)
 }
 
+// The two things that take memory.
+type Kind = windows | names
+
+fn Kind.request(self, key: Int) -> Text {
+  if self is :windows { "READING {key * 1_000} 1" } else { "PRODUCER {key.zero_pad(8)}" }
+}
+
+// How much memory data takes depends on the order that it came in, and a checkpoint forgets that.
+fn whatever_was_accepted_is_served_or_refused_at_the_start(kind: Kind, edit rng: random.Rng) {
+  sizing = start(["--data", "sizing-{kind.name}", "--size", "1s"], "32M")
+  most = send_until_full(1_000_000, key => kind.request(key))
+  stop(sizing)
+
+  for round in 0..3 {
+    folder = "drawn-{kind.name}-{round}"
+    flags: List<Text> = ["--data", folder, "--size", "1s"]
+    first = start(flags, "32M")
+    name_a_producer()
+    for at, keys in draw_passes(most, edit rng) {
+      if at == 2 { force_checkpoint(folder) }
+      _ = send_until_full(keys.size, i => kind.request(keys[i]))
+    }
+
+    accepted = with_connection(client => ask(edit client, "STATS"))
+    if rng.chance(0.5) { _ = exec.stop(first, :kill, 10s) } else { stop(first) }
+    lower: List<Setting> = ["16M", "20M", "24M"]
+    if try_start(flags, lower[round]) is some(squeezed) {
+      check_serving(squeezed, accepted)
+    } else {
+      check_refusal(run(flags, lower[round]))
+    }
+
+    check_serving(start(flags, "32M"), accepted)
+  }
+}
+
+// Returns up to `most` keys, in three passes that each fill gaps in those before.
+fn draw_passes(most: Int, edit rng: random.Rng) -> List<List<Int>> {
+  keys = List.filled_by(most * rng.between(85, 100) / 100, key => key)
+  gap = 2 * rng.between(5, 20)
+  stride = gap * rng.between(2, 8)
+  [
+    keys.filter(key => key % 2 == 0),
+    keys.filter(key => key % 2 == 1 and key % gap != 1),
+    keys.filter(key => key % stride == 1),
+  ]
+}
+
+fn check_serving(take server: exec.Child, stats: Text) {
+  tasks.each_index(100, _ => with_connection(client => {
+    check(ask(edit client, "STATS") == stats, "a server that listens has all of its data")
+    _ = tasks.sleep(100ms)  // They're all connected at once.
+  }))
+
+  stop(server)
+}
+
 fn check_refusal(outcome: exec.RunResult) {
   check(
     outcome.status is :exited(1) and outcome.unchecked_output.is_empty(),
@@ -68,15 +134,19 @@ fn all_ready(watermark: Int, count: Int) -> Text {
   "STATS watermark={watermark} late=0 open=0 ready={count} out=0 acknowledged=0"
 }
 
-// Logs watermarks that seal nothing, until the log has moved to its other file.
-fn force_checkpoint(folder: Literal) {
-  in_use = is_first_file_in_use(folder)
-  var time = -1_000_000_000
-  while is_first_file_in_use(folder) == in_use {
-    time += send_until_full(50_000, i => "WATERMARK {time + i}")
-  }
+// A full server would refuse the name that `force_checkpoint` needs.
+fn name_a_producer() { _ = send_until_full(2, i => toggle(i)) }
+
+fn toggle(i: Int) -> Text {
+  if i % 2 == 0 { "PRODUCER idle" } else { "RETIRE idle" }
 }
 
-fn is_first_file_in_use(folder: Literal) -> Bool {
-  (io.stat("{folder}/windows.0")?.size else 0) > (io.stat("{folder}/windows.1")?.size else 0)
+// Logs changes that take no memory, until the log has moved to its other file.
+fn force_checkpoint(folder: Str) {
+  in_use = is_first_file_in_use(folder)
+  while is_first_file_in_use(folder) == in_use { _ = send_until_full(50_000, i => toggle(i)) }
+}
+
+fn is_first_file_in_use(folder: Str) -> Bool {
+  (io.stat("./{folder}/windows.0")?.size else 0) > (io.stat("./{folder}/windows.1")?.size else 0)
 }

@@ -17,6 +17,7 @@ None.
 11. However often a numbered reading is resent, through any disconnects and crashes, it's counted at most once, and exactly once if it ever got `OK` or `LATE n`.
 12. Once the server has listened with a new lateness on a folder that has data, the folder keeps it through any crash, until another is given.
 13. A restart with the lateness that the folder already has is like any other. It logs nothing, and after a clean stop it needs no room on the disk. After a crash, it may need room before it confirms anything or offers a window.
+14. A server that listens answers. Restarted with the same options and memory limit, it serves all that it had accepted. If the data can't be served within the limit, it exits with 1 before it listens, and loses nothing.
 
 ## Other rules
 - To seal a window, the watermark has to be greater than its end plus the lateness. Being equal isn't enough.

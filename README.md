@@ -13,6 +13,8 @@ A reading or a watermark is refused if its time is more than `--max-ahead` (1h b
 
 After a clean stop, a log that has lost anything makes the server exit with 4. It goes by windows.end or windows.used to tell that a whole log is missing, so copy those along with windows.0 and windows.1. To begin again with no data, remove the whole folder.
 
+A restart with the same memory limit serves all that was accepted. If you lower the limit until the data takes over 72% of it, the server exits with 1 before it listens, says how far to raise `STET_MEMORY`, and loses nothing. It has to load the data to find that out, so a container that's too small may kill it first.
+
 A restart needs no room on the disk after a clean stop. After a crash, it may need room for a copy of the log before it confirms anything or offers a window.
 
 There's no sign-in or encryption, so listen only where you trust every client.
@@ -136,10 +138,10 @@ The log and restarts:
 - Only a command or a new lateness changes the windows, the watermark, the producers or the tallies. Each such change is written to the log once, as a record that says just what was done. No other change is written.
 - A command's reply isn't sent until the log has said that it's synced, and a window isn't out until the log has said that of the change that sealed it.
 - A server that has a new lateness doesn't listen until the log has said that it's synced. Telling from the options and the folder that it's new is only tested.
-- Replaying the log, from its first record or from a checkpoint, rebuilds the same windows, seals, lateness, watermark, producers and tallies as the server had when it wrote the last record. Nothing is out after a restart, so every sealed window that wasn't acknowledged counts as ready again.
+- Replaying the log, from its first record or from a checkpoint, rebuilds the same windows, seals, lateness, watermark, producers and tallies as the server had when it wrote the last record. Nothing is out after a restart, so every sealed window that wasn't acknowledged counts as ready again. Packing the data to save memory changes none of it.
 
 ### Where the proofs stop
-- **They don't show that a restarted server can serve what it has rebuilt.** A restart can need more memory than the server was using, and one after a crash can need room on the disk. Without those, it may listen and yet hand out no windows (see REVIEWS.md).
+- **They don't show that a restarted server can serve what it has rebuilt.** That it has the memory is only tested, and after a crash it can need room on the disk before it hands out a window.
 - They cover carrying out a request, and not reading its line or writing its reply.
 - They take `server/wal` at its word: that it keeps what it has synced, gives the records back in order, and puts a checkpoint in place of just the records before it.
 - They assume that a lateness which a start finds in the log is already on disk. After a crash, the log can't promise that until the disk has room for a copy of it.
@@ -173,6 +175,7 @@ Numbered readings ran at 135,000 a second. 10,000 producers, each on its own con
 - **horizon.stet** decides which times are too far ahead.
 - **handoff.stet** and **leases.stet** decide which window is out with whom.
 - **journal.stet** has the log's records, and **restarts.stet** has the proofs about replaying them.
+- **memory.stet** shares out the memory limit, and **packing.stet** makes the data as small as it can be.
 - **folder.stet** notices that a whole log has been lost.
 - **state.stet** joins the rules to the log, the clock and the waiters.
 - **protocol.stet**, **talk.stet** and **main.stet** have the lines, the connections and the options.

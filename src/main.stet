@@ -4,11 +4,13 @@ import net
 import runtime
 import system
 import tasks
+import server/config
 import server/listener
 import server/wal
 import ./folder as data_folder
 import ./horizon { MaxAhead }
 import ./journal
+import ./memory
 import ./shape { Lateness, Length, Shape, max_overlap }
 import ./state { Shared, State }
 import ./stream { Stream }
@@ -89,6 +91,27 @@ fn serve(address: net.Address, ack_timeout: Duration, new_lateness: Lateness?) -
   )
 }
 
+// Replays the log. That can leave the stream twice as large as it was in the server that wrote it,
+// so it's packed if it comes anywhere near the limit.
+fn open_log(folder: Path, edit restored: Stream?) -> wal.Writer {
+  // Nothing stops a start at the limit, but a container that it outgrew would kill it.
+  var pack_above = memory.most_served()
+  log = wal.open(folder, data_folder.log_name, encoded => {
+    if memory.data_size() > pack_above and edit restored is some(stream) {
+      stream.pack()
+      pack_above = max(pack_above, memory.data_size() / 8 * 9)
+    }
+
+    journal.restore(edit restored, encoded)
+  })
+
+  if memory.data_size() > memory.most_served() / 2 and edit restored is some(stream) {
+    stream.pack()
+  }
+
+  log
+}
+
 // The exit code is 2 for a bad option, 3 if the data is in use, 4 if it's damaged, and 1 for any
 // other failure.
 fn main() {
@@ -98,8 +121,7 @@ fn main() {
   folder: Path = options.data?.path() else "data"
   data_folder.check_for_lost_log(folder)
   var restored: Stream? = none
-  var log =
-    wal.open(folder, data_folder.log_name, encoded => journal.restore(edit restored, encoded))
+  var log = open_log(folder, edit restored)
 
   var new_lateness: Lateness? = none
   if restored?.shape is some(saved) {
@@ -109,6 +131,14 @@ fn main() {
     }
 
     if options.lateness is not none and saved != shape { new_lateness = shape.lateness }
+  }
+
+  if memory.data_size() > memory.most_served() {
+    needed = (memory.data_size() / 7 * 10).ceil_div(1 << 20)
+    fail config.exit_error(
+      1,
+      "the data doesn't fit in memory: raise STET_MEMORY to {needed}M or more",
+    )
   }
 
   with wal.Wal = edit log {

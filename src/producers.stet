@@ -2,6 +2,7 @@
 must only panic explicitly
 
 import sorted { SortedMap }
+import ./packing
 import ./shape { Time, has_reached }
 
 const max_name_size = 64
@@ -75,6 +76,13 @@ pub fn Producers.put(edit self, name: Name, producer: Producer) {
   }
 
   _ = @by_rank.put((producer.rank(), name), ())
+}
+
+pub fn Producers.pack(edit self) {
+  claim @is_same_as(old self)
+
+  packing.pack(edit @known)
+  packing.pack(edit @by_rank)
 }
 
 // Whether a reading's producer is known, and has had none accepted with as high a number.

@@ -4,6 +4,7 @@ must only panic explicitly
 
 import sorted { SortedMap }
 import ./aggregate { Aggregate, Value }
+import ./packing
 import ./producers { Name, Producer, Producers, Serial }
 import ./shape { Lateness, Shape, Start, Time, has_reached, min_start }
 
@@ -264,6 +265,14 @@ pub fn Stream.acknowledge(edit self, start: Start) {
 
   _ = @windows.remove(start)
   @acknowledged_count = one_more(@acknowledged_count)
+}
+
+// Frees what memory it can. That takes time for each window and producer.
+pub fn Stream.pack(edit self) {
+  claim @is_same_as(old self)
+
+  packing.pack(edit @windows)
+  @producers.pack()
 }
 
 fn one_more(count: u64) -> u64 { count.checked_add(1) else panic("a count stays under 2^64") }

@@ -1,4 +1,5 @@
 // Has one gateway fill the built server's memory, before slower ones begin.
+import random
 import tasks
 import server/listener { Connection }
 import ./helpers { acknowledge, ask, ask_all, check, start, stop, with_connection }
@@ -6,12 +7,17 @@ import ./helpers { acknowledge, ask, ask_all, check, start, stop, with_connectio
 fn main() {
   west_catches_up_in_the_same_windows()
   west_catches_up_in_windows_of_its_own()
+  var rng = random.new(1)
+  for round in 0..4 {
+    gateways_within_the_limit_get_all_of_their_readings_in(round, edit rng)
+  }
 }
 
 fn west_catches_up_in_the_same_windows() {
   server = start(["--data", "same", "--size", "1s"], "32M")
   east = Gateway { name: "east", count: 600_000, step: 1_000, end: 600_000_001 }
-  race(east, [Gateway { ..east, name: "west" }], 600_000, " count=2 sum=2 min=1 max=1")
+  taken = race(east, [Gateway { ..east, name: "west" }], totals: " count=2 sum=2 min=1 max=1")
+  check(taken == 600_000, "there's a window for each second")
   stop(server)
 }
 
@@ -19,12 +25,46 @@ fn west_catches_up_in_windows_of_its_own() {
   server = start(["--data", "apart", "--size", "1s"], "32M")
   east = Gateway { name: "east", count: 600_000, step: 2_000, end: 1_200_000_001 }
   west = Gateway { ..east, name: "west", first: 1_000 }
-  race(east, [west], 1_200_000, " count=1 sum=1 min=1 max=1")
+  taken = race(east, [west], totals: " count=1 sum=1 min=1 max=1")
+  check(taken == 1_200_000, "there's a window for each second")
+  stop(server)
+}
+
+// At 16M, README.md's limit is at least 4,096 windows for each of four gateways.
+fn gateways_within_the_limit_get_all_of_their_readings_in(round: Int, edit rng: random.Rng) {
+  overlap = rng.between(1, 3)
+  shape: List<Text> = ["--size", "{overlap}s", "--slide", "1s", "--lateness", "{rng.below(500)}s"]
+  server = start(["--data", "drawn-{round}"] + shape, "16M")
+
+  // In every other round, the fast one takes all that it can before it sends any watermark.
+  count = 200_000 / overlap
+  step = 2_000 * overlap
+  end = count * step + 1_000_000
+  east = Gateway { name: "east", count, step, end, batch_size: [1_000, count][round % 2] }
+
+  // The first slow one is sparse, so each of its readings lands in another part of memory.
+  var slow = List<Gateway>()
+  for at in 0..rng.between(1, 3) {
+    gap = if at == 0 { rng.between(100, 500) } else { rng.between(2, 20) }
+    first = rng.below(step)
+    batch_size = rng.between(500, 1_000)
+    slow.push(Gateway {
+      name: "west-{at}",
+      count: count / gap,
+      first,
+      step: step * gap,
+      end,
+      batch_size,
+    })
+  }
+
+  _ = race(east, slow, overlap)
   stop(server)
 }
 
 // It sends `count` readings that are `step` apart. After each `batch_size` of them it sends a
-// watermark with the time of the next, and after the last it sends `end`.
+// watermark with the time of the next, and after the last it sends `end`. If it has only one batch,
+// it also sends a watermark when it resumes.
 type Gateway {
   name: Text,
   count: Int,
@@ -41,6 +81,10 @@ fn Gateway.time(self, reading: Int) -> Int { @first + reading * @step }
 fn Gateway.resume(edit self) -> Bool {
   with_connection(connection => {
     _ = ask(edit connection, "PRODUCER {@name}")
+    if @batch_size >= @count and @confirmed > 0 {
+      _ = ask(edit connection, "WATERMARK {@time(@confirmed)}")
+    }
+
     while @confirmed < @count {
       until = min((@confirmed / @batch_size + 1) * @batch_size, @count)
       if not @send_readings(edit connection, until) { return false }
@@ -71,29 +115,43 @@ fn finish(take gateway: Gateway) {
 }
 
 // The slow ones begin once the fast one has been refused. Each report has to end with `totals`.
-fn race(take fast: Gateway, slow: [Gateway], window_count: Int, totals: Str) {
+// Returns how many there were.
+fn race(take fast: Gateway, slow: [Gateway], overlap: Int = 1, totals: Str = "") -> Int {
   with_connection(client => {
     _ = ask_all(edit client, ([fast] + slow).map(gateway => "PRODUCER {gateway.name}"))
   })
 
   check(not fast.resume(), "the fast gateway fills memory")
-  _ = tasks.all(
-    () => tasks.map([fast] + slow, gateway => finish(gateway)),
-    () => with_connection(consumer => consume(edit consumer, window_count, totals)),
+  all = [fast] + slow
+  (_, taken) = tasks.all(
+    () => tasks.map(all, gateway => finish(gateway)),
+    () => with_connection(
+      client => consume(edit client, all.sum(each => each.count) * overlap, totals)
+    ),
   )
 
-  stats = "STATS watermark={fast.end} late=0 open=0 ready=0 out=0 acknowledged={window_count}"
+  stats = "STATS watermark={fast.end} late=0 open=0 ready=0 out=0 acknowledged={taken}"
   with_connection(client => check(ask(edit client, "STATS") == stats, "all is acknowledged"))
+  taken
 }
 
-fn consume(edit connection: Connection, window_count: Int, totals: Str) {
-  var taken = 0
-  while taken < window_count {
+// Takes windows until their counts come to `readings`, and returns how many that took.
+fn consume(edit connection: Connection, readings: Int, totals: Str) -> Int {
+  var taken = 0, counted = 0
+  while counted < readings {
     replies = ask_all(edit connection, ["NEXT 30000"] + List<Text>.filled(999, "NEXT 0"))
     check(replies[0] != "NONE", "windows keep being sealed")
     windows = replies.filter(reply => reply != "NONE")
     check(windows.all(window => window.ends_with(totals)), "each window has all of its readings")
     acknowledge(edit connection, windows)
     taken += windows.size
+    counted += windows.sum(window => count_in(window) else panic("a window has a count"))
   }
+
+  check(counted == readings, "no reading is counted twice")
+  taken
+}
+
+fn count_in(window: Str) -> Int? {
+  (try (try window.words().get(3)).strip_prefix("count=")).to_int()
 }

@@ -18,6 +18,7 @@ None.
 12. Once the server has listened with a new lateness on a folder that has data, the folder keeps it through any crash, until another is given.
 13. A restart with the lateness that the folder already has is like any other. It logs nothing, and after a clean stop it needs no room on the disk. After a crash, it may need room before it confirms anything or offers a window.
 14. A server that listens answers. Restarted with the same options and memory limit, it serves all that it had accepted. If the data can't be served within the limit, it exits with 1 before it listens, and loses nothing.
+15. A fast producer can't keep a slower one out for good. While consumers acknowledge, a slower one that keeps within README.md's limit gets all of its readings in.
 
 ## Other rules
 - To seal a window, the watermark has to be greater than its end plus the lateness. Being equal isn't enough.
@@ -30,7 +31,8 @@ None.
 - A reading without a number counts twice if it's sent twice. A producer that got no reply can't tell whether it was kept.
 - A reading's number is written in digits alone, with no sign.
 - A producer's name is never forgotten, even once it's retired. So a client that keeps making up names can fill the server for good.
-- Memory is short for a new name just when it's short for a reading.
+- Memory is short for a new name just when it's short for a reading from an unnamed connection.
+- A restart forgets what each slow producer had borrowed, so each has its whole share again, as far as memory allows.
 - A request that changes nothing never gets `ERR not_saved`. That includes `PRODUCER` for one that's active, `RETIRE` for one that's retired, and a watermark that's ignored.
 - After a crash the server starts without anyone's approval, and without any records that its log has lost from its end. Damage in the records of the last sync counts as such a loss. After a clean stop, any loss counts as damage.
 - A window that has no readings is never offered. It's sealed like any other, so a reading for it can still be late.

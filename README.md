@@ -71,7 +71,7 @@ A window belongs to the connection that received it, so keep that open in both d
 | `ERR no_producer` | `RETIRE` had an unknown name, or an unnamed or retired connection sent `WATERMARK` while a producer is active. Nothing was done. | stays open |
 | `ERR too_far` | The time is further ahead than `--max-ahead` allows, and nothing was done. This comes after `DUPLICATE`, and before `ERR no_producer`, `ERR not_saved` and `ERR full`. | stays open |
 | `ERR not_saved` | The disk refused the change, and nothing was done. Try again. | closes, if it was a reading or `PRODUCER` |
-| `ERR full` | Memory is short, so readings and new names are refused until windows are acknowledged. `STET_MEMORY=2G` sets the limit. | closes |
+| `ERR full` | Memory is short, so new names are refused until windows are acknowledged. So are readings, except a slow gateway's (see below). `STET_MEMORY=2G` sets the limit. | closes |
 | `ERR unconfirmed` | A sync failed or took over 30 s. The requests that have had no reply may or may not have taken effect. | closes |
 | `ERR bad_request` | The line isn't a request, a name or a number doesn't fit, or a numbered reading came on an unnamed connection. | closes |
 | `ERR busy` | There's no room for this connection. | closes |
@@ -98,6 +98,10 @@ Give each gateway a name. Once each active producer has a watermark, the server'
 
 The server only remembers the highest number. So send a name's readings in order, and keep counting from `last` when a gateway itself restarts. A reading that got `ERR too_far` needs a new number once a higher one has been accepted.
 
+**A slow gateway can catch up on a full server.** A gateway is slow if it's active, and either has the smallest watermark or is behind another. Its readings are still taken for windows that exist, and it can open more from a reserve of 1,024 windows for each MB of the memory limit. Each active gateway has an equal share, so two at 32M have 16,384 each. A window goes back to the share once it's acknowledged.
+
+**That share is a gateway's limit.** Between two of its watermarks, it shouldn't have readings in more windows than that, counting the earlier ones that its own watermark has yet to seal. So allow for size ÷ slide, and for the lateness. A gateway that keeps within it gets all of its readings in, provided that consumers acknowledge and no other gateway holds the watermark back. It may get `ERR full` on the way, and then has to wait a moment and resume.
+
 **A gateway that has died holds up every window.** Any connection can find it, and retire it:
 
     SLOWEST                    PRODUCER west watermark=60001 last=3
@@ -123,6 +127,7 @@ Producers:
 - `SLOWEST` gives the active producer with the smallest watermark, or the first by name in a tie.
 - `ERR no_producer` is given just when the table of errors says, and changes nothing.
 - `PRODUCER` with a known name never gets `ERR full`, though that producer's readings can.
+- The slowest producer's reading only gets `ERR full` if the windows that it would open exceed its share, or memory was reported too short even for those. Keeping count of each share, and that there is the memory, are only tested.
 
 Consumers:
 - A window is out with one consumer at a time, and each connection is a separate consumer.
@@ -153,7 +158,7 @@ The log and restarts:
 ### Only tested
 - Parsing, that each request is run, the text of replies, and that each reply is sent, in order.
 - That a shutdown keeps only the readings that it confirmed.
-- That a full server has room for its consumers and its known producers, and that a restart has little to replay.
+- That a full server has room for its consumers and its known producers, that slow gateways catch up on it, and that a restart has little to replay.
 - That a `NEXT` gives way to an `ACK` behind it, in time, and to nothing else.
 - The order of waiters, waking them, and the timers for deadlines, slow lines and silent connections.
 - Which name a connection speaks for, and which replies close it.
@@ -165,13 +170,14 @@ The log and restarts:
 The tests compare the server with a plain model, race readings against their seal, script consumers that drop out, simulate crashes, power failures and disk faults, and run the built server at large sizes.
 
 ## Size and speed
-On a small machine, one connection sent 230,000 readings a second into fixed windows. A window takes about 55 bytes of memory until it's acknowledged. With two million of them, a checkpoint of the log can pause the server briefly, and a restart takes about 2 s. A reading's cost grows with size ÷ slide, to 10 ms at the limit. A restart pays that again for each reading since the last checkpoint, so costly readings bring checkpoints forward: with 100,000 windows, a restart replays for about 2 s at most.
+On a small machine, one connection sent 230,000 readings a second into fixed windows. A window takes about 55 bytes of memory until it's acknowledged, and `ERR full` comes when the data takes half of the limit. So **about 10,000 windows fit in each MB** (130,000 in 16M, 650,000 in 64M), or as few as half that if they come out of order. With two million of them, a checkpoint of the log can pause the server briefly, and a restart takes about 2 s. A reading's cost grows with size ÷ slide, to 10 ms at the limit. A restart pays that again for each reading since the last checkpoint, so costly readings bring checkpoints forward: with 100,000 windows, a restart replays for about 2 s at most.
 
 Numbered readings ran at 135,000 a second. 10,000 producers, each on its own connection and sending a watermark every second, took about a third of a core. That many connections need a memory limit of 1,280 MB or more, and a hard limit of about 14,000 open files. The memory limit is the machine's or the container's, unless `STET_MEMORY` is set. A name takes 180 to 300 bytes of it for good, even once it's retired.
 
 ## The code
 - **shape.stet**, **aggregate.stet** and **stream.stet** cut readings into windows, and seal them.
 - **producers.stet** keeps the named producers, and finds the slowest.
+- **reserve.stet** counts the windows that slow producers open on a full server.
 - **horizon.stet** decides which times are too far ahead.
 - **handoff.stet** and **leases.stet** decide which window is out with whom.
 - **journal.stet** has the log's records, and **restarts.stet** has the proofs about replaying them.

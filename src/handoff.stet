@@ -63,6 +63,13 @@ pub fn Handoff.set_lateness(edit self, lateness: Lateness) {
   @stream.set_lateness(lateness)
 }
 
+pub fn Handoff.pack(edit self) {
+  claim @stream.is_same_as(old @stream)
+  claim identical(@leases, old @leases)
+
+  @stream.pack()
+}
+
 // ## Producers
 
 // Returns how many of the reading's windows were already sealed.

@@ -86,7 +86,10 @@ fn serve(address: net.Address, ack_timeout: Duration, new_lateness: Lateness?) -
     connection => talk.handle_connection(edit connection, ack_timeout),
     talk.send_goodbye,
     background: () => {
-      _ = tasks.all(state.enforce_deadlines, state.release_saved_windows, state.keep_replay_short)
+      _ = tasks.all(
+        state.enforce_deadlines, state.release_saved_windows, state.keep_replay_short,
+        state.pack_when_due,
+      )
     },
   )
 }

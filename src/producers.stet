@@ -10,6 +10,8 @@ const max_number = 999_999_999_999_999
 
 pub type Name = Text where 1 <= it.size <= max_name_size and it.bytes.all(c => is_name_byte(c))
 
+const least_name: Name = "-"
+
 pub type Number = Int where 1 <= it <= max_number
 
 // What tells a numbered reading from every other.
@@ -29,9 +31,11 @@ pub fn Producer.follows(self, before: Producer?) -> Bool {
     and if was.watermark is some(time) { has_reached(@watermark, time) } else { true }
 }
 
+const retired_rank = Int.max_value()
+
 // Orders producers from the slowest to the fastest, and then those that are retired.
 fn Producer.rank(self) -> Int {
-  if @is_active { @watermark else Int.min_value() } else { Int.max_value() }
+  if @is_active { @watermark else Int.min_value() } else { retired_rank }
 }
 
 pub type Producers {
@@ -142,6 +146,22 @@ pub fn Producers.any_active(self) -> Bool {
   claim result == any name: Name { @is_active(name) }
 
   @slowest() is not none
+}
+
+pub fn Producers.active_count(self) -> Size {
+  @by_rank.iter().less_than((retired_rank, least_name)).count()
+}
+
+// Whether a producer is active, and either has the smallest watermark or is behind another.
+pub fn Producers.is_slow(self, name: Name) -> Bool {
+  claim if result { @is_active(name) }
+  claim if @known.get(name) is some(producer) and @is_slowest(name, producer) { result }
+
+  producer = @known.get(name) else return false
+  if not producer.is_active { return false }
+  var fastest_first = @by_rank.iter().less_than((retired_rank, least_name)).descending()
+  producer.watermark == @least_watermark()
+    or (fastest_first.next() is some(fastest) and producer.rank() < fastest.key.0)
 }
 
 // Whether there are active producers, and each has a watermark of `time` or more.

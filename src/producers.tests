@@ -29,3 +29,21 @@ test "a tie goes to the first name in byte order, and a retired producer is neve
 
   expect producers.slowest() is none
 }
+
+test "an active producer is slow unless it's ahead of one other and behind none" (
+  states: List<(u8?, Bool)>,
+) {
+  var producers = Producers.new()
+  names = List.filled_by(states.size, at => Name("-".repeat(at % 3 + 1) + "{at}"))
+  for at, (mark, is_active) in states {
+    producers.put(names[at], Producer { watermark: mark.map(n => Time(n % 3)), is_active })
+  }
+
+  places = states.map(((mark, _)) => mark.map(n => Int(n % 3)) else -1)
+  rivals = List.filled_by(states.size, at => at).filter(at => states[at].1).map(at => places[at])
+  expect producers.active_count() == rivals.size and not producers.is_slow("unknown")
+  for at, place in places {
+    leads = rivals.any(other => other < place) and not rivals.any(other => other > place)
+    expect producers.is_slow(names[at]) == (states[at].1 and not leads)
+  }
+}

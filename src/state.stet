@@ -11,8 +11,10 @@ import ./handoff { Handoff, Window }
 import ./horizon { MaxAhead }
 import ./journal { Record }
 import ./leases { Consumer, Lease }
+import ./memory
 import ./producers { Name, Number, Producer, Serial }
 import ./protocol { Command, Reply }
+import ./reserve { Reserve }
 import ./shape { Lateness, Shape, Start, Time, has_reached, min_start }
 import ./stream { Stream }
 
@@ -24,22 +26,17 @@ const max_windows_out = 100_000
 // A lease takes up to 200 bytes, so this keeps them all to a twentieth of the memory limit.
 const memory_limit_per_lease = 4_096
 
-const max_bytes_per_window = 128  // This allows for the spare room in a SortedMap.
-
-// The producers' order takes more memory as they change places, since its nodes end up part empty.
-// That can't be refused, so this much is kept free for each.
-const spare_bytes_per_producer = 64
-
-// Readings and new names leave at least this much more free, so that even a small server has room
-// for the connections that drain it.
-const min_spare_bytes = 4 << 20
-
 // A checkpoint is made once the readings since the last one come to this many window updates, and
 // this many for each window or producer. Saving one costs about ten updates.
 const min_updates_per_checkpoint = 1_000_000
 const updates_per_saved_record = 100
 
 const seals_moved = tasks.Notify.new()
+const packing_due = tasks.Notify.new()
+
+// Borrowed windows come between others, and can leave the stream twice as large as it need be. It's
+// packed once that has cost a slow producer a reading.
+type Packing = packed | loose | due
 
 pub shared port Shared = State {
   join,
@@ -59,6 +56,8 @@ pub shared port Shared = State {
   dump,
   added_count,
   is_replay_slow,
+  is_packing_due,
+  pack,
 }
 
 pub type State {
@@ -67,6 +66,8 @@ pub type State {
   max_ahead: MaxAhead,
   // How many windows can be out at once.
   max_out: Size,
+  reserve: Reserve,
+  packing: Packing = :packed,
   // The log gets its first record along with the first change, so a first start needn't write.
   is_log_empty: Bool,
   // Only the windows that start before this are offered. A power failure could reopen the others.
@@ -76,9 +77,9 @@ pub type State {
 }
   // A checkpoint has no records while the log is empty, so there mustn't be anything to lose.
   claim if @is_log_empty { @handoff.stream.is_blank() }
-  claim every method except [log] { matches_log(old @handoff.stream, @handoff.stream) }
+  claim every method except [log, pack] { matches_log(old @handoff.stream, @handoff.stream) }
   claim every method except [log] { @is_log_empty == old @is_log_empty or State.log called }
-  // Only a command or a new lateness changes the stream.
+  // Only a command or a new lateness changes the stream. Packing only changes how it's laid out.
   claim every method except [
     run,
     add_reading,
@@ -89,6 +90,7 @@ pub type State {
     set_producer,
     acknowledge,
     set_lateness,
+    pack,
   ] { identical(@handoff.stream, old @handoff.stream) }
   claim every method except [set_lateness] { @handoff.stream.seals_like(old @handoff.stream) }
   // No change leaves the watermark behind all of the active producers.
@@ -153,7 +155,8 @@ pub fn State.new(
   is_log_empty = restored is none
   max_out = max_out_within(memory_limit)
   handoff = Handoff(restored else Stream(shape))
-  State { handoff, ack_timeout, max_ahead, max_out, is_log_empty }
+  reserve = Reserve(memory.reserve_size())
+  State { handoff, ack_timeout, max_ahead, max_out, reserve, is_log_empty }
 }
 
 fn State.join(edit self) -> Consumer {
@@ -225,6 +228,12 @@ fn State.run(edit self, command: Command, consumer: Consumer, sender: Name?) -> 
     }
   }
 
+  // The producer that holds the watermark back isn't refused for memory while it's within its
+  // share, unless even the reserve has no room.
+  claim if command is :reading(time, _, _) and result is :error(:full) {
+    not (old self).is_within_share(time, sender) or memory.has_room_to_lend returned false
+  }
+
   // The n of `LATE n` is how many of the reading's windows were sealed, and `OK` means none.
   claim if command is :reading(time, _, _) and result is not :duplicate | :error(_) {
     missed = @handoff.stream.shape.windows_of(time).count(start => @handoff.stream.is_sealed(start))
@@ -232,7 +241,7 @@ fn State.run(edit self, command: Command, consumer: Consumer, sender: Name?) -> 
   }
 
   match command {
-    :reading(time, value, none) => @add_reading(time, value, none)
+    :reading(time, value, none) => @add_reading(time, value, none, sender)
     :reading(time, value, some(number)) => @add_numbered_reading(time, value, number, sender)
     :watermark(time) => @advance(time, sender)
     :producer(name) => @activate(name)
@@ -244,6 +253,17 @@ fn State.run(edit self, command: Command, consumer: Consumer, sender: Name?) -> 
     :ack(start) => @acknowledge(start, consumer)
     :stats => :stats(@handoff.stats())
   }
+}
+
+// Whether the sender is the slowest producer, and the windows that a reading would open leave it
+// with no more than its share of the reserve.
+spec fn State.is_within_share(self, time: Time, sender: Name?) -> Bool {
+  producers = @handoff.stream.producers
+  count = @handoff.stream.opened_by(time).size
+  sender is some(name)
+    and producers.known.get(name) is some(producer)
+    and producers.is_slowest(name, producer)
+    and (count == 0 or (@reserve.debt(name) + count) * producers.active_count() <= @reserve.size)
 }
 
 // A command that's refused changes nothing in the stream, and isn't logged.
@@ -392,17 +412,40 @@ fn State.is_too_far(self, time: Time) -> Bool {
   @max_ahead.refuses(time, @handoff.stream.watermark, Clock.now())
 }
 
-fn State.is_memory_short(self) -> Bool {
-  growth = @handoff.stream.shape.overlap() * max_bytes_per_window
-  spare = @handoff.stream.producers.known.size * spare_bytes_per_producer
-  not config.has_memory_for_growth(max(growth, min_spare_bytes) + spare)
+// Only a slow producer's readings are taken when memory is short, since nothing can be sealed
+// without them. Returns the windows that the reading would open, or none if it's refused.
+fn State.windows_to_lend(edit self, time: Time, sender: Name?) -> List<Start>? {
+  claim identical(self, State { ..old self, packing: @packing })
+  claim if result is none and @is_within_share(time, sender) {
+    memory.has_room_to_lend returned false
+  }
+
+  name = try sender
+  if not @handoff.stream.producers.is_slow(name) { return none }
+  opened = @handoff.stream.opened_by(time)
+  if opened.is_empty() { return opened }
+  if not @reserve.can_lend(name, opened.size, @handoff.stream.producers.active_count()) {
+    return none
+  }
+
+  if memory.has_room_to_lend(@handoff.stream, opened.size) { return opened }
+  if @packing is :loose {
+    @packing = :due
+    packing_due.wake_all()
+  }
+
+  none
 }
 
-fn State.add_reading(edit self, time: Time, value: Value, serial: Serial?) -> Reply {
+fn State.add_reading(edit self, time: Time, value: Value, serial: Serial?, sender: Name?) -> Reply {
   proved require if serial is some(given) { @handoff.stream.producers.is_new(given) }
 
   if @is_too_far(time) { return :error(:too_far) }
-  if @is_memory_short() { return :error(:full) }
+  var borrowed = List<Start>()
+  if memory.is_short(@handoff.stream) {
+    borrowed = @windows_to_lend(time, sender) else return :error(:full)
+  }
+
   record: Record = if serial is some(given) {
     :numbered_reading(time, value, given)
   } else {
@@ -411,6 +454,11 @@ fn State.add_reading(edit self, time: Time, value: Value, serial: Serial?) -> Re
 
   if not @log(record) { return :error(:not_saved) }
   missed = @handoff.add(time, value, serial)
+  if sender is some(name) and not borrowed.is_empty() {
+    @reserve.lend(name, borrowed)
+    if @packing is :packed { @packing = :loose }
+  }
+
   if missed == 0 { :ok } else { :late(missed) }
 }
 
@@ -423,7 +471,7 @@ fn State.add_numbered_reading(
 ) -> Reply {
   if sender is some(name) and @producer(name) is some(producer) {
     if number <= producer.last { return :duplicate }
-    @add_reading(time, value, Serial { name, number })
+    @add_reading(time, value, Serial { name, number }, sender)
   } else {
     :error(:bad_request)
   }
@@ -453,7 +501,7 @@ fn State.activate(edit self, name: Name) -> Reply {
   claim answers_producer(result, name, old @handoff.stream, @handoff.stream)
 
   known = @producer(name)
-  if known is none and @is_memory_short() { return :error(:full) }
+  if known is none and memory.is_short(@handoff.stream) { return :error(:full) }
   producer = Producer { ..(known else Producer {}), is_active: true }
   if not @set_producer(name, producer) { return :error(:not_saved) }
   :producer(name, producer)
@@ -492,8 +540,25 @@ fn State.acknowledge(edit self, start: Start, consumer: Consumer) -> Reply {
   if not @handoff.is_out_with(start, consumer) { return :error(:not_held) }
   if not @log(:ack(start)) { return :error(:not_saved) }
   @handoff.acknowledge(start, consumer)
+  @reserve.give_back(start)
   @wake_waiter()
   :ok
+}
+
+// ## Packing
+
+fn State.is_packing_due(self) -> Bool { @packing is :due }
+
+fn State.pack(edit self) {
+  claim @handoff.stream.is_same_as(old @handoff.stream) and State.log never called
+
+  @handoff.pack()
+  @packing = :packed
+}
+
+// Runs until it's canceled.
+pub fn pack_when_due() {
+  while packing_due.wait_until(() => Shared.is_packing_due()) { Shared.pack() }
 }
 
 // ## The lateness

@@ -227,6 +227,17 @@ pub fn Stream.add(edit self, time: Time, value: Value, serial: Serial? = none) -
   missed
 }
 
+// Returns the windows that a reading would be the first in.
+pub fn Stream.opened_by(self, time: Time) -> List<Start> {
+  claim result.size <= @shape.overlap()
+  claim every start: Start {
+    result.has(start)
+      == (@shape.covers(start, time) and not @is_sealed(start) and not @windows.has(start))
+  }
+
+  @shape.windows_of(time).filter(start => not @is_sealed(start) and not @windows.has(start))
+}
+
 // Moves the watermark to `time`, unless it's already further on.
 pub fn Stream.advance(edit self, time: Time) {
   proved require not @producers.any_active()

@@ -97,10 +97,14 @@ fn Gateway.resume(edit self) -> Bool {
 }
 
 fn Gateway.send_readings(edit self, edit connection: Connection, until: Int) -> Bool {
-  var lines = Text()
-  for at in @confirmed..until { lines.add("READING {@time(at)} 1 {at + 1}\n") }
-  connection.send(lines)
+  var sent = @confirmed
   while @confirmed < until {
+    if sent == @confirmed {
+      batch = List.filled_by(min(1_000, until - sent), i => sent + i)
+      connection.send(batch.map(at => "READING {@time(at)} 1 {at + 1}\n").join(""))
+      sent += batch.size
+    }
+
     reply = connection.read_line(1_024)
     if reply == "ERR full".bytes { return false }
     check(reply == "OK".bytes, "no reading is late")

@@ -649,6 +649,50 @@ test "an ACK that the disk refused doesn't stop a later NEXT from waiting" {
   })
 }
 
+// What a consumer can send between a NEXT and an ACK.
+table Filler   | line: Str {
+  next         | "NEXT"
+  next_at_once | "NEXT 0"
+  stats        | "STATS"
+  reading      | "READING 999 1"
+  stray_ack    | "ACK 5"
+}
+
+type Fillers = List<Filler> where it.size <= 8
+
+// A slow disk stands in for whatever else keeps the server from getting to the ACK.
+test "an ACK behind a NEXT counts however long the server takes to reach it, and saves no other" (
+  first_waits: Bool,
+  fillers: [Fillers; 2],
+  has_spare_windows: Bool,
+) {
+  with_server("--size 10ms --ack-timeout 2s", () => {
+    seal_windows(if has_spare_windows { 30 } else { 3 })
+    expect send("ann", "NEXT\nNEXT\nNEXT") == "{window(0)}\n{window(10)}\n{window(20)}"
+    if not has_spare_windows { expect send("bo", "NEXT", patience: 10ms) == "" }
+
+    set_disk_fault(:slow(3s))
+    lines = [Text(if first_waits { "NEXT" } else { "NEXT 0" }), "READING 999 1", "NEXT 0"]
+      + fillers[0].map(filler => Text(filler.line))
+      + ["ACK 0"]
+      + fillers[1].map(filler => Text(filler.line))
+      + ["ACK 10"]
+    var heard = write_bytes("ann", lines.join("\n") + "\n", 10ms).bytes()
+    wait(2s)
+    if not has_spare_windows { expect receive("bo") == window(20) }
+
+    wait(2m, jumps: 4)
+    heard.extend(write_bytes("ann", "", 10ms).bytes())
+    replies = heard.utf8_lossy().lines().map(line => Text(line))
+    expect replies.size == lines.size
+    for at, line in lines {
+      if line is "ACK 0" | "ACK 10" { expect replies[at] == "OK" }
+    }
+
+    expect send("ann", "ACK 20") == "ERR not_held"
+  })
+}
+
 // ## Restarts and a bad disk
 
 test "a restart offers the windows that weren't acknowledged, and keeps the rest of the stream" {

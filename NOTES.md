@@ -11,7 +11,7 @@ None.
 5. A window is acknowledged at most once, and is never offered after that, even after a restart.
 6. No window is lost. If its consumer disconnects or misses the deadline, or the server restarts, it's offered again, ahead of newer windows.
 7. What the server has confirmed survives a restart, a crash or a power failure, whatever the clock or `--max-ahead` then says.
-8. A waiting `NEXT` never makes a consumer miss the deadline of an `ACK` that it sent in time, within 64 KB after that `NEXT`. Nothing else that a consumer sends ends its wait early, or costs it its place.
+8. A waiting `NEXT` never makes a consumer miss the deadline of an `ACK` that it sent in time, within 64 KB after that `NEXT`. Nothing else that a consumer sends ends its wait early, or costs it its place. That holds when the server is full or busy, too.
 9. A time that's too far ahead leaves no trace, and a time that isn't is never refused as too far.
 10. The server's watermark never rises past that of an active producer, nor at all while one has none.
 11. However often a numbered reading is resent, through any disconnects and crashes, it's counted at most once, and exactly once if it ever got `OK` or `LATE n`.
@@ -39,6 +39,7 @@ None.
 - A sealed window isn't offered until the watermark that sealed it is on disk.
 - At most 100,000 windows are out at once, across all consumers, or 256 for each MB of a memory limit that's under 400 MB. Beyond that, `NEXT` waits.
 - An `ACK` behind a bad line still ends a `NEXT`'s wait, but isn't run, since the bad line closes the connection.
+- Once an `ACK` has been found behind a `NEXT`, its window has no deadline until it's run or the connection ends. If it gets `ERR not_saved`, the timeout starts again.
 - A consumer that misses a deadline stays connected, and may be given the same window again.
 - A connection is closed after 5 silent minutes, or 5 minutes plus the acknowledgement timeout once it has sent `NEXT`. Waiting for a window doesn't count as silence.
 - A connection is closed if its replies have backed up and it reads none for 60 s.

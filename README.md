@@ -61,7 +61,7 @@ A name has 1 to 64 ASCII letters, digits, `.`, `_` or `-`, and case matters. Sev
 
 A change is on disk before it's confirmed. Send many requests without waiting, and they share a sync. Read the replies as you go, since the server stops reading while they back up. Requests are carried out and answered in order.
 
-A consumer can ask for more work while it writes a report. A `NEXT` doesn't wait once an `ACK` for a window that its connection holds has arrived behind it, even with other requests between them. It gets a window if it needn't wait, and otherwise answers `NONE` and leaves the queue. The server looks through the 64 KB (65,536 bytes) after the `NEXT`, so the `ACK`'s line has to end within that. A slow disk can still delay an `ACK` past its deadline, since it waits for the requests before it to be saved.
+A consumer can ask for more work while it writes a report. A `NEXT` doesn't wait once an `ACK` for a window that its connection holds has arrived behind it, even with other requests between them. It gets a window if it needn't wait, and otherwise answers `NONE` and leaves the queue. The server looks through the 64 KB (65,536 bytes) after the `NEXT`, so the `ACK`'s line has to end within that. An `ACK` that it finds there before the deadline counts, however long the requests before it then take. With no `NEXT` before it, a slow disk can still delay an `ACK` past its deadline, since it waits for the requests before it to be saved.
 
 A window belongs to the connection that received it, so keep that open in both directions until you've acknowledged it. A consumer may hold several. If it writes a report and then fails to acknowledge, another consumer gets the same window, so name each report by its window's start.
 
@@ -133,6 +133,7 @@ Consumers:
 - A window is out with one consumer at a time, and each connection is a separate consumer.
 - The window that's offered is the oldest that's sealed and not out. A consumer whose turn has come gets it, provided that its seal is known to be on disk and the limit on windows out hasn't been reached. That limit is 100,000 with 400 MB of memory or more.
 - Only the consumer that has a window can acknowledge it, and only before its deadline. Nothing else removes a window, and an acknowledged one never comes back.
+- A window's deadline is only lifted or restarted by the connection that has it, and before it has come. That this happens just when an `ACK` is behind a `NEXT` is only tested.
 - When a connection ends, exactly its windows are taken back. Checking the deadlines takes back exactly the overdue ones.
 
 Refusals:
@@ -185,4 +186,4 @@ Numbered readings ran at 135,000 a second. 10,000 producers, each on its own con
 - **folder.stet** notices that a whole log has been lost.
 - **state.stet** joins the rules to the log, the clock and the waiters.
 - **protocol.stet**, **talk.stet** and **main.stet** have the lines, the connections and the options.
-- **lookahead.stet** finds an `ACK` behind a waiting `NEXT`.
+- **lookahead.stet** finds the `ACK`s behind a `NEXT`.

@@ -40,6 +40,11 @@ pub type Handoff {
   // A window never passes straight from one consumer to another.
   claim every method {
     every start, lease in old @leases.held {
+      @leases.held.get(start) is none or @leases.held.get(start)?.consumer == lease.consumer
+    }
+  }
+  claim every method except [set_deadline] {
+    every start, lease in old @leases.held {
       @leases.held.get(start) is none or @leases.held.get(start) == lease
     }
   }
@@ -136,6 +141,17 @@ pub fn Handoff.is_out_with(self, start: Start, consumer: Consumer) -> Bool {
   claim result == (@leases.held.get(start)?.consumer == consumer)
 
   @leases.held.get(start) is some(lease) and lease.consumer == consumer
+}
+
+pub fn Handoff.set_deadline(edit self, start: Start, lease: Lease) {
+  proved require @is_out_with(start, lease.consumer)
+  claim identical(@stream, old @stream) and @leases.held.size == old @leases.held.size
+  claim every other: Start {
+    @leases.held.get(other) == if other == start { lease } else { (old @leases.held).get(other) }
+  }
+
+  @leases.end(start)
+  @leases.grant(start, lease)
 }
 
 // Forgets a window, which can then never be offered or acknowledged again.

@@ -21,9 +21,12 @@ claim never uses wal.write except [journal.write]
 claim never uses journal.write except [State.log]
 claim never uses wal.Checkpoint.put except [State.dump]
 
-// Only a connection can run a command or take a window, so its claims cover them all.
+// Only a connection can run a command, take a window or move a deadline, so its claims cover them
+// all.
 claim never uses Shared.run except [talk.handle_connection]
 claim never uses Shared.offer except [talk.handle_connection]
+claim never uses Shared.lift_deadline except [talk.handle_connection]
+claim never uses Shared.restart_deadline except [talk.handle_connection]
 
 // The lateness only changes by way of the function that waits for the disk.
 claim never uses Shared.set_lateness except [state.save_lateness]

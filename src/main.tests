@@ -649,6 +649,32 @@ test "an ACK that the disk refused doesn't stop a later NEXT from waiting" {
   })
 }
 
+test "a window whose ACK the disk refused behind a NEXT still comes back" {
+  with_server("--size 10ms --ack-timeout 2s", () => {
+    seal_windows(1)
+    set_disk_fault(:full)
+    expect send("ann", "NEXT\nNEXT\nACK 0") == "{window(0)}\nNONE\nERR not_saved"
+    expect send("bo", "NEXT", patience: 1s) == ""
+    wait(1s)
+    expect receive("bo") == window(0)
+  })
+}
+
+test "a line that began behind a NEXT has 30 s and 1,024 bytes, like any other" {
+  (pause, rest, reply) = each(
+    (29s, " ".repeat(1_019) + "\r", "OK"),
+    (29s, " ".repeat(1_020), "ERR bad_request"),
+    (31s, "", ""),
+  )
+  with_waiting_holder(() => {
+    expect write_bytes("ann", "ACK 0", 1s).bytes().is_empty()
+    seal_second_window()
+    expect receive("ann") == window(10)
+    expect write_bytes("ann", "", pause).is_closed() == reply.is_empty()
+    if not reply.is_empty() { expect send("ann", rest) == reply }
+  })
+}
+
 // What a consumer can send between a NEXT and an ACK.
 table Filler   | line: Str {
   next         | "NEXT"

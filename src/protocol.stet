@@ -76,6 +76,8 @@ fn parse_value(word: Str) -> Value? { Value.of(try decimal.read(word, decimal_pl
 fn parse_number(word: Str) -> Number? { Number.of(try word.parse_digits(10)) }
 
 pub fn Reply.line(self) -> Text {
+  claim not result.is_empty()
+
   match self {
     :ok => "OK\n"
     :late(missed) => "LATE {missed}\n"

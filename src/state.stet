@@ -45,10 +45,12 @@ pub shared port Shared = State {
   set_lateness,
   offer,
   has_spare_window,
-  holds,
+  has_ready_window,
   holds_any,
   answer_waiter,
   expire,
+  lift_deadline,
+  restart_deadline,
   first_open,
   saved_before,
   mark_saved,
@@ -101,10 +103,17 @@ pub type State {
   claim every start, _ in @handoff.leases.held { @is_seal_saved(start) }
   claim every method except [mark_saved] { @saved == old @saved }
   claim @handoff.leases.held.size <= @max_out
-  // Only these put a window out or take one back, and their own claims say which.
-  claim every method except [offer, run, acknowledge, leave, expire] {
-    identical(@handoff.leases, old @handoff.leases)
-  }
+  // Only these put a window out, take one back or move a deadline, and their own claims say which.
+  claim every method except [
+    offer,
+    run,
+    acknowledge,
+    leave,
+    expire,
+    set_deadline,
+    lift_deadline,
+    restart_deadline,
+  ] { identical(@handoff.leases, old @handoff.leases) }
   claim every method {
     @joined_count >= old @joined_count
       and @ack_timeout == old @ack_timeout
@@ -742,6 +751,13 @@ fn State.available(self) -> Size {
 // Whether a window is ready that nobody is waiting for.
 fn State.has_spare_window(self) -> Bool { @available() == 1 and @waiting.first(queue_name) is none }
 
+// Whether any window is waiting for a consumer, even one that can't be offered yet.
+fn State.has_ready_window(self) -> Bool {
+  claim result == any start: Start { @handoff.is_ready(start) }
+
+  @handoff.oldest_ready() is not none
+}
+
 fn State.wake_waiter(edit self) { @waiting.wake(queue_name, @available()) }
 
 fn State.answer_waiter(edit self, query: waiters.Query) -> waiters.Reply {
@@ -778,23 +794,55 @@ fn State.offer(edit self, consumer: Consumer) -> Window? {
   @handoff.offer(Lease { consumer, deadline: Clock.monotonic() + @ack_timeout })
 }
 
-// Whether the consumer could acknowledge this window now.
-fn State.holds(self, consumer: Consumer, start: Start) -> Bool {
-  claim any Clock.monotonic returned now {
-    result == (@handoff.lease_at(start, now)?.consumer == consumer)
-  }
-
-  now = Clock.monotonic()
-  @handoff.leases.held.get(start) is some(lease)
-    and lease.consumer == consumer
-    and now < lease.deadline
-}
-
 fn State.holds_any(self, consumer: Consumer) -> Bool {
   @handoff.leases.any_held_by(consumer) is not none
 }
 
 // ## Deadlines
+
+// These two return false, and do nothing, unless the consumer could acknowledge the window now.
+fn State.lift_deadline(edit self, consumer: Consumer, start: Start) -> Bool {
+  claim moves_deadline(result, consumer, start, forever, old @handoff, @handoff)
+
+  @set_deadline(consumer, start, forever)
+}
+
+fn State.restart_deadline(edit self, consumer: Consumer, start: Start) -> Bool {
+  claim moves_deadline(result, consumer, start, @ack_timeout, old @handoff, @handoff)
+
+  @set_deadline(consumer, start, @ack_timeout)
+}
+
+fn State.set_deadline(edit self, consumer: Consumer, start: Start, timeout: Duration) -> Bool {
+  claim moves_deadline(result, consumer, start, timeout, old @handoff, @handoff)
+
+  now = Clock.monotonic()
+  lease = @handoff.leases.held.get(start) else return false
+  if lease.consumer != consumer or lease.deadline <= now { return false }
+  @handoff.set_deadline(start, Lease { consumer, deadline: now + timeout })
+  true
+}
+
+// Only a window's own consumer can move its deadline, and only before that has come.
+spec fn moves_deadline(
+  is_moved: Bool,
+  consumer: Consumer,
+  start: Start,
+  timeout: Duration,
+  before: Handoff,
+  after: Handoff,
+) -> Bool {
+  any Clock.monotonic returned now {
+    is_moved == (before.lease_at(start, now)?.consumer == consumer) and every other: Start {
+      after.leases.held.get(other)
+        == if is_moved and other == start {
+          Lease { consumer, deadline: now + timeout }
+        } else {
+          before.leases.held.get(other)
+        }
+    }
+  }
+}
 
 // Takes back the overdue windows, and returns how long it is until another could be overdue.
 fn State.expire(edit self) -> Duration {
@@ -806,15 +854,17 @@ fn State.expire(edit self) -> Duration {
     }) and every _, lease in @handoff.leases.held { result <= lease.deadline - now }
   }
 
+  claim result <= @ack_timeout
   claim if @handoff.leases.held.is_empty() { result == @ack_timeout }
 
   now = Clock.monotonic()
   @handoff.expire(now)
   @wake_waiter()
-  if @handoff.leases.soonest() is some((deadline, _)) { deadline - now } else { @ack_timeout }
+  (deadline, _) = @handoff.leases.soonest() else return @ack_timeout
+  min(deadline - now, @ack_timeout)
 }
 
-// Runs until it's canceled. Every lease is as long as the others, so a new one can't end before
+// Runs until it's canceled. A new deadline is at least the timeout away, so it can't come before
 // this wakes.
 pub fn enforce_deadlines() {
   while tasks.sleep(Shared.expire()) is :woke {}

@@ -5,19 +5,20 @@ import server/listener
 import server/waiters
 import ./handoff { Window }
 import ./leases { Consumer }
-import ./lookahead
+import ./lookahead { Lookahead }
 import ./producers { Name }
 import ./protocol { Reply, Request }
-import ./shape { Start }
 import ./state { Shared }
 
-const max_batch_size = 4_096
+// A batch ends once its replies have this many bytes, which is 4,096 OKs.
+const max_batch_bytes = 12 << 10
+const line_timeout = 30s
 
 pub const options: listener.Options = listener.Options {
   files_per_connection: 0,
   memory_per_connection: 64 << 10,  // A client that sends many requests at once takes about 50 KB.
   idle_timeout: 5m,
-  request_read_timeout: 30s,
+  request_read_timeout: line_timeout,
   shutdown_timeout: 4s,
   limits: tasks.Limits { cpu: :per_slice(10s), memory: 4 << 20 },
 }
@@ -39,22 +40,21 @@ pub fn handle_connection(edit connection: listener.Connection, ack_timeout: Dura
   claim Shared.join.calls.size == 1
   claim before Shared.run(_, consumer, _) { Shared.join returned consumer }
   claim before Shared.offer(consumer) { Shared.join returned consumer }
+  claim before Shared.lift_deadline(consumer, _) { Shared.join returned consumer }
+  claim before Shared.restart_deadline(consumer, _) { Shared.join returned consumer }
   claim after Shared.join returned consumer { Shared.leave(consumer) called }
 
   session = Session { consumer: Shared.join() }
   var speaks_for: Name? = none
-
-  // The ACK that a NEXT last gave way to, until it's run. Without this, each of thousands of NEXTs
-  // would search for it again, which could take until after its deadline.
-  var ack_behind: Start? = none
+  var ahead = Lookahead.new()
   loop {
-    connection.mark_idle()  // A shutdown doesn't wait for a connection that is between requests.
-    var replies = List<Reply>()
-    after =
-      run_batch(edit connection, session.consumer, edit speaks_for, edit ack_behind, edit replies)
+    // A shutdown doesn't wait for a connection that is between requests.
+    if not ahead.has_line() { connection.mark_idle() }
+    var replies = Text()
+    after = run_batch(edit connection, edit ahead, session.consumer, edit speaks_for, edit replies)
     if not replies.is_empty() {
       if not state.wait_until_saved() { return connection.send(Reply.error(:unconfirmed).line()) }
-      for reply in replies { connection.send(reply.line()) }
+      connection.send(replies)
       connection.flush()
     }
 
@@ -63,7 +63,7 @@ pub fn handle_connection(edit connection: listener.Connection, ack_timeout: Dura
       :wait_for_window(timeout) => {
         // A consumer is silent while it writes a report, and mustn't be cut off for that.
         connection.idle_timeout = options.idle_timeout + ack_timeout
-        send_next_window(edit connection, session.consumer, edit ack_behind, timeout)
+        send_next_window(edit connection, edit ahead, session.consumer, timeout)
       }
       :close => return
     }
@@ -73,10 +73,10 @@ pub fn handle_connection(edit connection: listener.Connection, ack_timeout: Dura
 // Waits for a request, and runs the commands that have arrived, so that they can share one sync.
 fn run_batch(
   edit connection: listener.Connection,
+  edit ahead: Lookahead,
   consumer: Consumer,
   edit speaks_for: Name?,
-  edit ack_behind: Start?,
-  edit replies: List<Reply>,
+  edit replies: Text,
 ) -> AfterBatch {
   // Each line that's read is run as it was parsed, and at most once.
   claim before Shared.run(_, _, _) { Shared.run.calls.size < read_request.calls.size }
@@ -87,15 +87,24 @@ fn run_batch(
   // Each command that's run leaves a reply, which is how the caller knows to wait for the disk.
   claim if succeeds { replies.size >= old replies.size + Shared.run.calls.size }
 
-  loop {
+  while replies.is_empty()
+      or (replies.size < max_batch_bytes
+        and (ahead.has_line() or connection.buffered().has('\n'))) {
     // A bad line closes the connection, since the client may be speaking some other protocol.
-    request = read_request(edit connection) else {
-      replies.push(:error(:bad_request))
+    request = read_request(edit connection, edit ahead) else {
+      replies.add(Reply.error(:bad_request).line())
       return :close
     }
 
     command = match request {
-      :next(timeout) => return :wait_for_window(timeout)
+      :next(timeout) => {
+        if Shared.holds_any(consumer) { ahead.look(edit connection, consumer) }
+        if not ahead.has_ack() or Shared.has_ready_window() { return :wait_for_window(timeout) }
+
+        // No sync could bring it a window, so it needn't end the batch.
+        replies.add(Reply.no_window.line())
+        continue
+      }
       :command(given) => given
     }
 
@@ -104,8 +113,8 @@ fn run_batch(
     if command is :reading(_, _, _) and listener.is_draining() { return :close }
 
     reply = Shared.run(command, consumer, speaks_for)
-    replies.push(reply)
-    if command is :ack(start) and ack_behind == start { ack_behind = none }
+    replies.add(reply.line())
+    if command is :ack(start) { ahead.finish_ack(consumer, start) }
 
     if command is :producer(name) {
       // The requests behind a refused name would be run for the wrong producer.
@@ -119,26 +128,26 @@ fn run_batch(
     if command is :reading(_, _, _) and reply is :error(refusal) and refusal != :too_far {
       return :close
     }
-
-    if replies.size == max_batch_size or not connection.buffered().has('\n') { return :read_more }
   }
+
+  :read_more
 }
 
-fn read_request(edit connection: listener.Connection) -> Request? {
-  line = connection.read_line(protocol.max_line_size) catch :too_long { return none }
+fn read_request(edit connection: listener.Connection, edit ahead: Lookahead) -> Request? {
+  line = ahead.read_line(edit connection, line_timeout) catch :too_long { return none }
   protocol.parse(line)
 }
 
 fn send_next_window(
   edit connection: listener.Connection,
+  edit ahead: Lookahead,
   consumer: Consumer,
-  edit ack_behind: Start?,
   timeout: Duration,
 ) {
-  offered = if ack_behind is some(start) and Shared.holds(consumer, start) {
+  offered = if ahead.has_ack() {
     take_in_turn(edit connection, consumer, 0s)
   } else if timeout > 0s and Shared.holds_any(consumer) {
-    take_until_ack(edit connection, consumer, edit ack_behind, timeout)
+    take_until_ack(edit connection, edit ahead, consumer, timeout)
   } else {
     take_in_turn(edit connection, consumer, timeout)
   }
@@ -151,8 +160,8 @@ fn send_next_window(
 // Waits for a window, but only until an ACK arrives for one that the consumer already holds.
 fn take_until_ack(
   edit connection: listener.Connection,
+  edit ahead: Lookahead,
   consumer: Consumer,
-  edit ack_behind: Start?,
   timeout: Duration,
 ) -> Window? {
   // This saves starting a task for each NEXT while there's a backlog.
@@ -162,9 +171,9 @@ fn take_until_ack(
 
   socket = connection.socket
   var offered: Window? = none
-  ack_behind = tasks.cancel_when_with(
+  tasks.cancel_when_with(
     edit offered,
-    () => lookahead.wait_for_ack(edit connection, consumer),
+    () => ahead.wait_for_ack(edit connection, consumer),
     taken => {
       // The queue keeps its connection to itself, and shows nobody what arrives. So it gets a
       // stand-in that mustn't read, and the lookahead is what notices that the client has gone.
@@ -177,9 +186,7 @@ fn take_until_ack(
   )
 
   // The wait may only have been for the waiters ahead, with enough windows for all of them.
-  if offered is none and ack_behind is not none {
-    return take_in_turn(edit connection, consumer, 0s)
-  }
+  if offered is none and ahead.has_ack() { return take_in_turn(edit connection, consumer, 0s) }
 
   offered
 }

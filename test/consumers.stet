@@ -3,10 +3,11 @@ import exec
 import net
 import tasks
 import server/listener { Connection }
-import ./helpers { ask_all, check, port, start, with_connection }
+import ./helpers { ask, ask_all, check, port, send_until_full, start, with_connection }
 
 fn main() {
   an_ack_is_in_time_behind_thousands_of_nexts_on_a_busy_server()
+  a_full_server_keeps_consumers_that_have_sent_thousands_of_nexts()
 }
 
 fn an_ack_is_in_time_behind_thousands_of_nexts_on_a_busy_server() {
@@ -28,11 +29,52 @@ fn an_ack_is_in_time_behind_thousands_of_nexts_on_a_busy_server() {
   _ = exec.stop(server, :kill, 10s)
 }
 
+fn a_full_server_keeps_consumers_that_have_sent_thousands_of_nexts() {
+  server = start(["--data", "full", "--size", "1s", "--ack-timeout", "5m"], "64M")
+  sockets = fill_and_hand_out(200)
+  nexts = "NEXT\n".repeat(12_000)
+  for socket in sockets { send(socket, nexts) }
+  _ = tasks.sleep(5s)
+  check_all_waiting(sockets)
+
+  var last = listener.wrap_outgoing(sockets[199].id(), 60s)
+  last.send("ACK 199000\n")
+  check(last.read_exact(60_003) == ("NONE\n".repeat(12_000) + "OK\n").bytes, "an ACK ends the wait")
+  _ = exec.stop(server, :kill, 10s)
+}
+
+// Seals `count` windows, fills memory with others, and has a consumer take each sealed one.
+fn fill_and_hand_out(count: Size) -> List<net.Conn> {
+  _ = send_until_full(count, t => "READING {t * 1_000} 1")
+  _ = send_until_full(1, _ => "WATERMARK {count * 1_000 + 1}")
+  check(send_until_full(2_000_000, t => "READING {(t + 1_000) * 1_000} 1") < 2_000_000, "it's full")
+
+  var sockets = List<net.Conn>()
+  for t in 0..count {
+    socket = net.connect("127.0.0.1", port())
+    var consumer = listener.wrap_outgoing(socket.id(), 60s)
+    check(ask(edit consumer, "NEXT").starts_with("WINDOW {t * 1_000} "), "each takes a window")
+    sockets.push(socket)
+  }
+
+  sockets
+}
+
+fn check_all_waiting(sockets: [net.Conn]) {
+  check(sockets.all(socket => Net.peek(socket) is :quiet), "they're all connected and waiting")
+  stats = with_connection(client => ask(edit client, "STATS"))
+  check(stats.ends_with(" ready=0 out={sockets.size} acknowledged=0"), "they keep their windows")
+}
+
+fn send(socket: net.Conn, lines: Str) {
+  check(Net.write(socket, lines) is :sent, "the server takes what's sent")
+}
+
 fn connect_and_send(count: Size, lines: Str) -> List<net.Conn> {
   var sockets = List<net.Conn>()
   for _ in 0..count {
     socket = net.connect("127.0.0.1", port())
-    check(Net.write(socket, lines) is :sent, "the server takes what's sent")
+    send(socket, lines)
     sockets.push(socket)
   }
 

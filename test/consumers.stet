@@ -1,6 +1,7 @@
 // Has consumers send thousands of requests behind a NEXT, to a built server that's busy or full.
 import exec
 import net
+import random
 import tasks
 import server/listener { Connection }
 import ./helpers { ask, ask_all, check, port, send_until_full, start, with_connection }
@@ -8,6 +9,10 @@ import ./helpers { ask, ask_all, check, port, send_until_full, start, with_conne
 fn main() {
   an_ack_is_in_time_behind_thousands_of_nexts_on_a_busy_server()
   a_full_server_keeps_consumers_that_have_sent_thousands_of_nexts()
+  var rng = random.new(1)
+  whatever_consumers_send_to_a_full_server_their_acks_count("16M", 120, Mix.all, edit rng)
+  whatever_consumers_send_to_a_full_server_their_acks_count("64M", 500, Mix.all, edit rng)
+  whatever_consumers_send_to_a_full_server_their_acks_count("64M", 500, [:varied], edit rng)
 }
 
 fn an_ack_is_in_time_behind_thousands_of_nexts_on_a_busy_server() {
@@ -40,6 +45,68 @@ fn a_full_server_keeps_consumers_that_have_sent_thousands_of_nexts() {
   var last = listener.wrap_outgoing(sockets[199].id(), 60s)
   last.send("ACK 199000\n")
   check(last.read_exact(60_003) == ("NONE\n".repeat(12_000) + "OK\n").bytes, "an ACK ends the wait")
+  _ = exec.stop(server, :kill, 10s)
+}
+
+// What a consumer sends behind its NEXT. A busy one has also sent many commands before it.
+type Mix = repeated | alternating | varied | busy
+
+fn Mix.line(self, at: Int, edit rng: random.Rng) -> Text {
+  match (self, rng.below(3)) {
+    (:repeated | :busy, _) => "NEXT"
+    (:alternating, _) => if at % 2 == 0 { "STATS" } else { "NEXT" }
+    (:varied, 0) => "NEXT {rng.between(1_000_000, 999_999_999)}"
+    (:varied, 1) => "ACK -{rng.between(1, 999_999_999)}"
+    (:varied, _) => "RETIRE {rng.next()}"
+  }
+}
+
+// Nearly every connection that fits is a consumer. Half of them send their ACKs in time, and the
+// others keep what they've sent in the server's memory until after the deadline.
+fn whatever_consumers_send_to_a_full_server_their_acks_count(
+  memory: Setting,
+  count: Size,
+  mixes: [Mix],
+  edit rng: random.Rng,
+) {
+  drawn = List.filled_by(count, _ => rng.choice(mixes) else panic("there's a mix"))
+  var backlogs = List<Text>()
+  for mix in drawn {
+    var lines = Text("NEXT\n"), at = 0
+    while lines.size < 65_000 {
+      lines.add("{mix.line(at, edit rng)}\n")
+      at += 1
+    }
+
+    backlogs.push(lines)
+  }
+
+  folder = "drawn-{count}-{mixes.size}"
+  server = start(["--data", folder, "--size", "1s", "--ack-timeout", "10s"], memory)
+  var sockets = fill_and_hand_out(count)
+  deadline = Clock.monotonic() + 10s
+  for at, socket in sockets {
+    send(socket, (if drawn[at] is :busy { "SLOWEST\n".repeat(2_000) } else { "" }) + backlogs[at])
+  }
+
+  for at, socket in sockets {
+    var consumer = listener.wrap_outgoing(socket.id(), 60s)
+    if drawn[at] is :busy { _ = consumer.read_exact("NONE\n".size * 2_000) }
+  }
+
+  _ = tasks.sleep(1s)
+  check_all_waiting(sockets)
+  for at in count / 2..count { send(sockets[at], "ACK {at * 1_000}\n") }
+  prompt = sockets.split_off(count / 2)
+  _ = tasks.sleep(deadline + 1s - Clock.monotonic())
+  sockets.clear()
+
+  tasks.each_index(prompt.size, at => {
+    var consumer = listener.wrap_outgoing(prompt[at].id(), 60s)
+    for _ in 0..backlogs[count / 2 + at].count("\n") { _ = consumer.read_line(1_024) }
+    check(consumer.read_line(1_024) == "OK".bytes, "an ACK that was sent in time counts")
+  })
+
   _ = exec.stop(server, :kill, 10s)
 }
 

@@ -1,7 +1,7 @@
 # Notes
 
 ## Open questions about the spec
-None.
+- What should give when memory and the disk are both full, and hundreds of waiting consumers have each sent tens of KB of requests that don't repeat? There's nowhere to keep those, so rule 8 can't hold in full. For now they stay in memory, and the server may reset some of those consumers, whose windows are then offered again.
 
 ## Rules that must always hold
 1. A reading goes into the windows that contain its timestamp and no others, and there are exactly size ÷ slide of them.
@@ -43,7 +43,8 @@ None.
 - A consumer that misses a deadline stays connected, and may be given the same window again.
 - A connection is closed after 5 silent minutes, or 5 minutes plus the acknowledgement timeout once it has sent `NEXT`. Waiting for a window doesn't count as silence.
 - A connection is closed if its replies have backed up and it reads none for 60 s.
-- There's room for about 8 connections for each MB of the memory limit.
+- There's room for about 8 connections for each MB of the memory limit. A server that starts with data in over 58% of the limit, as an older one could leave, has room for fewer until its next start, and at least half as many.
+- A consumer that holds a window may have the requests behind its `NEXT` kept in a file with no name, in the data folder. Requests that repeat, as thousands of `NEXT`s do, need no file.
 - A line can have up to 1,024 bytes, and has to arrive within 30 s of its first byte. That time doesn't run while a `NEXT` before it is waiting.
 - A line that's cut off by a timeout, a disconnect or a shutdown isn't run.
 - Once a shutdown has begun, a reading isn't run, even if it has a number, and closes its connection. The readings before it are confirmed if the disk syncs them within about 3 s, and then a producer can safely send the rest again.

@@ -160,7 +160,7 @@ The log and restarts:
 - Parsing, that each request is run, the text of replies, and that each reply is sent, in order.
 - That a shutdown keeps only the readings that it confirmed.
 - That a full server has room for its consumers and its known producers, that slow gateways catch up on it, and that a restart has little to replay.
-- That a `NEXT` gives way to an `ACK` behind it, in time, and to nothing else.
+- That a `NEXT` gives way to an `ACK` behind it, in time, and to nothing else, even on a server that's full or busy.
 - The order of waiters, waking them, and the timers for deadlines, slow lines and silent connections.
 - Which name a connection speaks for, and which replies close it.
 - That resends through drops and crashes are counted once, which joins the proofs about producers to those about the log.
@@ -186,4 +186,4 @@ Numbered readings ran at 135,000 a second. 10,000 producers, each on its own con
 - **folder.stet** notices that a whole log has been lost.
 - **state.stet** joins the rules to the log, the clock and the waiters.
 - **protocol.stet**, **talk.stet** and **main.stet** have the lines, the connections and the options.
-- **lookahead.stet** finds the `ACK`s behind a `NEXT`.
+- **lookahead.stet** finds the `ACK`s behind a `NEXT`, and **backlog.stet** keeps the requests there out of memory.

@@ -2,13 +2,13 @@
 // among them lifts its window's deadline, so it counts however long the others take.
 import net
 import tasks
-import server/listener { Connection }
+import server/listener { Connection, EndReason }
+import ./backlog { Backlog }
 import ./leases { Consumer }
 import ./protocol { max_line_size }
 import ./shape { Start }
 import ./state { Shared }
 
-const max_bytes = 64 << 10
 const read_size = 4 << 10
 
 // This is how much of a line shows whether it's too long, allowing for a CR.
@@ -16,16 +16,15 @@ const max_line_start = max_line_size + 2
 
 pub type Lookahead {
   // This comes before anything that's still in the connection.
-  backlog: Deque<u8> = Deque(),
-  // How much of the backlog has been looked through, and the start of the line that this ends in.
-  seen: Size = 0,
-  seen_line: List<u8> = [],
+  backlog: Backlog,
+  // The start of the backlog's last line, if that hasn't ended.
+  last_line: List<u8> = [],
   // The windows whose ACKs have been seen, and not yet run.
   acks: Set<Start> = Set(),
   looked_at: MonotonicTime? = none,
 }
 
-pub fn Lookahead.new() -> Lookahead { Lookahead {} }
+pub fn Lookahead.new(folder: Path) -> Lookahead { Lookahead { backlog: Backlog(folder) } }
 
 pub fn Lookahead.has_ack(self) -> Bool { not @acks.is_empty() }
 
@@ -36,37 +35,25 @@ pub fn Lookahead.finish_ack(edit self, consumer: Consumer, start: Start) {
 
 // ## Taking requests
 
-// Returns the size of the backlog's first line with its LF, if that has arrived and isn't too long.
-fn Lookahead.first_line_size(self) -> Size? {
-  for at in 0..min(@backlog.size, max_line_start) {
-    if @backlog[at] == '\n' { return at + 1 }
-  }
-
-  none
-}
-
-pub fn Lookahead.has_line(self) -> Bool { @first_line_size() is not none }
+pub fn Lookahead.has_line(self) -> Bool { @backlog.head().has('\n') }
 
 // Does what the connection's own `read_line` would if nothing had been read ahead. A line that was
 // begun has `timeout` to end.
 pub fn Lookahead.read_line(edit self, edit connection: Connection, timeout: Duration) -> List<u8> {
-  if @backlog.is_empty() { return connection.read_line(max_line_size) }
+  if @backlog.size == 0 { return connection.read_line(max_line_size) }
 
-  size = @first_line_size() else min(@backlog.size, max_line_start)
-  var line = List.filled_by(size, at => @backlog[at])
-  for _ in 0..size { _ = @backlog.pop_front() }
-  if size >= @seen { @look_again() } else { @seen -= size }
-
-  if line.last() == '\n' {
-    _ = line.pop()
-  } else if size < max_line_start {
-    line.extend(
-      tasks.limit_waits(timeout, () => connection.read_until('\n', max_line_start - 1 - size))
-    )
+  (begun, rest) = @backlog.head().first_items(max_line_start).cut('\n')
+  var line = copy begun
+  has_ended = rest is not none
+  @backlog.drop_first(line.size + Int(has_ended)) catch _ { fail EndReason.aborted }
+  if not has_ended and line.size < max_line_start {
+    @last_line.clear()
+    room = max_line_start - 1 - line.size
+    line.extend(tasks.limit_waits(timeout, () => connection.read_until('\n', room)))
   }
 
   if line.last() == '\r' { _ = line.pop() }
-  if line.size > max_line_size { fail listener.EndReason.too_long }
+  if line.size > max_line_size { fail EndReason.too_long }
 
   // On a busy server each turn is a long wait, and only a reading can take long itself.
   if not @has_ack() or line.contains("READING") { _ = tasks.yield_now() }
@@ -75,7 +62,7 @@ pub fn Lookahead.read_line(edit self, edit connection: Connection, timeout: Dura
 
 // ## Looking for ACKs
 
-// Looks through what has arrived, and never waits.
+// Looks through what has arrived, and doesn't wait for more.
 pub fn Lookahead.look(edit self, edit connection: Connection, consumer: Consumer) {
   // A system call for each of thousands of NEXTs would slow them down.
   now = Clock.monotonic()
@@ -87,55 +74,57 @@ pub fn Lookahead.look(edit self, edit connection: Connection, consumer: Consumer
 // Waits until an ACK has arrived for a window that the consumer holds, or until it's canceled. It
 // fails if the connection ends first. The time limits on silence and on slow lines don't apply.
 pub fn Lookahead.wait_for_ack(edit self, edit connection: Connection, consumer: Consumer) {
-  @look_again()  // The consumer may have gained a window since its ACK was seen.
+  // The consumer may have gained a window since its ACK was seen.
+  var line = List<u8>()
+  @backlog.each_piece(piece => find_acks(piece, consumer, edit line, edit @acks)) catch _ {
+    if not tasks.is_canceled() { fail EndReason.aborted }
+  }
+
   while not tasks.is_canceled() {
     progress = @read_ahead(edit connection, consumer)
     if @has_ack() { return }
     match progress {
       :caught_up => _ = Net.wait_for_any([connection.socket], [])
       :at_limit => if Net.wait_for_close(connection.socket) is not :canceled {
-        fail listener.EndReason.closed
+        fail EndReason.closed
       }
-      :ended => fail listener.EndReason.closed
+      :ended => fail EndReason.closed
     }
   }
 }
 
 type Progress = caught_up | at_limit | ended
 
+// It reads from the socket itself, since the connection's own buffer would grow to 64 KB.
 fn Lookahead.read_ahead(edit self, edit connection: Connection, consumer: Consumer) -> Progress {
-  loop {
-    @find_acks(consumer)
-    if @backlog.size >= max_bytes { return :at_limit }
-    var input = copy connection.buffered().first_items(read_size)
+  while @backlog.size < backlog.max_size {
+    size = min(read_size, backlog.max_size - @backlog.size)
+    var input = copy connection.buffered().first_items(size)
     connection.skip(input.size)
     if input.is_empty() {
-      :ok(count) = Net.read_some(connection.socket, edit input, read_size) else return :ended
+      :ok(count) = Net.read_some(connection.socket, edit input, size) else return :ended
       if count == 0 { return :caught_up }
     }
 
-    for byte in input { @backlog.push_back(byte) }
+    find_acks(input, consumer, edit @last_line, edit @acks)
+    @backlog.extend(input)
   }
+
+  :at_limit
 }
 
-fn Lookahead.find_acks(edit self, consumer: Consumer) {
-  while @seen < min(@backlog.size, max_bytes) {
-    byte = @backlog[@seen]
-    @seen += 1
+// `line` is the start of the line that `input` continues, and then of the one that it ends in.
+fn find_acks(input: [u8], consumer: Consumer, edit line: List<u8>, edit acks: Set<Start>) {
+  for byte in input {
     if byte != '\n' {
-      if @seen_line.size < max_line_start { @seen_line.push(byte) }
+      if line.size < max_line_start { line.push(byte) }
       continue
     }
 
-    if protocol.parse_ack(@seen_line) is some(start) and Shared.lift_deadline(consumer, start) {
-      _ = @acks.add(start)
+    if protocol.parse_ack(line) is some(start) and Shared.lift_deadline(consumer, start) {
+      _ = acks.add(start)
     }
 
-    @seen_line.clear()
+    line.clear()
   }
-}
-
-fn Lookahead.look_again(edit self) {
-  @seen = 0
-  @seen_line.clear()
 }

@@ -66,7 +66,12 @@ fn whole_ms(duration: Duration) -> Int {
 fn invalid(message: LogLine) -> cli.Error { cli.invalid("handoff", message) }
 
 // Returns false if the server couldn't start.
-fn serve(address: net.Address, ack_timeout: Duration, new_lateness: Lateness?) -> Bool {
+fn serve(
+  address: net.Address,
+  folder: Path,
+  ack_timeout: Duration,
+  new_lateness: Lateness?,
+) -> Bool {
   claim before listener.serve() {
     if new_lateness is some(lateness) { state.save_lateness(lateness) returned true }
   }
@@ -84,9 +89,9 @@ fn serve(address: net.Address, ack_timeout: Duration, new_lateness: Lateness?) -
   listener.serve(
     address.host,
     address.port,
-    talk.options,
+    talk.options_beside_data(),
     port => Console.line("listening on {address.line_with_port(port)}"),
-    connection => talk.handle_connection(edit connection, ack_timeout),
+    connection => talk.handle_connection(edit connection, ack_timeout, folder),
     talk.send_goodbye,
     background: () => {
       _ = tasks.all(
@@ -151,7 +156,10 @@ fn main() {
     memory_limit = runtime.read(:memory_limit)
     with Shared = State(shape, restored, options.ack_timeout, options.max_ahead, memory_limit) {
       (has_listened, has_data) = tasks.cancel_when(
-        () => (serve(options.listen, options.ack_timeout, new_lateness), state.has_saved_data()),
+        () => (
+          serve(options.listen, folder, options.ack_timeout, new_lateness),
+          state.has_saved_data(),
+        ),
         state.run_log_writer,
       )
       if not has_listened { tasks.quit(1) }

@@ -4,6 +4,7 @@
 // - The rest is for connections, and for the windows that are out.
 must only panic explicitly
 
+import net
 import runtime
 import server/config
 import ./shape { max_overlap }
@@ -25,6 +26,14 @@ const min_spare_bytes = 4 << 20
 
 // A borrowed window takes under 100 bytes, so this keeps them all to a tenth of the limit.
 const limit_per_reserved_window = 1_024
+
+// Near this, the runtime stops connections that grow. A consumer with a backlog takes the most.
+const most_in_use_percent = 85
+const bytes_per_consumer = 34 << 10
+
+pub fn connections_beside_data() -> Int {
+  (percent_of_limit(most_in_use_percent) - data_size()) / bytes_per_consumer
+}
 
 // Whether there's no room for a reading or a new name, except from a slow producer's share.
 pub fn is_short(stream: Stream) -> Bool {
@@ -53,11 +62,14 @@ pub fn reserve_size() -> Size { limit() / limit_per_reserved_window }
 pub fn most_served() -> Int { percent_of_limit(most_served_percent) }
 
 // The bytes that outlast any connection.
-pub fn data_size() -> Int { runtime.read(:memory_long_lived) else 0 }
+pub fn data_size() -> Size { size_of(:memory_long_lived) else 0 }
 
-fn limit() -> Size {
-  bytes = runtime.read(:memory_limit) else return Size.max_items()
-  Size.of(bytes) else panic("a memory limit is under 2^56 bytes")
+fn limit() -> Size { size_of(:memory_limit) else Size.max_items() }
+
+fn size_of(metric: net.Metric) -> Size? {
+  bytes = try runtime.read(metric)
+  size = Size.of(bytes) else panic("memory is under 2^56 bytes")
+  size
 }
 
 fn percent_of_limit(percent: Int) -> Size {

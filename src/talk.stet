@@ -6,21 +6,32 @@ import server/waiters
 import ./handoff { Window }
 import ./leases { Consumer }
 import ./lookahead { Lookahead }
+import ./memory
 import ./producers { Name }
 import ./protocol { Reply, Request }
 import ./state { Shared }
 
-// A batch ends once its replies have this many bytes, which is 4,096 OKs.
+// A batch ends once its replies have this many bytes, which is 4,096 OKs. It's less for a backlog,
+// since one seal can have every consumer answer its backlog at once.
 const max_batch_bytes = 12 << 10
+const max_backlog_batch_bytes = 3 << 10
+
 const line_timeout = 30s
 
 pub const options: listener.Options = listener.Options {
-  files_per_connection: 0,
+  files_per_connection: 0,          // A backlog's file is rare, and it can do without.
   memory_per_connection: 64 << 10,  // A client that sends many requests at once takes about 50 KB.
   idle_timeout: 5m,
   request_read_timeout: line_timeout,
   shutdown_timeout: 4s,
   limits: tasks.Limits { cpu: :per_slice(10s), memory: 4 << 20 },
+}
+
+// A server that starts with more data than it would have accepted has room for fewer connections.
+pub fn options_beside_data() -> listener.Options {
+  room = memory.connections_beside_data()
+  if room >= options.effective_max_connections() { return options }
+  listener.Options { ..options, max_connections: room }
 }
 
 // However a connection ends, its Session is dropped, and its windows are then offered again.
@@ -29,7 +40,11 @@ unique type Session { consumer: Consumer } cleanup Shared.leave(consumer)
 // What a connection does once it has answered a batch of commands.
 type AfterBatch = read_more | wait_for_window(timeout: Duration) | close
 
-pub fn handle_connection(edit connection: listener.Connection, ack_timeout: Duration) {
+pub fn handle_connection(
+  edit connection: listener.Connection,
+  ack_timeout: Duration,
+  folder: Path,
+) {
   // Nothing is confirmed, or even reported, until every command so far is on disk.
   claim before listener.Connection.send(_, line) {
     line == "ERR unconfirmed\n".bytes
@@ -46,7 +61,7 @@ pub fn handle_connection(edit connection: listener.Connection, ack_timeout: Dura
 
   session = Session { consumer: Shared.join() }
   var speaks_for: Name? = none
-  var ahead = Lookahead.new()
+  var ahead = Lookahead(folder)
   loop {
     // A shutdown doesn't wait for a connection that is between requests.
     if not ahead.has_line() { connection.mark_idle() }
@@ -54,7 +69,7 @@ pub fn handle_connection(edit connection: listener.Connection, ack_timeout: Dura
     after = run_batch(edit connection, edit ahead, session.consumer, edit speaks_for, edit replies)
     if not replies.is_empty() {
       if not state.wait_until_saved() { return connection.send(Reply.error(:unconfirmed).line()) }
-      connection.send(replies)
+      connection.send(replace(edit replies, ""))  // They mustn't take memory during a wait.
       connection.flush()
     }
 
@@ -87,9 +102,7 @@ fn run_batch(
   // Each command that's run leaves a reply, which is how the caller knows to wait for the disk.
   claim if succeeds { replies.size >= old replies.size + Shared.run.calls.size }
 
-  while replies.is_empty()
-      or (replies.size < max_batch_bytes
-        and (ahead.has_line() or connection.buffered().has('\n'))) {
+  while replies.is_empty() or can_add_to_batch(connection, ahead, replies.size) {
     // A bad line closes the connection, since the client may be speaking some other protocol.
     request = read_request(edit connection, edit ahead) else {
       replies.add(Reply.error(:bad_request).line())
@@ -131,6 +144,11 @@ fn run_batch(
   }
 
   :read_more
+}
+
+fn can_add_to_batch(connection: listener.Connection, ahead: Lookahead, size: Size) -> Bool {
+  if ahead.has_line() { return size < max_backlog_batch_bytes }
+  size < max_batch_bytes and connection.buffered().has('\n')
 }
 
 fn read_request(edit connection: listener.Connection, edit ahead: Lookahead) -> Request? {
@@ -178,10 +196,11 @@ fn take_until_ack(
       // The queue keeps its connection to itself, and shows nobody what arrives. So it gets a
       // stand-in that mustn't read, and the lookahead is what notices that the client has gone.
       var stand_in = listener.wrap_outgoing(socket, forever)
-      no_reading = waiters.WaitOptions { read_ahead_bytes: 0, serve_half_closed: true }
 
       // It fails if it's canceled or the socket has broken, and then it has taken nothing.
-      taken = take_in_turn(edit stand_in, consumer, timeout, no_reading) catch _ { none }
+      taken = take_in_turn(edit stand_in, consumer, timeout, serve_half_closed: true) catch _ {
+        none
+      }
     },
   )
 
@@ -195,13 +214,14 @@ fn take_in_turn(
   edit connection: listener.Connection,
   consumer: Consumer,
   timeout: Duration,
-  wait_options: waiters.WaitOptions = waiters.WaitOptions {},
+  serve_half_closed: Bool = false,
 ) -> Window? {
   waiters.wait_in_queue(
     edit connection,
     [state.queue_name],
     timeout,
-    wait_options,
+    // The queue would read ahead however short memory is.
+    waiters.WaitOptions { read_ahead_bytes: 0, serve_half_closed },
     query => Shared.answer_waiter(query),
     _ => Shared.offer(consumer),
   )

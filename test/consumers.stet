@@ -10,9 +10,8 @@ fn main() {
   an_ack_is_in_time_behind_thousands_of_nexts_on_a_busy_server()
   a_full_server_keeps_consumers_that_have_sent_thousands_of_nexts()
   var rng = random.new(1)
-  whatever_consumers_send_to_a_full_server_their_acks_count("16M", 120, Mix.all, edit rng)
+  whatever_consumers_send_to_a_full_server_their_acks_count("16M", 120, [:varied], edit rng)
   whatever_consumers_send_to_a_full_server_their_acks_count("64M", 500, Mix.all, edit rng)
-  whatever_consumers_send_to_a_full_server_their_acks_count("64M", 500, [:varied], edit rng)
 }
 
 fn an_ack_is_in_time_behind_thousands_of_nexts_on_a_busy_server() {
@@ -62,7 +61,7 @@ fn Mix.line(self, at: Int, edit rng: random.Rng) -> Text {
 }
 
 // Nearly every connection that fits is a consumer. Half of them send their ACKs in time, and the
-// others keep what they've sent in the server's memory until after the deadline.
+// others leave the server with what they've sent until after the deadline.
 fn whatever_consumers_send_to_a_full_server_their_acks_count(
   memory: Setting,
   count: Size,
@@ -81,7 +80,7 @@ fn whatever_consumers_send_to_a_full_server_their_acks_count(
     backlogs.push(lines)
   }
 
-  folder = "drawn-{count}-{mixes.size}"
+  folder = "drawn-{count}"
   server = start(["--data", folder, "--size", "1s", "--ack-timeout", "10s"], memory)
   var sockets = fill_and_hand_out(count)
   deadline = Clock.monotonic() + 10s
@@ -116,12 +115,16 @@ fn fill_and_hand_out(count: Size) -> List<net.Conn> {
   _ = send_until_full(1, _ => "WATERMARK {count * 1_000 + 1}")
   check(send_until_full(2_000_000, t => "READING {(t + 1_000) * 1_000} 1") < 2_000_000, "it's full")
 
-  var sockets = List<net.Conn>()
-  for t in 0..count {
-    socket = net.connect("127.0.0.1", port())
+  // The server lets newcomers in slowly after such a load, so no deadline runs until all are in.
+  sockets = connect_and_send(count, "SLOWEST\n")
+  for socket in sockets {
+    var consumer = listener.wrap_outgoing(socket.id(), 60s)
+    check(consumer.read_line(1_024) == "NONE".bytes, "there's room for each consumer")
+  }
+
+  for t, socket in sockets {
     var consumer = listener.wrap_outgoing(socket.id(), 60s)
     check(ask(edit consumer, "NEXT").starts_with("WINDOW {t * 1_000} "), "each takes a window")
-    sockets.push(socket)
   }
 
   sockets

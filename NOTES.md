@@ -43,7 +43,7 @@
 - A consumer that misses a deadline stays connected, and may be given the same window again.
 - A connection is closed after 5 silent minutes, or 5 minutes plus the acknowledgement timeout once it has sent `NEXT`. Waiting for a window doesn't count as silence.
 - A connection is closed if its replies have backed up and it reads none for 60 s.
-- There's room for about 8 connections for each MB of the memory limit. A server that starts with data in over 58% of the limit, as an older one could leave, has room for fewer until its next start, and at least half as many.
+- There's room for about 8 connections for each MB of the memory limit. A server that starts with data in over 58% of the limit, after an older server or a lowered limit, has room for fewer until its next start, down to about half.
 - A consumer that holds a window may have the requests behind its `NEXT` kept in a file with no name, in the data folder. Requests that repeat, as thousands of `NEXT`s do, need no file.
 - A line can have up to 1,024 bytes, and has to arrive within 30 s of its first byte. That time doesn't run while a `NEXT` before it is waiting.
 - A line that's cut off by a timeout, a disconnect or a shutdown isn't run.

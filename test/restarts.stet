@@ -92,12 +92,12 @@ fn whatever_was_accepted_is_served_or_refused_at_the_start(kind: Kind, edit rng:
     if rng.chance(0.5) { _ = exec.stop(first, :kill, 10s) } else { stop(first) }
     lower: List<Setting> = ["16M", "20M", "24M"]
     if try_start(flags, lower[round]) is some(squeezed) {
-      check_serving(squeezed, accepted)
+      check_serving(squeezed, accepted, clients: 60)  // It may have about half of its connections.
     } else {
       check_refusal(run(flags, lower[round]))
     }
 
-    check_serving(start(flags, "32M"), accepted)
+    check_serving(start(flags, "32M"), accepted, clients: 250)
   }
 }
 
@@ -113,8 +113,8 @@ fn draw_passes(most: Int, edit rng: random.Rng) -> List<List<Int>> {
   ]
 }
 
-fn check_serving(take server: exec.Child, stats: Text) {
-  tasks.each_index(100, _ => with_connection(client => {
+fn check_serving(take server: exec.Child, stats: Text, clients: Size) {
+  tasks.each_index(clients, _ => with_connection(client => {
     check(ask(edit client, "STATS") == stats, "a server that listens has all of its data")
     _ = tasks.sleep(100ms)  // They're all connected at once.
   }))

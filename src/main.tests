@@ -675,6 +675,27 @@ test "a line that began behind a NEXT has 30 s and 1,024 bytes, like any other" 
   })
 }
 
+test "requests that don't repeat are kept in order behind a NEXT, even on a full disk" {
+  fault = each(scenarios.DiskFault.ok, :full)
+  with_waiting_holder(() => {
+    set_disk_fault(fault, optional: true)
+    strays = List.filled_by(5_000, i => if i % 7 == 0 { "NEXT {i}" } else { "ACK -{i}" })
+    expect send("ann", strays.join("\n")) == ""
+    set_disk_fault(:ok)
+    replies = strays.map(line => if line.starts_with("NEXT") { "NONE" } else { "ERR not_held" })
+    expect send("ann", "ACK 0") == "NONE\n{replies.join("\n")}\nOK"
+  })
+}
+
+test "a waiter that holds nothing leaves the queue when it closes, though it had sent more" {
+  with_server(() => {
+    expect send("gone", "NEXT\n".repeat(10_000) + "NEXT") == "" and send("ann", "NEXT") == ""
+    close("gone")
+    seal_windows(2)
+    expect receive("ann") == window(0)
+  })
+}
+
 // What a consumer can send between a NEXT and an ACK.
 table Filler   | line: Str {
   next         | "NEXT"

@@ -41,6 +41,11 @@ fn a_full_server_keeps_consumers_that_have_sent_thousands_of_nexts() {
   _ = tasks.sleep(5s)
   check_all_waiting(sockets)
 
+  empty_handed = connect_and_send(250, nexts)
+  _ = tasks.sleep(1s)
+  check_all_waiting(sockets)
+  check(empty_handed.all(socket => Net.peek(socket) is :quiet), "those with no window wait too")
+
   var last = listener.wrap_outgoing(sockets[199].id(), 60s)
   last.send("ACK 199000\n")
   check(last.read_exact(60_003) == ("NONE\n".repeat(12_000) + "OK\n").bytes, "an ACK ends the wait")

@@ -1,8 +1,5 @@
 # Notes
 
-## Open questions about the spec
-- What should give when memory and the disk are both full, and hundreds of waiting consumers have each sent tens of KB of requests that don't repeat? There's nowhere to keep those, so rule 8 can't hold in full. For now they stay in memory, and the server may reset some of those consumers, whose windows are then offered again.
-
 ## Rules that must always hold
 1. A reading goes into the windows that contain its timestamp and no others, and there are exactly size ÷ slide of them.
 2. The watermark never moves backward.
@@ -11,7 +8,7 @@
 5. A window is acknowledged at most once, and is never offered after that, even after a restart.
 6. No window is lost. If its consumer disconnects or misses the deadline, or the server restarts, it's offered again, ahead of newer windows.
 7. What the server has confirmed survives a restart, a crash or a power failure, whatever the clock or `--max-ahead` then says.
-8. A waiting `NEXT` never makes a consumer miss the deadline of an `ACK` that it sent in time, within 64 KB after that `NEXT`. Nothing else that a consumer sends ends its wait early, or costs it its place. That holds when the server is full or busy, too.
+8. A waiting `NEXT` never makes a consumer miss the deadline of an `ACK` that it sent in time, within 64 KB after that `NEXT`. Nothing else that a consumer sends ends its wait early, or costs it its place. That holds when the server is full or busy, with one limit: if memory and the disk are both full, it may reset waiting consumers that have sent many requests that don't repeat, and their windows are offered again.
 9. A time that's too far ahead leaves no trace, and a time that isn't is never refused as too far.
 10. The server's watermark never rises past that of an active producer, nor at all while one has none.
 11. However often a numbered reading is resent, through any disconnects and crashes, it's counted at most once, and exactly once if it ever got `OK` or `LATE n`.

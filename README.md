@@ -63,6 +63,8 @@ A change is on disk before it's confirmed. Send many requests without waiting, a
 
 A consumer can ask for more work while it writes a report. A `NEXT` doesn't wait once an `ACK` for a window that its connection holds has arrived behind it, even with other requests between them. It gets a window if it needn't wait, and otherwise answers `NONE` and leaves the queue. The server looks through the 64 KB (65,536 bytes) after the `NEXT`, so the `ACK`'s line has to end within that. An `ACK` that it finds there before the deadline counts, however long the requests before it then take. With no `NEXT` before it, a slow disk can still delay an `ACK` past its deadline, since it waits for the requests before it to be saved.
 
+That has one limit. The requests behind a `NEXT` are kept in a file with no name in the data folder, unless they repeat, as thousands of `NEXT`s do. If memory and the disk are both full, and hundreds of waiting consumers have each sent tens of KB that don't repeat, the server may reset some of those consumers. Their windows are then offered again.
+
 A window belongs to the connection that received it, so keep that open in both directions until you've acknowledged it. A consumer may hold several. If it writes a report and then fails to acknowledge, another consumer gets the same window, so name each report by its window's start.
 
 | Error | Meaning | The connection |

@@ -177,6 +177,10 @@ On a small machine, one connection sent 230,000 readings a second into fixed win
 
 Numbered readings ran at 135,000 a second. 10,000 producers, each on its own connection and sending a watermark every second, took about a third of a core. That many connections need a memory limit of 1,280 MB or more, and a hard limit of about 14,000 open files. The memory limit is the machine's or the container's, unless `STET_MEMORY` is set. A name takes 180 to 300 bytes of it for good, even once it's retired.
 
+Two things can keep a client out:
+- **A new connection can wait many seconds behind producers that have much to send,** as they may after a restart. With 2,000 connections that had each just sent 5,000 readings, a newcomer's `STATS` took 27 s. With 3,600 windows for each reading, it took 60 s behind 500 connections that had each sent 1,000.
+- **Waiting consumers can take every connection, and keep producers out.** There's room for about 8 connections for each MB of the memory limit, and anyone else gets `ERR busy`, even the producer whose watermark would end their wait. A `NEXT` can wait for ever, so run fewer consumers than that.
+
 ## The code
 - **shape.stet**, **aggregate.stet** and **stream.stet** cut readings into windows, and seal them.
 - **producers.stet** keeps the named producers, and finds the slowest.

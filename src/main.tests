@@ -6,33 +6,13 @@ import server/scenarios {
   checkpoint, close, kill, power_loss, read_file_bytes, run_command, send_sigterm, set_disk_fault,
   main_host, move_clock, remove_file, start, wait, write_bytes, write_bytes_until, write_file,
 }
+import ./scenes/helpers {
+  Stop, launch, now_ms, producer, receive, restart_after, run_to_exit, seal_windows, send,
+  start_with, stop_by, wait_for_checkpoint, window, with_server, year_2100,
+}
+import ./scenes/log_files { count_in_log, file_with, is_in_log, log_paths, read_log_files }
 
 with scenarios
-
-// Starts a server, by default with fixed windows of 10 ms, and runs `scene` against it.
-fn with_server(flags: Str = "--size 10ms", scene: fn()) {
-  settings = "--listen 127.0.0.1:8090 {flags}"
-  scenarios.run(main, settings: settings.words().list(), scene)
-}
-
-// Sends lines on the named connection, which stays open, and returns what arrives in time.
-fn send(connection: Str, lines: Str, patience: Duration = 1s) -> Text {
-  write_bytes(connection, "{lines}\n", patience).bytes().utf8_lossy().trim_end()
-}
-
-// Returns what has arrived on the connection, or arrives within 10 ms.
-fn receive(connection: Str) -> Text {
-  write_bytes(connection, "", 10ms).bytes().utf8_lossy().trim_end()
-}
-
-// Seals the windows at 0, 10 and so on, each with one reading.
-fn seal_windows(count: Size) {
-  for i in 0..count { expect send("producer", "READING {i * 10} 1") == "OK" }
-  expect send("producer", "WATERMARK {count * 10 + 1}") == "OK {count * 10 + 1}"
-}
-
-// The reply that hands out one of the windows from `seal_windows`.
-fn window(start: Int) -> Text { "WINDOW {start} {start + 10} count=1 sum=1 min=1 max=1" }
 
 // ## Producers
 
@@ -62,18 +42,13 @@ test "a smaller watermark is ignored, whoever sends it" {
 
 // ## Times from the far future
 
-const year_2100 = 4_102_444_800_000
-
-// The server's calendar clock.
-fn now_ms() -> Int { checkpoint().at }
-
 test "a time from the far future is refused, and leaves no trace" {
   with_server("--size 1m", () => {
     expect send("producer", "WATERMARK {year_2100}\nREADING {year_2100} 5\nREADING {now_ms()} 5")
       == "ERR too_far\nERR too_far\nOK"
     stats = "STATS watermark=none late=0 open=1 ready=0 out=0 acknowledged=0"
     expect send("producer", "STATS") == stats
-    restart_after("shutdown")
+    restart_after(:shutdown)
     expect send("producer", "STATS") == stats
   })
 }
@@ -92,7 +67,7 @@ test "what was accepted with --max-ahead off stays, and so do the times up to it
   with_server("--size 1m --max-ahead off", () => {
     expect send("producer", "WATERMARK 4102444800000") == "OK 4102444800000"
     close("producer")
-    start(["--listen", "127.0.0.1:8090", "--size", "1m"])
+    start_with("--size 1m")
     expect send("producer", "WATERMARK 4102444799999") == "OK 4102444800000"
     expect send("producer", "READING 4102444700000 5") == "LATE 1"
     expect send("producer", "READING 4102444800000 5") == "OK"
@@ -101,11 +76,11 @@ test "what was accepted with --max-ahead off stays, and so do the times up to it
 }
 
 test "a restart keeps what was confirmed, though the clock has gone back by years" {
-  (stop, has_checkpoint) = (each("power failure", "shutdown"), each(false, true))
+  (stop, has_checkpoint) = (each(Stop.power_failure, :shutdown), each(false, true))
   with_server("--size 1m", () => {
     time = now_ms()
     expect send("producer", "READING {time} 5\nWATERMARK {time - 1}") == "OK\nOK {time - 1}"
-    if has_checkpoint { wait(2h, jumps: 4) }
+    if has_checkpoint { wait_for_checkpoint() }
     move_clock(-24h * 365 * 20)
     restart_after(stop)
     expect send("producer", "READING {time} 5\nSTATS")
@@ -121,17 +96,12 @@ test "a time is too far even on a full disk, and doesn't tie a new folder to its
     set_disk_fault(:ok)
     wait(5s)
     expect send("producer", "READING {year_2100} 5") == "ERR too_far"
-    start(["--listen", "127.0.0.1:8090", "--size", "1m"])
+    start_with("--size 1m")
     expect send("another producer", "READING 1 1") == "OK"
   })
 }
 
 // ## Named producers
-
-// The reply that describes a producer.
-fn producer(name: Str, watermark: Str = "none", last: Int = 0) -> Text {
-  "PRODUCER {name} watermark={watermark} last={last}"
-}
 
 test "a window waits for the slowest producer, though it has disconnected" {
   with_server(() => {
@@ -254,8 +224,7 @@ test "two gateways share a server through resends, restarts and retirement" {
     // With both retired, anyone can send a watermark.
     expect send("O", "RETIRE a\nRETIRE b\nSLOWEST") == "OK 300000\nOK 300000\nNONE"
     expect send("O", "WATERMARK 400000") == "OK 400000"
-    send_sigterm()
-    start([])
+    restart_after(:shutdown)
     expect send("new", "SLOWEST\nPRODUCER b") == "NONE\nPRODUCER b watermark=300000 last=2"
   })
 }
@@ -327,6 +296,10 @@ fn Gateway.resume(edit self, lines: [Text], end: Size, patience: Duration) -> Li
   copy replies[1..]
 }
 
+type Trouble = dropped_links | stop(Stop)
+
+const troubles: List<Trouble> = [:dropped_links, :stop(:kill), :stop(:power_failure)]
+
 test "a gateway that runs behind has nothing late, lost or doubled, through drops and crashes" {
   var lines = List<Text>()
   for i in 1..=12_000 {
@@ -340,8 +313,8 @@ test "a gateway that runs behind has nothing late, lost or doubled, through drop
     var has_unconfirmed = false
     for round in 1..=25 {
       // In these rounds some lines are run, but the connections end before their replies are sent.
-      trouble = if round % 4 == 0 { ["drop", "kill", "power failure"][round % 3] } else { "none" }
-      if trouble != "none" { set_disk_fault(:slow(1s)) }
+      trouble = if round % 4 == 0 { troubles[round % 3] } else { none }
+      if trouble is not none { set_disk_fault(:slow(1s)) }
       for edit gateway in gateways {
         end = min((round * 500 - gateway.lag) / 10 * 11, lines.size)
         replies = gateway.resume(lines, end, patience: 200ms)
@@ -349,12 +322,12 @@ test "a gateway that runs behind has nothing late, lost or doubled, through drop
         if has_unconfirmed { expect replies[0] == "DUPLICATE" }
       }
 
-      has_unconfirmed = trouble is "drop" | "kill"
-      if trouble == "none" { continue }
+      has_unconfirmed = trouble is some(:dropped_links | :stop(:kill))
+      if trouble is none { continue }
       for name in ["a", "b"] { close(name) }
-      if trouble == "kill" { kill() } else if trouble == "power failure" { power_loss() }
+      if trouble is some(:stop(stop)) { stop_by(stop) }
       set_disk_fault(:ok)
-      if trouble == "drop" { wait(2s) } else { start([]) }
+      if trouble is some(:dropped_links) { wait(2s) } else { start([]) }
     }
 
     expect gateways.all(gateway => gateway.answered == lines.size)
@@ -426,7 +399,7 @@ test "a reading that races its seal is either in the window or tallied, as its r
     }
 
     expect replies[3] == "WINDOW 0 10 {totals}"
-    restart_after_power_failure()
+    restart_after(:power_failure)
     expect send("bo", "NEXT 0\nSTATS")
       == "{replies[3]}\nSTATS watermark=11 late={late} open=0 ready=0 out=1 acknowledged=0"
   })
@@ -743,7 +716,7 @@ test "an ACK behind a NEXT counts however long the server takes to reach it, and
 // ## Restarts and a bad disk
 
 test "a restart offers the windows that weren't acknowledged, and keeps the rest of the stream" {
-  stop = each("power failure", "kill", "shutdown")
+  stop = each(Stop.all)
   with_server(() => {
     seal_windows(4)
     expect send("producer", "READING 45 2\nREADING 5 1") == "OK\nLATE 1"
@@ -762,12 +735,11 @@ test "a checkpoint keeps the windows that are out, and the changes after it are 
     seal_windows(3)
     expect send("ann", "NEXT\nNEXT\nACK 0") == "{window(0)}\n{window(10)}\nOK"
     expect is_in_log(:ack(0))
-    wait(2h)  // The log makes a checkpoint within an hour of any change.
+    wait_for_checkpoint()
     expect not is_in_log(:ack(0))
     expect send("ann", "NEXT\nACK 20") == "{window(20)}\nOK"
 
-    power_loss()
-    start([])
+    restart_after(:power_failure)
     expect send("bo", "NEXT 0\nNEXT 0") == "{window(10)}\nNONE"
     expect send("bo", "STATS") == "STATS watermark=31 late=0 open=0 ready=0 out=1 acknowledged=2"
   })
@@ -783,7 +755,7 @@ test "readings that were slow to add aren't left for a restart to add again" {
 }
 
 test "however often it's restarted, a server with few windows has little to replay" {
-  (overlap, stop) = each((500, "kill"), (2_000, "shutdown"), (8_000, "power failure"))
+  (overlap, stop) = each((500, Stop.kill), (2_000, :shutdown), (8_000, :power_failure))
   burst = 400_000 / overlap
   with_server("--size {overlap}ms --slide 1ms", () => {
     for _ in 0..3 {
@@ -799,34 +771,9 @@ test "however often it's restarted, a server with few windows has little to repl
   })
 }
 
-fn restart_after(stop: Str) {
-  stop_by(stop)
-  start([])
-}
-
-fn stop_by(stop: Str) {
-  match stop {
-    "power failure" => power_loss()
-    "kill" => kill()
-    else => send_sigterm()
-  }
-
-  close("producer")
-}
-
 fn send_readings(count: Size) {
   replies = write_bytes("producer", "READING 1 1\n".repeat(count), 1s)
   expect replies.bytes() == "OK\n".repeat(count).bytes
-}
-
-fn is_in_log(record: journal.Record) -> Bool { count_in_log(record) > 0 }
-
-fn count_in_log(record: journal.Record) -> Int {
-  encoded = bytes.encode(record)
-  [0, 1].sum(n => {
-    file = read_file_bytes("data/windows.{n}") else []
-    List.filled_by(file.size, at => at).count(at => file[at..].starts_with(encoded))
-  })
 }
 
 test "a window isn't offered until its seal is on disk" {
@@ -953,7 +900,7 @@ test "saved data can't be opened with other windows, or by a second server" {
     seal_windows(1)
     expect run_command("--listen 127.0.0.1:8091 --size 10ms").exit_code == 3
     send_sigterm()
-    outcome = run_command("--listen 127.0.0.1:8090 {flags}")
+    outcome = run_to_exit(flags)
     expect outcome.exit_code == 2
     expect outcome.stderr.contains("needs --size 10ms --slide 10ms")
     expect not outcome.stderr.contains("--lateness")
@@ -967,35 +914,25 @@ test "a full disk refuses the very first change, and the log still begins with t
     set_disk_fault(:ok)
     wait(5s)
     seal_windows(1)
-    restart_after_power_failure()
+    restart_after(:power_failure)
     expect send("ann", "NEXT 0") == window(0)
   })
 }
 
-// Returns the path and the contents of the log file that has this record.
-fn file_with(record: journal.Record) -> (Text, List<u8>) {
-  for n in [0, 1] {
-    path = "data/windows.{n}"
-    if read_file_bytes(path) is some(file) and file.contains(bytes.encode(record)) {
-      return (path, file)
-    }
-  }
-
-  panic("the record is in the log")
-}
+type Damage = changed_byte | cut_short | emptied | removed
 
 test "a damaged log is refused with exit code 4, and is left as it was" {
   (stop, damage) = each(
-    ("shutdown", "changed byte"),
-    ("power failure", "changed byte"),
-    ("shutdown", "cut short"),
-    ("shutdown", "emptied"),
-    ("shutdown", "removed"),
+    (Stop.shutdown, Damage.changed_byte),
+    (:power_failure, :changed_byte),
+    (:shutdown, :cut_short),
+    (:shutdown, :emptied),
+    (:shutdown, :removed),
   )
   with_server(() => {
     seal_windows(2)
     expect send("ann", "NEXT\nACK 0") == "{window(0)}\nOK"
-    if stop == "shutdown" { send_sigterm() } else { power_loss() }
+    stop_by(stop)
 
     // The log would escape the byte for a time of 10.
     reading = journal.Record.reading(0, 1_000_000)
@@ -1003,13 +940,13 @@ test "a damaged log is refused with exit code 4, and is left as it was" {
     at = whole.find_bytes(bytes.encode(reading)) else panic("the file has the record")
     var damaged = copy whole
     match damage {
-      "changed byte" => damaged[at + 1] ^= 1
-      "cut short" => damaged.truncate(at)
-      else => damaged.clear()
+      :changed_byte => damaged[at + 1] ^= 1
+      :cut_short => damaged.truncate(at)
+      :emptied | :removed => damaged.clear()
     }
 
-    if damage == "removed" { remove_file(path) } else { write_file(path, damaged) }
-    outcome = run_command("--listen 127.0.0.1:8090 --size 10ms")
+    if damage == :removed { remove_file(path) } else { write_file(path, damaged) }
+    outcome = run_to_exit()
     expect outcome.exit_code == 4 and outcome.stdout == ""
     expect (read_file_bytes(path) else []) == damaged
 
@@ -1019,28 +956,20 @@ test "a damaged log is refused with exit code 4, and is left as it was" {
   })
 }
 
-const log_files: List<Text> = ["data/windows.0", "data/windows.1"]
-
-fn read_log_files() -> List<List<u8>> {
-  log_files.map(path => read_file_bytes(path) else panic("the log has both of its files"))
-}
-
 test "after a clean stop, a folder that has lost its whole log is refused until it's put back" {
-  (loss, ends_in_checkpoint) = (each("removed", "emptied"), each(false, true))
+  (loss, ends_in_checkpoint) = (each(Damage.removed, :emptied), each(false, true))
   with_server("--size 1m", () => {
     expect send("producer", "READING 1 1") == "OK"
-    if ends_in_checkpoint { wait(2h, jumps: 4) }
+    if ends_in_checkpoint { wait_for_checkpoint() }
     send_sigterm()
     whole = read_log_files()
-    for path in log_files {
-      if loss == "removed" { remove_file(path) } else { write_file(path, []) }
+    for path in log_paths {
+      if loss == :removed { remove_file(path) } else { write_file(path, []) }
     }
 
-    for _ in 0..2 {
-      expect run_command("--listen 127.0.0.1:8090 --size 1m").exit_code == 4
-    }
+    for _ in 0..2 { expect run_to_exit("--size 1m").exit_code == 4 }
 
-    for at, path in log_files { write_file(path, whole[at]) }
+    for at, path in log_paths { write_file(path, whole[at]) }
     start([])
     expect send("ann", "STATS") == "STATS watermark=none late=0 open=1 ready=0 out=0 acknowledged=0"
   })
@@ -1056,10 +985,10 @@ test "whatever the log's files lose after a clean stop, a start has all the data
 ) {
   with_server(() => {
     seal_windows(1)
-    if ends_in_checkpoint { wait(2h, jumps: 4) }
-    stop_by("shutdown")
+    if ends_in_checkpoint { wait_for_checkpoint() }
+    stop_by(:shutdown)
     whole = read_log_files()
-    for at, path in log_files {
+    for at, path in log_paths {
       match losses[at] {
         :nothing => {}
         :removed => remove_file(path)
@@ -1069,7 +998,7 @@ test "whatever the log's files lose after a clean stop, a start has all the data
 
     stats = "STATS watermark=11 late=0 open=0 ready=1 out=0 acknowledged=0"
     for _ in 0..2 {
-      server = scenarios.start_command("--listen 127.0.0.1:8090 --size 10ms")
+      server = launch()
       if server.wait_for_exit(2s) is some(code) {
         expect code == 4 and losses != [:nothing, :nothing]
       } else {
@@ -1080,7 +1009,7 @@ test "whatever the log's files lose after a clean stop, a start has all the data
       }
     }
 
-    for at, path in log_files { write_file(path, whole[at]) }
+    for at, path in log_paths { write_file(path, whole[at]) }
     start([])
     expect send("ann", "STATS") == stats
   })
@@ -1089,7 +1018,7 @@ test "whatever the log's files lose after a clean stop, a start has all the data
 test "a folder whose server was stopped before any request still opens" {
   with_server("--size 1m", () => {
     expect send("producer", "STATS").contains(" open=0 ")
-    for stop in ["shutdown", "kill", "shutdown", "shutdown"] {
+    for stop in [Stop.shutdown, :kill, :shutdown, :shutdown] {
       restart_after(stop)
       expect send("producer", "STATS").contains(" open=0 ")
     }
@@ -1100,7 +1029,7 @@ test "a log that's intact, but that the server couldn't have written, counts as 
   last = each(bytes.encode(journal.Record.ack(0)), copy "not a record".bytes)
   scenarios.run(main, autostart: false, other_programs: _ => write_log_ending_in(last), () => {
     expect run_command("", program: "forger").exit_code == 0
-    expect run_command("--listen 127.0.0.1:8090 --size 10ms").exit_code == 4
+    expect run_to_exit().exit_code == 4
   })
 }
 
@@ -1128,7 +1057,7 @@ test "whatever fails, what's confirmed is kept, and a window that has gone out n
       )
     )
 
-    restart_after_power_failure()
+    restart_after(:power_failure)
     straggler = send("another producer", "READING 2 5")
     expect send("another producer", "WATERMARK 11") == "OK 11"
     offered_again = send("bo", "NEXT 0")
@@ -1151,7 +1080,7 @@ test "whatever fails, a window is either acknowledged once or offered again" {
       reply
     })
 
-    restart_after_power_failure()
+    restart_after(:power_failure)
     offered = send("bo", "NEXT 0\nNEXT 0\nSTATS")
     stats = "STATS watermark=21 late=0 open=0 ready=0"
     was_saved = offered == "{window(10)}\nNONE\n{stats} out=1 acknowledged=1"
@@ -1164,10 +1093,10 @@ test "whatever fails during a checkpoint, nothing is lost or brought back" {
   with_server(() => {
     seal_windows(2)
     expect send("ann", "NEXT\nACK 0\nREADING 0 1") == "{window(0)}\nOK\nLATE 1"
-    simulate(() => wait(2h, jumps: 4))
+    simulate(() => wait_for_checkpoint())
     if not Sim.has_faults() { expect not is_in_log(:ack(0)) }
 
-    restart_after_power_failure()
+    restart_after(:power_failure)
     expect send("bo", "NEXT 0\nNEXT 0") == "{window(10)}\nNONE"
     expect send("bo", "STATS") == "STATS watermark=21 late=1 open=0 ready=0 out=1 acknowledged=1"
   })
@@ -1179,7 +1108,7 @@ test "whatever fails, a numbered reading that's resent is counted once, in a win
     lines = "PRODUCER a\nREADING 10 1 1\nREADING 0 1 2\nREADING 10 10 3"
     heard = simulate(() => tasks.map_index(2, i => send("twin-{i}", lines)))
 
-    restart_after_power_failure()
+    restart_after(:power_failure)
     resent = send("again", lines).lines().map(line => Text(line))
     for at in 1..=3 {
       replies = heard.filter_map(text => Text(try text.lines().get(at))) + [resent[at]]
@@ -1203,7 +1132,7 @@ test "whatever fails, the watermark stays with the slowest producer that a resta
       )
     )
 
-    restart_after_power_failure()
+    restart_after(:power_failure)
     found = send("bo", "SLOWEST\nSTATS")
     (name, time) = [("b", 5), ("b", 11), ("a", 30)].first_where(
       ((name, time)) => found.starts_with(producer(name, "{time}"))
@@ -1214,30 +1143,14 @@ test "whatever fails, the watermark stays with the slowest producer that a resta
   })
 }
 
-fn restart_after_power_failure() {
-  power_loss()
-  start([])
-}
-
 // ## Changing the lateness
-
-// Starts the server with other flags, and connects the producer.
-fn start_with(flags: Str) {
-  start("--listen 127.0.0.1:8090 {flags}".words().map(word => Text(word)))
-  _ = write_bytes("producer", "", 0s)
-}
-
-fn restart_with(flags: Str, stop: Str = "shutdown") {
-  stop_by(stop)
-  start_with(flags)
-}
 
 test "a folder's lateness can be made longer, kept and made shorter" {
   with_server("--size 1m --lateness 5s", () => {
     // It's made longer.
     expect send("producer", "PRODUCER a\nREADING 1000 5 1\nWATERMARK 62000")
       == "PRODUCER a watermark=none last=0\nOK\nOK 62000"
-    restart_with("--size 1m --lateness 30s")
+    restart_after(:shutdown, "--size 1m --lateness 30s")
     expect send("producer", "PRODUCER a\nWATERMARK 90000\nNEXT 0")
       == "PRODUCER a watermark=62000 last=1\nOK 90000\nNONE"
     expect send("producer", "READING 2000 7 2\nWATERMARK 90001") == "OK\nOK 90001"
@@ -1246,14 +1159,14 @@ test "a folder's lateness can be made longer, kept and made shorter" {
     // It's left out.
     expect send("producer", "READING 70000 3 3\nREADING 71000 4 4\nWATERMARK 130000")
       == "OK\nOK\nOK 130000"
-    restart_with("--size 1m", stop: "kill")
+    restart_after(:kill, "--size 1m")
     stats = "STATS watermark=130000 late=0 open=1 ready=0 out=0 acknowledged=1"
     expect send("producer", "STATS") == stats
 
     // It comes with other windows.
     send_sigterm()
     for flags in ["--size 2m", "--size 1m --slide 10s"] {
-      expect run_command("--listen 127.0.0.1:8090 {flags} --lateness 0s").exit_code == 2
+      expect run_to_exit("{flags} --lateness 0s").exit_code == 2
     }
 
     close("producer")
@@ -1261,15 +1174,15 @@ test "a folder's lateness can be made longer, kept and made shorter" {
     expect send("producer", "STATS") == stats
 
     // It's made shorter.
-    restart_with("--size 1m --lateness 10s")
+    restart_after(:shutdown, "--size 1m --lateness 10s")
     expect send("producer", "NEXT 0") == "NONE"
-    restart_with("--size 1m --lateness 9999ms")
-    restart_with("--size 1m", stop: "kill")
+    restart_after(:shutdown, "--size 1m --lateness 9999ms")
+    restart_after(:kill, "--size 1m")
     sealed = "WINDOW 60000 120000 count=2 sum=7 min=3 max=4"
     expect send("producer", "NEXT\nREADING 72000 9") == "{sealed}\nLATE 1"
 
     // It's given again.
-    restart_with("--size 1m --lateness 9999ms", stop: "kill")
+    restart_after(:kill, "--size 1m --lateness 9999ms")
     expect send("producer", "STATS")
       == "STATS watermark=130000 late=1 open=0 ready=1 out=0 acknowledged=1"
     expect send("producer", "NEXT\nACK 60000") == "{sealed}\nOK"
@@ -1279,7 +1192,7 @@ test "a folder's lateness can be made longer, kept and made shorter" {
 test "a shorter lateness seals just the sliding windows that are due, and offers them at once" {
   with_server("--size 30s --slide 10s --lateness 1m", () => {
     expect send("producer", "READING 25000 1\nWATERMARK 45000") == "OK\nOK 45000"
-    restart_with("--size 30s --slide 10s --lateness 0s")
+    restart_after(:shutdown, "--size 30s --slide 10s --lateness 0s")
     expect send("ann", "NEXT 0") == "WINDOW 0 30000 count=1 sum=1 min=1 max=1"
     close("ann")
     expect send("producer", "READING 26000 2\nSTATS")
@@ -1288,16 +1201,16 @@ test "a shorter lateness seals just the sliding windows that are due, and offers
 }
 
 test "a longer lateness reopens no window, whether it was acknowledged, out, ready or empty" {
-  (stop, has_checkpoint) = (each("power failure", "kill", "shutdown"), each(false, true))
+  (stop, has_checkpoint) = (each(Stop.all), each(false, true))
   with_server(() => {
     seal_windows(3)
     expect send("producer", "WATERMARK 41\nNEXT\nNEXT\nACK 0")
       == "OK 41\n{window(0)}\n{window(10)}\nOK"
-    restart_with("--size 10ms --lateness 1s", stop)
+    restart_after(stop, "--size 10ms --lateness 1s")
     expect send("producer", "READING 0 9") == "LATE 1"
-    if has_checkpoint { wait(2h, jumps: 4) }
+    if has_checkpoint { wait_for_checkpoint() }
     expect is_in_log(:sealed_before(31)) == has_checkpoint
-    restart_with("--size 10ms --lateness 2s", stop)
+    restart_after(stop, "--size 10ms --lateness 2s")
 
     expect send("producer", "NEXT 0\nNEXT 0") == "{window(10)}\n{window(20)}"
     for time in [0, 10, 20, 30] { expect send("producer", "READING {time} 9") == "LATE 1" }
@@ -1309,14 +1222,14 @@ test "a longer lateness reopens no window, whether it was acknowledged, out, rea
 test "a folder with no data yet gets no lateness, and isn't tied to its windows" {
   with_server("--size 1m --lateness 5s", () => {
     start_with("--size 20ms --lateness 1s")
-    restart_with("--size 10ms")
+    restart_after(:shutdown, "--size 10ms")
     seal_windows(1)
     expect send("ann", "NEXT 0") == window(0)
   })
 }
 
 // Stops a server whose window at 0 is open, and which a lateness under 5 ms would seal.
-fn with_stopped_server(stop: Str, scene: fn()) {
+fn with_stopped_server(stop: Stop, scene: fn()) {
   with_server("--size 10ms --lateness 5ms", () => {
     expect send("producer", "READING 0 1\nWATERMARK 15") == "OK\nOK 15"
     stop_by(stop)
@@ -1329,15 +1242,15 @@ const shorter = "--size 10ms --lateness 0s"
 test "a server that can't save a new lateness exits with 1, and never listens" {
   // Opening the log takes three syncs after a shutdown, and the change has the next.
   (stop, fault) = each(
-    ("kill", scenarios.DiskFault.full),
-    ("kill", :error),
-    ("shutdown", :full),
-    ("shutdown", :error),
-    ("shutdown", :error_after(3)),
+    (Stop.kill, scenarios.DiskFault.full),
+    (:kill, :error),
+    (:shutdown, :full),
+    (:shutdown, :error),
+    (:shutdown, :error_after(3)),
   )
   with_stopped_server(stop, () => {
     set_disk_fault(fault)
-    outcome = run_command("--listen 127.0.0.1:8090 {shorter}")
+    outcome = run_to_exit(shorter)
     expect outcome.exit_code == 1 and outcome.stdout == ""
     if fault is :error_after(_) { expect outcome.stderr.contains("lateness couldn't be saved") }
     set_disk_fault(:ok)
@@ -1347,12 +1260,12 @@ test "a server that can't save a new lateness exits with 1, and never listens" {
 }
 
 test "a restart with the same lateness logs nothing, and starts on a full disk" {
-  (stop, flag) = (each("power failure", "kill", "shutdown"), each("", "--lateness 7ms"))
+  (stop, flag) = (each(Stop.all), each("", "--lateness 7ms"))
   with_server(() => {
     seal_windows(1)
-    restart_with("--size 10ms --lateness 7ms")
+    restart_after(:shutdown, "--size 10ms --lateness 7ms")
     logged = count_in_log(:lateness(7))
-    restart_with("--size 10ms {flag}")
+    restart_after(:shutdown, "--size 10ms {flag}")
     expect count_in_log(:lateness(7)) == logged
 
     stop_by(stop)
@@ -1364,16 +1277,16 @@ test "a restart with the same lateness logs nothing, and starts on a full disk" 
 
 // Starts a server, kills it a little later, and returns whether it had listened.
 fn has_listened_with(flags: Str) -> Bool {
-  server = scenarios.start_command("--listen 127.0.0.1:8090 {flags}")
+  server = launch(flags)
   if server.wait_for_exit(2s) is none { server.signal(:kill) }
   _ = server.wait_for_exit(1m)
   server.stdout().contains("listening")
 }
 
 test "a server doesn't listen until a slow disk has its new lateness" {
-  with_stopped_server("shutdown", () => {
+  with_stopped_server(:shutdown, () => {
     set_disk_fault(:slow(1s))
-    server = scenarios.start_command("--listen 127.0.0.1:8090 {shorter}")
+    server = launch(shorter)
     scenarios.wait_for(1m, () => is_in_log(:lateness(0)))
     expect scenarios.consistently(500ms, () => server.stdout() == "")
     expect scenarios.becomes_true(1s, () => server.stdout().contains("listening"))
@@ -1381,7 +1294,7 @@ test "a server doesn't listen until a slow disk has its new lateness" {
 }
 
 test "whatever fails, a lateness that the server has listened with is kept, even after a retry" {
-  stop = each("kill", "shutdown")
+  stop = each(Stop.kill, :shutdown)
   with_stopped_server(stop, () => {
     has_listened = simulate(() => has_listened_with(shorter))
 
@@ -1404,13 +1317,13 @@ test "whatever fails as the lateness grows, or in a checkpoint after that, no wi
     seal_windows(2)
     expect send("ann", "NEXT\nNEXT\nACK 0") == "{window(0)}\n{window(10)}\nOK"
     simulate(() => {
-      restart_with("--size 10ms --lateness 1s")
+      restart_after(:shutdown, "--size 10ms --lateness 1s")
       _ = send("producer", "READING 0 9")
-      wait(2h, jumps: 4)
+      wait_for_checkpoint()
     })
 
     if not Sim.has_faults() { expect is_in_log(:sealed_before(11)) }
-    restart_after_power_failure()
+    restart_after(:power_failure)
     expect send("bo", "READING 0 9\nREADING 10 9\nNEXT 0\nNEXT 0")
       == "LATE 1\nLATE 1\n{window(10)}\nNONE"
   })
@@ -1446,14 +1359,16 @@ test "a line has 30 s to arrive, however steadily its bytes come" {
   })
 }
 
+type Cutoff = timeout | disconnect | shutdown
+
 test "a line that never ends isn't run, though what has arrived is a request" {
-  ending = each("timeout", "disconnect", "shutdown")
+  cutoff = each(Cutoff.all)
   with_server(() => {
     expect write_bytes("producer", "WATERMARK 5\nWATERMARK 11", 1s).bytes() == "OK 5\n"
-    match ending {
-      "timeout" => expect write_bytes("producer", "", 31s).is_closed()
-      "disconnect" => close("producer")
-      else => start([])
+    match cutoff {
+      :timeout => expect write_bytes("producer", "", 31s).is_closed()
+      :disconnect => close("producer")
+      :shutdown => start([])
     }
 
     wait(1s)
@@ -1484,7 +1399,7 @@ test "options that make no sense are refused" {
     ("--size 1m --max-ahead -1s", "--max-ahead"),
   )
   scenarios.run(main, autostart: false, () => {
-    outcome = run_command("--listen 127.0.0.1:8090 {flags}")
+    outcome = run_to_exit(flags)
     expect outcome.exit_code == 2 and outcome.stderr.contains(complaint)
   })
 }
@@ -1495,7 +1410,7 @@ test "a shutdown doesn't wait for an idle client" {
     since = checkpoint()
     send_sigterm()
     expect since.exit_codes() == [0]
-    expect checkpoint().at - since.at < 1000
+    expect now_ms() - since.at < 1000
   })
 }
 

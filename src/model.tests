@@ -1,16 +1,17 @@
 // Compares the whole server with a slow model that keeps every reading. The model is written from
 // SPEC.md, README.md and the tickets, and calls none of the server's code.
-import server/scenarios {
-  checkpoint, close, kill, main_host, move_clock, power_loss, send_sigterm, start, wait,
-  write_bytes,
+import server/scenarios { close, main_host, move_clock, wait, write_bytes }
+import ./scenes/helpers {
+  Stop, now_ms, restart_after, send, wait_for_checkpoint, with_server, year_2100,
 }
-import ./main
 
 with scenarios
 
 const size = 4
 const slide = 2
 const lateness = 1
+const window_flags = "--size {size}ms --slide {slide}ms"
+const first_flags = "{window_flags} --lateness {lateness}ms"
 
 // The deadline is 15 s. A pause is 10 s and the other actions take under 5 s in all, so a window is
 // overdue at its second pause.
@@ -32,7 +33,6 @@ type Action =
   | restart_with(Lateness?, Stop)
 
 type Lateness = Int where 0 <= it <= 6
-type Stop = power_failure | kill | shutdown
 
 data Entry { start: Int, value: Int }
 data Out { start: Int, holder: Name, pauses: Int = 0 }
@@ -111,10 +111,6 @@ fn Model.stats(self) -> Text {
     + " ready={@ready().size} out={@out.size} acknowledged={@acknowledged.size}"
 }
 
-fn send(connection: Str, line: Str) -> Text {
-  write_bytes(connection, "{line}\n", 1s).bytes().utf8_lossy().trim_end()
-}
-
 fn play(edit model: Model, action: Action) {
   match action {
     :reading(time, value) => {
@@ -140,22 +136,15 @@ fn play(edit model: Model, action: Action) {
     :checkpoint => {
       for name in ["producer", "ann", "bo"] { expect send(name, "STATS") == model.stats() }
       for name in ["producer", "ann", "bo"] { close(name) }
-      wait(2h, jumps: 4)  // The log makes a checkpoint within an hour of any change.
+      wait_for_checkpoint()
       model.out.clear()
     }
     :restart => play(edit model, :restart_with(Lateness(model.lateness), :power_failure))
     :restart_with(given, stop) => {
       for name in ["producer", "ann", "bo"] { expect send(name, "STATS") == model.stats() }
-      match stop {
-        :power_failure => power_loss()
-        :kill => kill()
-        :shutdown => send_sigterm()
-      }
-
-      for name in ["producer", "ann", "bo"] { close(name) }
-      flags = "--listen 127.0.0.1:8090 --ack-timeout 15s --size {size}ms --slide {slide}ms"
-        + if given is some(ms) { " --lateness {ms}ms" } else { "" }
-      start(flags.words().map(word => Text(word)))
+      option = if given is some(ms) { "--lateness {ms}ms" } else { "" }
+      restart_after(stop, "{window_flags} --ack-timeout 15s {option}")
+      for name in ["ann", "bo"] { close(name) }
       model.restart_with(given)
     }
   }
@@ -166,9 +155,7 @@ test "the server agrees with the model" (
   has_backlog: Bool,
   ends_in_restart: Bool,
 ) {
-  flags = "--listen 127.0.0.1:8090 --ack-timeout 15s"
-    + " --size {size}ms --slide {slide}ms --lateness {lateness}ms"
-  scenarios.run(main.main, settings: flags.words().list(), () => {
+  with_server("{first_flags} --ack-timeout 15s", () => {
     var model = Model {}
 
     // Random actions seldom seal a window early enough for the consumers to do much with it.
@@ -229,9 +216,7 @@ test "a NEXT waits, and keeps its place, exactly when the model's does" (
   holders: [Name; 2],
   moves: Moves,
 ) {
-  flags = "--listen 127.0.0.1:8090 --ack-timeout 1h"
-    + " --size {size}ms --slide {slide}ms --lateness {lateness}ms"
-  scenarios.run(main.main, settings: flags.words().list(), () => {
+  with_server("{first_flags} --ack-timeout 1h", () => {
     // There's a window at 0, 2 and so on up to 10, and the first two are out.
     var model = Model {}, watermark: Int = 8
     for time in [2, 6, 10] {
@@ -307,10 +292,9 @@ fn Model.is_too_far(self, time: Int, clock: Int, max_ahead: MaxAhead) -> Bool {
 test "whatever the clock does, just the times that the model finds too far are refused" (
   events: Events,
 ) {
-  flags = "--listen 127.0.0.1:8090 --size {size}ms --slide {slide}ms --lateness {lateness}ms"
-  scenarios.run(main.main, settings: flags.words().list(), () => {
+  with_server(first_flags, () => {
     main_host().set_clock_speed(0)
-    origin = checkpoint().at
+    origin = now_ms()
     var model = Model {}, clock = origin, max_ahead = MaxAhead.default
     expect send("producer", "STATS") == model.stats()
     for event in events + [Event.restart(:zero)] {
@@ -332,9 +316,7 @@ test "whatever the clock does, just the times that the model finds too far are r
           clock = offset.after(origin)
         }
         :restart(option) => {
-          close("producer")
-          power_loss()
-          start("{flags} {option.flag}".words().map(word => Text(word)))
+          restart_after(:power_failure, "{first_flags} {option.flag}")
           max_ahead = option
         }
       }
@@ -435,8 +417,6 @@ fn Fleet.slowest(self) -> Text {
   @active().min_by(h => (h.watermarks.max() else -99, Int(h.gateway)))?.line() else "NONE"
 }
 
-const far = 4_102_444_800_000
-
 fn Fleet.play(edit self, step: Step) {
   (name, line, expected) = match step {
     :producer(name, gateway) => (name, "PRODUCER {gateway.name}", @producer(name, gateway))
@@ -445,9 +425,9 @@ fn Fleet.play(edit self, step: Step) {
     :reading(name, time, some(number)) =>
       (name, "READING {time} {number} {number}", @numbered_reading(name, time, number))
     :retire(name, gateway) => (name, "RETIRE {gateway.name}", @retire(gateway))
-    :far_watermark(name) => (name, "WATERMARK {far}", Text("ERR too_far"))
+    :far_watermark(name) => (name, "WATERMARK {year_2100}", Text("ERR too_far"))
     :far_reading(name, number) =>
-      (name, "READING {far} 1 {number}", @numbered_reading(name, none, number))
+      (name, "READING {year_2100} 1 {number}", @numbered_reading(name, none, number))
     :checkpoint | :restart => {
       play(edit @model, if step is :restart { :restart } else { :checkpoint })
       @speaks_for.clear()
@@ -469,8 +449,7 @@ test "the server agrees with the model, whatever named producers do" (
   steps: Steps,
   has_checkpoint: Bool,
 ) {
-  flags = "--listen 127.0.0.1:8090 --size {size}ms --slide {slide}ms --lateness {lateness}ms"
-  scenarios.run(main.main, settings: flags.words().list(), () => {
+  with_server(first_flags, () => {
     var fleet = Fleet {}
     opening = Name.all.filter_map(name => Step.producer(name, try first_names[Int(name)]))
     ending: List<Step> = if has_checkpoint { [:checkpoint, :restart] } else { [:restart] }

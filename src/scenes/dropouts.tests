@@ -5,7 +5,7 @@ import sim { always }
 import system { FakeDisk, FakeEnv, FakeLog, FakeStdout }
 import test_peers { Client, PeerEvent, Step, with_peers }
 import server/fakes { FakeSignal }
-import ./main
+import ../main
 
 const port = 7000
 const window_count = 4

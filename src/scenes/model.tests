@@ -1,9 +1,7 @@
 // Compares the whole server with a slow model that keeps every reading. The model is written from
 // SPEC.md, README.md and the tickets, and calls none of the server's code.
 import server/scenarios { close, main_host, move_clock, wait, write_bytes }
-import ./scenes/helpers {
-  Stop, now_ms, restart_after, send, wait_for_checkpoint, with_server, year_2100,
-}
+import ./helpers { Stop, now_ms, restart_after, send, wait_for_checkpoint, with_server, year_2100 }
 
 with scenarios
 

@@ -1,8 +1,7 @@
 // Has one gateway fill the built server's memory, before slower ones begin.
 import random
 import tasks
-import server/listener { Connection }
-import ./helpers { acknowledge, ask, ask_all, check, start, stop, with_connection }
+import ./helpers { Client, ask_once, check, start, stop, with_client }
 
 fn main() {
   west_catches_up_in_the_same_windows()
@@ -79,35 +78,33 @@ fn Gateway.time(self, reading: Int) -> Int { @first + reading * @step }
 
 // Sends all that has had no OK, and returns false if the server says that it's full.
 fn Gateway.resume(edit self) -> Bool {
-  with_connection(connection => {
-    _ = ask(edit connection, "PRODUCER {@name}")
-    if @batch_size >= @count and @confirmed > 0 {
-      _ = ask(edit connection, "WATERMARK {@time(@confirmed)}")
-    }
+  with_client(client => {
+    _ = client.ask("PRODUCER {@name}")
+    if @batch_size >= @count and @confirmed > 0 { _ = client.ask("WATERMARK {@time(@confirmed)}") }
 
     while @confirmed < @count {
       until = min((@confirmed / @batch_size + 1) * @batch_size, @count)
-      if not @send_readings(edit connection, until) { return false }
+      if not @send_readings(edit client, until) { return false }
       watermark = if until == @count { @end } else { @time(until) }
-      check(ask(edit connection, "WATERMARK {watermark}").starts_with("OK"), "a watermark is taken")
+      check(client.ask("WATERMARK {watermark}").starts_with("OK"), "a watermark is taken")
     }
 
     true
   })
 }
 
-fn Gateway.send_readings(edit self, edit connection: Connection, until: Int) -> Bool {
+fn Gateway.send_readings(edit self, edit client: Client, until: Int) -> Bool {
   var sent = @confirmed
   while @confirmed < until {
     if sent == @confirmed {
       batch = List.filled_by(min(1_000, until - sent), i => sent + i)
-      connection.send(batch.map(at => "READING {@time(at)} 1 {at + 1}\n").join(""))
+      client.send(batch.map(at => "READING {@time(at)} 1 {at + 1}\n").join(""))
       sent += batch.size
     }
 
-    reply = connection.read_line(1_024)
-    if reply == "ERR full".bytes { return false }
-    check(reply == "OK".bytes, "no reading is late")
+    reply = client.reply()
+    if reply == "ERR full" { return false }
+    check(reply == "OK", "no reading is late")
     @confirmed += 1
   }
 
@@ -121,33 +118,33 @@ fn finish(take gateway: Gateway) {
 // The slow ones begin once the fast one has been refused. Each report has to end with `totals`.
 // Returns how many there were.
 fn race(take fast: Gateway, slow: [Gateway], overlap: Int = 1, totals: Str = "") -> Int {
-  with_connection(client => {
-    _ = ask_all(edit client, ([fast] + slow).map(gateway => "PRODUCER {gateway.name}"))
+  with_client(client => {
+    _ = client.ask_all(([fast] + slow).map(gateway => "PRODUCER {gateway.name}"))
   })
 
   check(not fast.resume(), "the fast gateway fills memory")
   all = [fast] + slow
   (_, taken) = tasks.all(
     () => tasks.map(all, gateway => finish(gateway)),
-    () => with_connection(
+    () => with_client(
       client => consume(edit client, all.sum(each => each.count) * overlap, totals)
     ),
   )
 
   stats = "STATS watermark={fast.end} late=0 open=0 ready=0 out=0 acknowledged={taken}"
-  with_connection(client => check(ask(edit client, "STATS") == stats, "all is acknowledged"))
+  check(ask_once("STATS") == stats, "all is acknowledged")
   taken
 }
 
 // Takes windows until their counts come to `readings`, and returns how many that took.
-fn consume(edit connection: Connection, readings: Int, totals: Str) -> Int {
+fn consume(edit client: Client, readings: Int, totals: Str) -> Int {
   var taken = 0, counted = 0
   while counted < readings {
-    replies = ask_all(edit connection, ["NEXT 30000"] + List<Text>.filled(999, "NEXT 0"))
+    replies = client.ask_all(["NEXT 30000"] + List<Text>.filled(999, "NEXT 0"))
     check(replies[0] != "NONE", "windows keep being sealed")
     windows = replies.filter(reply => reply != "NONE")
     check(windows.all(window => window.ends_with(totals)), "each window has all of its readings")
-    acknowledge(edit connection, windows)
+    client.acknowledge(windows)
     taken += windows.size
     counted += windows.sum(window => count_in(window) else panic("a window has a count"))
   }

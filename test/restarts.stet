@@ -4,7 +4,8 @@ import io
 import random
 import tasks
 import ./helpers {
-  ask, check, drain, run, send_until_full, start, stop, try_start, with_connection,
+  Addition, ask_once, check, kill, new_producer, reading_at, run, send_until_full, start, stop,
+  try_start, with_client,
 }
 
 fn main() {
@@ -21,25 +22,22 @@ fn a_restart_serves_a_backlog_that_came_in_three_passes(ending: Literal) {
   flags: List<Text> = ["--data", ending, "--size", "1s"]
   first = start(flags, "64M")
   name_a_producer()
-  var count = send_until_full(350_000, i => "READING {i * 2_000} 1")
+  var count = send_until_full(350_000, i => reading_at(i * 2))
   if count == 350_000 {
-    count += send_until_full(280_000, i => "READING {(i / 4 * 10 + i % 4 * 2 + 3) * 1_000} 1")
+    count += send_until_full(280_000, i => reading_at(i / 4 * 10 + i % 4 * 2 + 3))
   }
 
   if count == 630_000 {
     force_checkpoint(ending)  // The log would make one after a minute.
-    count += send_until_full(17_500, i => "READING {i * 40_000 + 1_000} 1")
+    count += send_until_full(17_500, i => reading_at(i * 40 + 1))
   }
 
-  with_connection(client => {
-    check(ask(edit client, "WATERMARK 800000000") == "OK 800000000", "a full server seals")
-  })
-
-  if ending == "killed" { _ = exec.stop(first, :kill, 10s) } else { stop(first) }
+  check(ask_once("WATERMARK 800000000") == "OK 800000000", "a full server seals")
+  if ending == "killed" { kill(first) } else { stop(first) }
   server = start(flags, "64M")
-  with_connection(client => {
-    check(ask(edit client, "STATS") == all_ready(800_000_000, count), "each window is ready")
-    reports = drain(edit client, batch_size: 1_000)
+  with_client(client => {
+    check(client.ask("STATS") == all_ready(800_000_000, count), "each window is ready")
+    reports = client.drain(batch_size: 1_000)
     check(reports[0] == "WINDOW 0 1000 count=1 sum=1 min=1 max=1", "the oldest is first")
     check(reports.size == count, "each window is acknowledged")
   })
@@ -50,32 +48,26 @@ fn a_restart_serves_a_backlog_that_came_in_three_passes(ending: Literal) {
 fn a_limit_that_is_too_low_loses_nothing() {
   flags: List<Text> = ["--data", "million", "--size", "1s"]
   first = start(flags, "200M")
-  check(send_until_full(1_000_000, t => "READING {t * 1_000} 1") == 1_000_000, "a million fit")
-  with_connection(client => {
-    check(ask(edit client, "WATERMARK 2000000000") == "OK 2000000000", "they're sealed")
-  })
-
+  check(send_until_full(1_000_000, reading_at) == 1_000_000, "a million fit")
+  check(ask_once("WATERMARK 2000000000") == "OK 2000000000", "they're sealed")
   stop(first)
   check_refusal(run(flags, "32M"))
   server = start(flags, "200M")
-  with_connection(client => {
-    check(ask(edit client, "STATS") == all_ready(2_000_000_000, 1_000_000), "nothing was lost")
-  })
-
+  check(ask_once("STATS") == all_ready(2_000_000_000, 1_000_000), "nothing was lost")
   stop(server)
 }
 
 // The two things that take memory.
 type Kind = windows | names
 
-fn Kind.request(self, key: Int) -> Text {
-  if self is :windows { "READING {key * 1_000} 1" } else { "PRODUCER {key.zero_pad(8)}" }
+fn Kind.addition(self, key: Int) -> Addition {
+  if self is :windows { reading_at(key) } else { new_producer(key.zero_pad(8)) }
 }
 
 // How much memory data takes depends on the order that it came in, and a checkpoint forgets that.
 fn whatever_was_accepted_is_served_or_refused_at_the_start(kind: Kind, edit rng: random.Rng) {
   sizing = start(["--data", "sizing-{kind.name}", "--size", "1s"], "32M")
-  most = send_until_full(1_000_000, key => kind.request(key))
+  most = send_until_full(1_000_000, key => kind.addition(key))
   stop(sizing)
 
   for round in 0..3 {
@@ -85,11 +77,11 @@ fn whatever_was_accepted_is_served_or_refused_at_the_start(kind: Kind, edit rng:
     name_a_producer()
     for at, keys in draw_passes(most, edit rng) {
       if at == 2 { force_checkpoint(folder) }
-      _ = send_until_full(keys.size, i => kind.request(keys[i]))
+      _ = send_until_full(keys.size, i => kind.addition(keys[i]))
     }
 
-    accepted = with_connection(client => ask(edit client, "STATS"))
-    if rng.chance(0.5) { _ = exec.stop(first, :kill, 10s) } else { stop(first) }
+    accepted = ask_once("STATS")
+    if rng.chance(0.5) { kill(first) } else { stop(first) }
     lower: List<Setting> = ["16M", "20M", "24M"]
     if try_start(flags, lower[round]) is some(squeezed) {
       check_serving(squeezed, accepted, clients: 60)  // It may have about half of its connections.
@@ -114,8 +106,8 @@ fn draw_passes(most: Int, edit rng: random.Rng) -> List<List<Int>> {
 }
 
 fn check_serving(take server: exec.Child, stats: Text, clients: Size) {
-  tasks.each_index(clients, _ => with_connection(client => {
-    check(ask(edit client, "STATS") == stats, "a server that listens has all of its data")
+  tasks.each_index(clients, _ => with_client(client => {
+    check(client.ask("STATS") == stats, "a server that listens has all of its data")
     _ = tasks.sleep(100ms)  // They're all connected at once.
   }))
 
@@ -135,16 +127,22 @@ fn all_ready(watermark: Int, count: Int) -> Text {
 }
 
 // A full server would refuse the name that `force_checkpoint` needs.
-fn name_a_producer() { _ = send_until_full(2, i => toggle(i)) }
+fn name_a_producer() { toggle_producer(1) }
 
-fn toggle(i: Int) -> Text {
-  if i % 2 == 0 { "PRODUCER idle" } else { "RETIRE idle" }
+fn toggle_producer(times: Size) {
+  requests =
+    List.filled_by(2 * times, i => Text(if i % 2 == 0 { "PRODUCER idle" } else { "RETIRE idle" }))
+  with_client(client => {
+    for batch in requests.chunks(1_000) {
+      check(not client.ask_all(batch).any(reply => reply.starts_with("ERR")), "a name is toggled")
+    }
+  })
 }
 
 // Logs changes that take no memory, until the log has moved to its other file.
 fn force_checkpoint(folder: Str) {
   in_use = is_first_file_in_use(folder)
-  while is_first_file_in_use(folder) == in_use { _ = send_until_full(50_000, i => toggle(i)) }
+  while is_first_file_in_use(folder) == in_use { toggle_producer(25_000) }
 }
 
 fn is_first_file_in_use(folder: Str) -> Bool {

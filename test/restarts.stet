@@ -1,4 +1,4 @@
-// Restarts the built server on data that takes most of its memory, or more than it has.
+// Restarts the built server on a lot of data, which may take more memory than it has.
 import exec
 import io
 import random
@@ -9,6 +9,8 @@ import ./helpers {
 }
 
 fn main() {
+  the_largest_overlap_survives_a_kill()
+  the_lateness_goes_from_the_longest_to_none_and_back()
   a_restart_serves_a_backlog_that_came_in_three_passes("stopped")
   a_restart_serves_a_backlog_that_came_in_three_passes("killed")
   a_limit_that_is_too_low_loses_nothing()
@@ -16,6 +18,59 @@ fn main() {
   for kind in Kind.all {
     whatever_was_accepted_is_served_or_refused_at_the_start(kind, edit rng)
   }
+}
+
+fn the_largest_overlap_survives_a_kill() {
+  flags: List<Text> = [
+    "--data", "overlap", "--size", "100s", "--slide", "1ms", "--ack-timeout", "10m",
+  ]
+  killed = start(flags)
+  with_client(client => {
+    replies = client.ask_all(["READING 0 1", "READING 100000 1", "WATERMARK 999999"])
+    check(replies == ["OK", "OK", "OK 999999"], "two readings make 200,000 windows")
+    for _ in 0..100 {
+      windows = client.ask_all(List.filled(1_000, "NEXT 0"))
+      check(windows.all(reply => reply.starts_with("WINDOW")), "100,000 windows can be out")
+    }
+
+    check(client.ask("NEXT 0") == "NONE", "no more can be out")
+    check(client.ask("ACK -99999") == "OK", "the oldest is acknowledged")
+    check(client.ask("NEXT 0").starts_with("WINDOW 1 "), "that makes room for another")
+  })
+
+  kill(killed)
+
+  server = start(flags)
+  with_client(client => {
+    stats = "STATS watermark=999999 late=0 open=0 ready=199999 out=0 acknowledged=1"
+    check(client.ask("STATS") == stats, "the rest are ready after a restart")
+    check(client.ask("NEXT").starts_with("WINDOW -99998 "), "the oldest of those is first")
+  })
+
+  stop(server)
+}
+
+fn the_lateness_goes_from_the_longest_to_none_and_back() {
+  flags: List<Text> = ["--data", "lateness", "--size", "100s", "--slide", "1ms"]
+  longest: List<Text> = ["--lateness", "999999999999999ms"]
+  first = start(flags + longest)
+  with_client(client => {
+    replies = client.ask_all(["READING 0 1", "READING 100000 1", "WATERMARK 150001", "STATS"])
+    check(replies[3].contains(" open=200000 ready=0 "), "the longest lateness seals nothing")
+  })
+
+  kill(first)
+  kill(start(flags + ["--lateness", "0s"]))
+
+  server = start(flags + longest)
+  with_client(client => {
+    check(client.ask("STATS").contains(" open=50000 ready=150000 "), "the seals are kept")
+    check(client.ask("NEXT").starts_with("WINDOW -99999 "), "a sealed window is offered")
+    replies = client.ask_all(["WATERMARK 999999", "READING 100000 1"])
+    check(replies == ["OK 999999", "LATE 50000"], "the rest wait for the new lateness")
+  })
+
+  stop(server)
 }
 
 fn a_restart_serves_a_backlog_that_came_in_three_passes(ending: Literal) {

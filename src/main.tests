@@ -1,6 +1,8 @@
 // The options, and how the server starts and stops. scenes/ has the other tests that run main.
 import server/scenarios { checkpoint, run_command, send_sigterm }
-import ./scenes/helpers { now_ms, receive, run_to_exit, seal_windows, send, with_server }
+import ./scenes/helpers {
+  launch, now_ms, receive, run_to_exit, seal_windows, send, start_with, stop_by, with_server,
+}
 
 with scenarios
 
@@ -14,6 +16,23 @@ test "saved data can't be opened with other windows, or by a second server" {
     expect outcome.exit_code == 2
     expect outcome.stderr.contains("needs --size 10ms --slide 10ms")
     expect not outcome.stderr.contains("--lateness")
+  })
+}
+
+test "a start on a port that's in use exits with 1, and leaves the data as it was" {
+  with_server("--size 1m", () => {
+    expect send("producer", "READING 1 1") == "OK"
+    stop_by(:shutdown)
+    squatter = launch("--size 1m --data other")
+    scenarios.wait_for(1s, () => squatter.stdout().contains("listening"))
+    outcome = run_to_exit("--size 1m")
+    expect outcome.exit_code == 1 and outcome.stdout == ""
+
+    squatter.signal(:term)
+    expect squatter.wait_for_exit(1m) == 0
+    start_with("--size 1m")
+    expect send("producer", "STATS")
+      == "STATS watermark=none late=0 open=1 ready=0 out=0 acknowledged=0"
   })
 }
 

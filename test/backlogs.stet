@@ -84,7 +84,7 @@ fn Mix.line(self, at: Int, edit rng: random.Rng) -> Text {
 // Nearly every connection that fits is a consumer. Half of them send their ACKs in time, and the
 // others leave the server with what they've sent until after the deadline.
 fn whatever_consumers_send_to_a_full_server_their_acks_count(
-  memory: Setting,
+  memory: Str,
   count: Size,
   mixes: [Mix],
   edit rng: random.Rng,

@@ -1,13 +1,14 @@
 // Has many consumers take windows from the built server at once.
 import tasks
 import ./helpers {
-  Client, ask_once, check, connect, reading_at, send_until_full, start, stop, with_client,
+  Client, ask_once, check, connect, reading_at, send_until_full, start, stop, window_at,
+  with_client,
 }
 
 fn main() {
   many_clients_share_the_windows()
-  limits: List<Setting> = ["48M", "32M", "16M"]
-  for memory in limits {
+  a_next_waits_while_as_many_windows_are_out_as_memory_allows()
+  for memory in ["48M", "32M", "16M"] {
     for consumer_count in [1, 100] {
       a_full_server_outlasts_greedy_consumers(memory, consumer_count)
     }
@@ -31,7 +32,29 @@ fn many_clients_share_the_windows() {
   stop(server)
 }
 
-fn a_full_server_outlasts_greedy_consumers(memory: Setting, consumer_count: Size) {
+fn a_next_waits_while_as_many_windows_are_out_as_memory_allows() {
+  server = start(["--data", "most-out", "--size", "1s", "--ack-timeout", "5m"], "16M")
+  check(send_until_full(4_097, reading_at) == 4_097, "the readings fit")
+  check(ask_once("WATERMARK 5000000") == "OK 5000000", "a seal")
+  with_client(ann => with_client(bo => {
+    for first in 0..4_096 by 1_024 {
+      windows = List.filled_by(1_024, i => window_at(first + i))
+      check(ann.ask_all(List.filled(1_024, "NEXT")) == windows, "4,096 windows can be out")
+    }
+
+    bo.send("NEXT\n")
+    _ = tasks.sleep(1s)
+    check(bo.is_quiet(), "no more can be out")
+    check(ann.ask("ACK 0") == "OK", "the oldest is acknowledged")
+    acknowledged = Clock.monotonic()
+    check(bo.reply() == window_at(4_096), "that makes room for another")
+    check(Clock.monotonic() - acknowledged < 1s, "the waiter gets it at once")
+  }))
+
+  stop(server)
+}
+
+fn a_full_server_outlasts_greedy_consumers(memory: Str, consumer_count: Size) {
   folder = "greedy-{memory}-{consumer_count}"
   flags: List<Text> = ["--data", folder, "--size", "1s", "--slide", "1ms", "--ack-timeout", "10m"]
   server = start(flags, memory)

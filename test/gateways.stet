@@ -1,15 +1,36 @@
 // Has one gateway fill the built server's memory, before slower ones begin.
 import random
 import tasks
-import ./helpers { Client, ask_once, check, start, stop, with_client }
+import ./helpers { Client, ask_once, check, reading_at, start, stop, with_client }
 
 fn main() {
+  only_a_slow_gateway_that_is_active_has_a_share()
   west_catches_up_in_the_same_windows()
   west_catches_up_in_windows_of_its_own()
   var rng = random.new(1)
   for round in 0..4 {
     gateways_within_the_limit_get_all_of_their_readings_in(round, edit rng)
   }
+}
+
+fn only_a_slow_gateway_that_is_active_has_a_share() {
+  server = start(["--data", "share", "--size", "1s"], "32M")
+  with_client(west => with_client(east => {
+    check(west.ask_all(["PRODUCER west", "WATERMARK 0"])[1] == "OK 0", "west has a watermark")
+    check(east.ask_all(["PRODUCER east", "WATERMARK 1"])[1] == "OK 0", "east is ahead")
+    check(east.send_until_full(1_000_000, reading_at) < 1_000_000, "east fills memory")
+    opened = west.send_until_full(100_000, t => reading_at(1_000_000 + t))
+    check(16_384 <= opened < 100_000, "west gets its share, and is then refused")
+  }))
+
+  with_client(west => with_client(east => {
+    check(west.ask_all(["PRODUCER west", "READING 0 1"])[1] == "OK", "west can add to a window")
+    check(east.ask_all(["PRODUCER east", "READING 0 1"])[1] == "ERR full", "east can't")
+    check(west.ask("RETIRE west") == "OK 1", "west is retired")
+    check(west.ask("READING 0 1") == "ERR full", "then west can't either")
+  }))
+
+  stop(server)
 }
 
 fn west_catches_up_in_the_same_windows() {

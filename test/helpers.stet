@@ -17,16 +17,16 @@ fn command(flags: [Text]) -> exec.Command {
   exec.any_program(program, ["--listen", "127.0.0.1:{port()}"] + flags)
 }
 
-fn limited_to(memory: Setting) -> exec.Start {
-  exec.Start { settings: [exec.EnvVar { name: "STET_MEMORY", value: memory }] }
+fn limited_to(memory: Str) -> exec.Start {
+  exec.Start { env: [exec.Variable { name: "STET_MEMORY", value: memory }] }
 }
 
-pub fn start(flags: [Text], memory: Setting = "1G") -> exec.Child {
+pub fn start(flags: [Text], memory: Str = "1G") -> exec.Child {
   try_start(flags, memory) else panic("the server didn't start")
 }
 
 // Returns none if the server exits without listening.
-pub fn try_start(flags: [Text], memory: Setting) -> exec.Child? {
+pub fn try_start(flags: [Text], memory: Str) -> exec.Child? {
   options = exec.Start { ..limited_to(memory), output: :pipe, error: :inherit }
   :started(server) = exec.start(command(flags), options) else panic("the program can't be run")
   if Exec.stream(server, :output)?.next() is none { return none }
@@ -34,7 +34,7 @@ pub fn try_start(flags: [Text], memory: Setting) -> exec.Child? {
 }
 
 // Runs a server that's expected to exit by itself.
-pub fn run(flags: [Text], memory: Setting) -> exec.RunResult {
+pub fn run(flags: [Text], memory: Str) -> exec.RunResult {
   exec.run(command(flags), limited_to(memory), timeout: 20s)
 }
 
@@ -113,6 +113,11 @@ pub data Addition { request: Text, reply: Text }
 
 pub fn reading_at(second: Int) -> Addition {
   Addition { request: "READING {second * 1_000} 1", reply: "OK" }
+}
+
+// The reply that hands out that reading's window, under `--size 1s`.
+pub fn window_at(second: Int) -> Text {
+  "WINDOW {second * 1_000} {second * 1_000 + 1_000} count=1 sum=1 min=1 max=1"
 }
 
 pub fn new_producer(name: Str) -> Addition {

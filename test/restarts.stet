@@ -5,7 +5,7 @@ import random
 import tasks
 import ./helpers {
   Addition, ask_once, check, kill, new_producer, reading_at, run, send_until_full, start, stop,
-  try_start, with_client,
+  try_start, window_at, with_client,
 }
 
 fn main() {
@@ -110,6 +110,23 @@ fn a_limit_that_is_too_low_loses_nothing() {
   server = start(flags, "200M")
   check(ask_once("STATS") == all_ready(2_000_000_000, 1_000_000), "nothing was lost")
   stop(server)
+
+  refusal = run(flags, "32M")
+  check_refusal(refusal)
+  raised = start(flags, limit_named_in(refusal.error) else panic("the refusal names a limit"))
+  with_client(client => {
+    stats = "STATS watermark=2000000000 late=0 open=0 ready=999999 out=0 acknowledged=1"
+    replies = client.ask_all(["NEXT", "ACK 0", "STATS"])
+    check(replies == [window_at(0), "OK", stats], "the limit that it named is enough")
+  })
+
+  stop(raised)
+}
+
+fn limit_named_in(complaint: [u8]) -> Text? {
+  rest = try complaint.cut_bytes("STET_MEMORY to ").1
+  megabytes = try rest.cut('M').0.to_int()
+  "{megabytes}M"
 }
 
 // The two things that take memory.
@@ -137,7 +154,7 @@ fn whatever_was_accepted_is_served_or_refused_at_the_start(kind: Kind, edit rng:
 
     accepted = ask_once("STATS")
     if rng.chance(0.5) { kill(first) } else { stop(first) }
-    lower: List<Setting> = ["16M", "20M", "24M"]
+    lower: List<Text> = ["16M", "20M", "24M"]
     if try_start(flags, lower[round]) is some(squeezed) {
       check_serving(squeezed, accepted, clients: 60)  // It may have about half of its connections.
     } else {

@@ -1,5 +1,8 @@
-// Has the built server run out of memory and of connections, which a simulation can't show.
+// Runs the built server, for what a simulation can't show: file modes, and running out of memory or
+// of connections.
+import file_details
 import tasks
+import unix { ProcessControl }
 import ./helpers {
   Client, ask_once, check, connect, reading_at, send_until_full, start, stop, with_client,
 }
@@ -7,6 +10,7 @@ import ./helpers {
 fn main() {
   a_full_server_refuses_readings_until_it_is_drained()
   a_crowded_server_turns_away_newcomers_and_keeps_its_consumers()
+  the_data_is_private_whatever_the_umask()
 }
 
 fn a_full_server_refuses_readings_until_it_is_drained() {
@@ -58,3 +62,21 @@ fn crowd_until_busy() {
 
   panic("900 connections fitted in 16 MB")
 }
+
+fn the_data_is_private_whatever_the_umask() {
+  umask = ProcessControl.umask(0)
+  server = start(["--data", "private", "--size", "1h", "--slide", "1s"])
+  _ = ProcessControl.umask(umask)
+  replies = with_client(client => client.ask_all(List.filled(300, "READING 1 1")))
+  check(replies.all(reply => reply == "OK"), "readings are accepted")
+
+  // Such costly readings bring a checkpoint, and a log that ends with one gets windows.used.
+  _ = tasks.sleep(3s)
+  stop(server)
+  check(mode_of("private") == 0o700, "the folder is private")
+  for name in ["windows.0", "windows.1", "windows.used"] {
+    check(mode_of("private/{name}") == 0o600, "its files are private")
+  }
+}
+
+fn mode_of(path: Path) -> Int? { file_details.metadata(path, follow: false)?.mode }

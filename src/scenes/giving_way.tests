@@ -92,6 +92,18 @@ test "a line behind a NEXT is an ACK just when it would be run as one" {
   })
 }
 
+test "an ACK behind a bad line ends the wait but isn't run, so its window goes to the next waiter" {
+  with_server("--size 1s", () => {
+    sealed = "WINDOW 0 1000 count=1 sum=1 min=1 max=1"
+    expect send("producer", "READING 0 1\nWATERMARK 1001") == "OK\nOK 1001"
+    expect send("ann", "NEXT") == sealed and send("bo", "NEXT") == ""
+    reply = write_bytes("ann", "NEXT\nHELLO\nACK 0\n", 1s)
+    expect reply.bytes() == "NONE\nERR bad_request\n" and reply.is_closed()
+    expect receive("bo") == sealed
+    expect send("bo", "STATS") == "STATS watermark=1001 late=0 open=0 ready=0 out=1 acknowledged=0"
+  })
+}
+
 test "silence and an unfinished line cost a consumer that holds a window nothing" {
   with_waiting_holder(() => {
     for piece in ["", "STATS\nAC", "K", " 0"] {

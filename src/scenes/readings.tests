@@ -12,6 +12,17 @@ test "readings are accepted" {
   })
 }
 
+test "a value may have an exponent, a sign, a point at either end or extra zeros" {
+  with_server("--size 1m", () => {
+    for value in ["1e3", ".5", "+5", "5.", "20.1000000"] {
+      expect send("producer", "READING 1 {value}") == "OK"
+    }
+
+    expect send("producer", "WATERMARK 60001") == "OK 60001"
+    expect send("ann", "NEXT") == "WINDOW 0 60000 count=5 sum=1030.6 min=0.5 max=1000"
+  })
+}
+
 test "a window takes readings until the watermark passes its end plus the lateness" {
   with_server("--size 10ms --lateness 5ms", () => {
     expect send("producer", "STATS")

@@ -82,7 +82,14 @@ fn State.add_reading(edit self, time: Time, value: Value, serial: Serial?, sende
   if @is_too_far(time) { return :error(:too_far) }
   var borrowed = List<Start>()
   if memory.is_short(@handoff.stream) {
-    borrowed = @windows_to_lend(time, sender) else return :error(:full)
+    match @loan_for(time, sender) {
+      :granted(starts) => borrowed = starts
+      :denied => return :error(:full)
+      :no_room => {
+        @schedule_packing()
+        return :error(:full)
+      }
+    }
   }
 
   record: Record = if serial is some(given) {
@@ -93,11 +100,7 @@ fn State.add_reading(edit self, time: Time, value: Value, serial: Serial?, sende
 
   if not @log(record) { return :error(:not_saved) }
   missed = @handoff.add(time, value, serial)
-  if sender is some(name) and not borrowed.is_empty() {
-    @reserve.lend(name, borrowed)
-    if @packing is :packed { @packing = :loose }
-  }
-
+  if sender is some(name) and not borrowed.is_empty() { @lend(name, borrowed) }
   if missed == 0 { :ok } else { :late(missed) }
 }
 

@@ -2,35 +2,49 @@
 // them.
 part of state
 
+// `granted` has the windows that the reading would open. `no_room` means that the producer's share
+// allows them, but memory doesn't.
+type Loan = granted(List<Start>) | denied | no_room
+
+// Only a slow producer's readings are taken when memory is short, since nothing can be sealed
+// without them.
+fn State.loan_for(self, time: Time, sender: Name?) -> Loan {
+  claim if result is :denied { not @is_within_share(time, sender) }
+  claim if result is :no_room { memory.has_room_to_lend returned false }
+
+  name = sender else return :denied
+  if not @handoff.stream.producers.is_slow(name) { return :denied }
+  opened = @handoff.stream.opened_by(time)
+  if opened.is_empty() { return :granted(opened) }
+  if not @reserve.can_lend(name, opened.size, @handoff.stream.producers.active_count()) {
+    return :denied
+  }
+
+  if memory.has_room_to_lend(@handoff.stream, opened.size) { :granted(opened) } else { :no_room }
+}
+
+fn State.lend(edit self, name: Name, starts: [Start]) {
+  claim identical(self, State { ..old self, reserve: @reserve, packing: @packing })
+
+  @reserve.lend(name, starts)
+  if @packing is :packed { @packing = :loose }
+}
+
+// ## Packing
+
 const packing_due = tasks.Notify.new()
 
 // Borrowed windows come between others, and can leave the stream twice as large as it need be. It's
 // packed once that has cost a slow producer a reading.
 type Packing = packed | loose | due
 
-// Only a slow producer's readings are taken when memory is short, since nothing can be sealed
-// without them. Returns the windows that the reading would open, or none if it's refused.
-fn State.windows_to_lend(edit self, time: Time, sender: Name?) -> List<Start>? {
+fn State.schedule_packing(edit self) {
   claim identical(self, State { ..old self, packing: @packing })
-  claim if result is none and @is_within_share(time, sender) {
-    memory.has_room_to_lend returned false
-  }
 
-  name = try sender
-  if not @handoff.stream.producers.is_slow(name) { return none }
-  opened = @handoff.stream.opened_by(time)
-  if opened.is_empty() { return opened }
-  if not @reserve.can_lend(name, opened.size, @handoff.stream.producers.active_count()) {
-    return none
-  }
-
-  if memory.has_room_to_lend(@handoff.stream, opened.size) { return opened }
   if @packing is :loose {
     @packing = :due
     packing_due.wake_all()
   }
-
-  none
 }
 
 fn State.is_packing_due(self) -> Bool { @packing is :due }

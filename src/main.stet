@@ -1,7 +1,6 @@
 // Reads the options, and starts the server. README.md describes them and the protocol.
 import cli
 import net
-import runtime
 import system
 import tasks
 import server/config
@@ -55,6 +54,13 @@ fn Options.shape(self) -> Shape {
   Shape { size, slide, lateness }
 }
 
+// Returns the lateness that was given, if the folder has data and another lateness.
+fn Options.new_lateness(self, saved: Shape?) -> Lateness? {
+  if @lateness is none { return none }
+  given = @shape().lateness
+  if given == (try saved).lateness { none } else { given }
+}
+
 fn whole_ms(duration: Duration) -> Int {
   if Duration.from_ms(duration.ms()) != duration {
     fail invalid("--size, --slide and --lateness have to be whole milliseconds")
@@ -102,25 +108,31 @@ fn serve(
   )
 }
 
-// Replays the log. That can leave the stream twice as large as it was in the server that wrote it,
-// so it's packed if it comes anywhere near the limit.
+// Replays the log into `restored`, which stays none if the folder has no data.
 fn open_log(folder: Path, edit restored: Stream?) -> wal.Writer {
-  // Nothing stops a start at the limit, but a container that it outgrew would kill it.
-  var pack_above = memory.most_served()
+  var budget = memory.ReplayBudget.new()
   log = wal.open(folder, data_folder.log_name, encoded => {
-    if memory.data_size() > pack_above and edit restored is some(stream) {
-      stream.pack()
-      pack_above = max(pack_above, memory.data_size() / 8 * 9)
-    }
-
+    if edit restored is some(stream) { budget.pack_if_over(edit stream) }
     journal.restore(edit restored, encoded)
   })
 
-  if memory.data_size() > memory.most_served() / 2 and edit restored is some(stream) {
-    stream.pack()
-  }
-
+  if edit restored is some(stream) { memory.pack_after_replay(edit stream) }
   log
+}
+
+// Under another size or slide, the saved windows would have other starts and ends.
+fn check_same_windows(shape: Shape, saved: Shape?) {
+  if saved is some(before) and not before.has_same_windows(shape) {
+    fail invalid("the data needs --size {before.size}ms --slide {before.slide}ms")
+  }
+}
+
+fn check_data_fits() {
+  needed = memory.larger_limit_needed() else return
+  fail config.exit_error(
+    1,
+    "the data doesn't fit in memory: raise STET_MEMORY to {needed}M or more",
+  )
 }
 
 // The exit code is 2 for a bad option, 3 if the data is in use, 4 if it's damaged, and 1 for any
@@ -133,28 +145,12 @@ fn main() {
   data_folder.check_for_lost_log(folder)
   var restored: Stream? = none
   var log = open_log(folder, edit restored)
-
-  var new_lateness: Lateness? = none
-  if restored?.shape is some(saved) {
-    // Under another size or slide, the saved windows would have other starts and ends.
-    if not saved.has_same_windows(shape) {
-      fail invalid("the data needs --size {saved.size}ms --slide {saved.slide}ms")
-    }
-
-    if options.lateness is not none and saved != shape { new_lateness = shape.lateness }
-  }
-
-  if memory.data_size() > memory.most_served() {
-    needed = (memory.data_size() / 7 * 10).ceil_div(1 << 20)
-    fail config.exit_error(
-      1,
-      "the data doesn't fit in memory: raise STET_MEMORY to {needed}M or more",
-    )
-  }
+  check_same_windows(shape, restored?.shape)
+  check_data_fits()
+  new_lateness = options.new_lateness(restored?.shape)
 
   with wal.Wal = edit log {
-    memory_limit = runtime.read(:memory_limit)
-    with Shared = State(shape, restored, options.ack_timeout, options.max_ahead, memory_limit) {
+    with Shared = State(shape, restored, options.ack_timeout, options.max_ahead) {
       (has_listened, has_data) = tasks.cancel_when(
         () => (
           serve(options.listen, folder, options.ack_timeout, new_lateness),

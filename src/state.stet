@@ -22,11 +22,6 @@ import ./reserve { Reserve }
 import ./shape { Lateness, Shape, Start, Time, has_reached, min_start }
 import ./stream { Stream }
 
-const max_windows_out = 100_000
-
-// A lease takes up to 200 bytes, so this keeps them all to a twentieth of the memory limit.
-const memory_limit_per_lease = 4_096
-
 pub shared port Shared = State {
   join,
   leave,
@@ -122,26 +117,15 @@ spec fn matches_log(before: Stream, after: Stream) -> Bool {
     }
 }
 
-// Windows are still offered when memory is short, since that's how it gets freed. So their leases
-// have to fit in the memory that readings can't take.
-fn max_out_within(memory_limit: Int?) -> Size {
-  claim 1 <= result <= 100_000
-  claim result == 100_000 or (memory_limit is some(limit) and limit < 400 << 20)
-
-  bytes = memory_limit else return max_windows_out
-  (bytes / memory_limit_per_lease).clamp(1, max_windows_out)
-}
-
 // `restored` is what the log held, if anything.
 pub fn State.new(
   shape: Shape,
   take restored: Stream?,
   ack_timeout: Duration,
   max_ahead: MaxAhead,
-  memory_limit: Int?,
 ) -> State {
-  claim result.ack_timeout == ack_timeout and result.max_out == max_out_within(memory_limit)
-  claim result.max_ahead == max_ahead
+  claim result.ack_timeout == ack_timeout and result.max_ahead == max_ahead
+  claim any memory.most_windows_out returned most { result.max_out == most }
   claim result.is_log_empty == (old restored is none)
   claim result.saved == min_start and result.handoff.leases.held.is_empty()
   claim if old restored is some(stream) {
@@ -151,7 +135,7 @@ pub fn State.new(
   }
 
   is_log_empty = restored is none
-  max_out = max_out_within(memory_limit)
+  max_out = memory.most_windows_out()
   handoff = Handoff(restored else Stream(shape))
   reserve = Reserve(memory.reserve_size())
   State { handoff, ack_timeout, max_ahead, max_out, reserve, is_log_empty }

@@ -19,8 +19,8 @@ const max_backlog_batch_bytes = 3 << 10
 const line_timeout = 30s
 
 pub const options: listener.Options = listener.Options {
-  files_per_connection: 0,          // A backlog's file is rare, and it can do without.
-  memory_per_connection: 64 << 10,  // A client that sends many requests at once takes about 50 KB.
+  files_per_connection: 0,  // A backlog's file is rare, and it can do without.
+  memory_per_connection: memory.bytes_per_busy_connection,
   idle_timeout: 5m,
   request_read_timeout: line_timeout,
   shutdown_timeout: 4s,

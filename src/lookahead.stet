@@ -64,6 +64,8 @@ pub fn Lookahead.read_line(edit self, edit connection: Connection, timeout: Dura
 
 // Looks through what has arrived, and doesn't wait for more.
 pub fn Lookahead.look(edit self, edit connection: Connection, consumer: Consumer) {
+  if not Shared.holds_any(consumer) { return }
+
   // A system call for each of thousands of NEXTs would slow them down.
   now = Clock.monotonic()
   if @looked_at is some(before) and now - before < 1ms { return }
@@ -71,9 +73,10 @@ pub fn Lookahead.look(edit self, edit connection: Connection, consumer: Consumer
   _ = @read_ahead(edit connection, consumer)
 }
 
-// Waits until an ACK has arrived for a window that the consumer holds, or until it's canceled. It
-// fails if the connection ends first. The time limits on silence and on slow lines don't apply.
-pub fn Lookahead.wait_for_ack(edit self, edit connection: Connection, consumer: Consumer) {
+// Waits until an ACK has arrived for a window that the consumer holds. It returns false if it's
+// canceled first, and fails if the connection ends. The time limits on silence and on slow lines
+// don't apply.
+pub fn Lookahead.wait_for_ack(edit self, edit connection: Connection, consumer: Consumer) -> Bool {
   // The consumer may have gained a window since its ACK was seen.
   var line = List<u8>()
   @backlog.each_piece(piece => find_acks(piece, consumer, edit line, edit @acks)) catch _ {
@@ -82,7 +85,7 @@ pub fn Lookahead.wait_for_ack(edit self, edit connection: Connection, consumer: 
 
   while not tasks.is_canceled() {
     progress = @read_ahead(edit connection, consumer)
-    if @has_ack() { return }
+    if @has_ack() { break }
     match progress {
       :caught_up => _ = Net.wait_for_any([connection.socket], [])
       :at_limit => if Net.wait_for_close(connection.socket) is not :canceled {
@@ -91,6 +94,8 @@ pub fn Lookahead.wait_for_ack(edit self, edit connection: Connection, consumer: 
       :ended => fail EndReason.closed
     }
   }
+
+  @has_ack()
 }
 
 type Progress = caught_up | at_limit | ended

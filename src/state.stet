@@ -28,8 +28,7 @@ pub shared port Shared = State {
   run,
   set_lateness,
   offer,
-  has_spare_window,
-  has_ready_window,
+  supply,
   holds_any,
   answer_waiter,
   expire,

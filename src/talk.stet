@@ -2,11 +2,10 @@
 import net
 import tasks
 import server/listener
-import server/waiters
-import ./handoff { Window }
 import ./leases { Consumer }
 import ./lookahead { Lookahead }
 import ./memory
+import ./next
 import ./producers { Name }
 import ./protocol { Reply, Request }
 import ./state { Shared }
@@ -78,7 +77,10 @@ pub fn handle_connection(
       :wait_for_window(timeout) => {
         // A consumer is silent while it writes a report, and mustn't be cut off for that.
         connection.idle_timeout = options.idle_timeout + ack_timeout
-        send_next_window(edit connection, edit ahead, session.consumer, timeout)
+        offered = next.take_window(edit connection, edit ahead, session.consumer, timeout)
+        reply: Reply = if offered is some(window) { :window(window) } else { :no_window }
+        connection.send(reply.line())
+        connection.flush()  // The deadline is already running.
       }
       :close => return
     }
@@ -111,10 +113,10 @@ fn run_batch(
 
     command = match request {
       :next(timeout) => {
-        if Shared.holds_any(consumer) { ahead.look(edit connection, consumer) }
-        if not ahead.has_ack() or Shared.has_ready_window() { return :wait_for_window(timeout) }
+        if not next.gets_none_at_once(edit connection, edit ahead, consumer, timeout) {
+          return :wait_for_window(timeout)
+        }
 
-        // No sync could bring it a window, so it needn't end the batch.
         replies.add(Reply.no_window.line())
         continue
       }
@@ -154,77 +156,6 @@ fn can_add_to_batch(connection: listener.Connection, ahead: Lookahead, size: Siz
 fn read_request(edit connection: listener.Connection, edit ahead: Lookahead) -> Request? {
   line = ahead.read_line(edit connection, line_timeout) catch :too_long { return none }
   protocol.parse(line)
-}
-
-fn send_next_window(
-  edit connection: listener.Connection,
-  edit ahead: Lookahead,
-  consumer: Consumer,
-  timeout: Duration,
-) {
-  offered = if ahead.has_ack() {
-    take_in_turn(edit connection, consumer, 0s)
-  } else if timeout > 0s and Shared.holds_any(consumer) {
-    take_until_ack(edit connection, edit ahead, consumer, timeout)
-  } else {
-    take_in_turn(edit connection, consumer, timeout)
-  }
-
-  reply: Reply = if offered is some(window) { :window(window) } else { :no_window }
-  connection.send(reply.line())
-  connection.flush()  // The deadline is already running.
-}
-
-// Waits for a window, but only until an ACK arrives for one that the consumer already holds.
-fn take_until_ack(
-  edit connection: listener.Connection,
-  edit ahead: Lookahead,
-  consumer: Consumer,
-  timeout: Duration,
-) -> Window? {
-  // This saves starting a task for each NEXT while there's a backlog.
-  if Shared.has_spare_window() and take_in_turn(edit connection, consumer, 0s) is some(window) {
-    return window
-  }
-
-  socket = connection.socket
-  var offered: Window? = none
-  tasks.cancel_when_with(
-    edit offered,
-    () => ahead.wait_for_ack(edit connection, consumer),
-    taken => {
-      // The queue keeps its connection to itself, and shows nobody what arrives. So it gets a
-      // stand-in that mustn't read, and the lookahead is what notices that the client has gone.
-      var stand_in = listener.wrap_outgoing(socket, forever)
-
-      // It fails if it's canceled or the socket has broken, and then it has taken nothing.
-      taken = take_in_turn(edit stand_in, consumer, timeout, serve_half_closed: true) catch _ {
-        none
-      }
-    },
-  )
-
-  // The wait may only have been for the waiters ahead, with enough windows for all of them.
-  if offered is none and ahead.has_ack() { return take_in_turn(edit connection, consumer, 0s) }
-
-  offered
-}
-
-fn take_in_turn(
-  edit connection: listener.Connection,
-  consumer: Consumer,
-  timeout: Duration,
-  serve_half_closed: Bool = false,
-) -> Window? {
-  waiters.wait_in_queue(
-    edit connection,
-    [state.queue_name],
-    timeout,
-    // The queue would read ahead however short memory is.
-    waiters.WaitOptions { read_ahead_bytes: 0, serve_half_closed },
-    query => Shared.answer_waiter(query),
-    _ => Shared.offer(consumer),
-  )
 }
 
 // The listener calls this whenever a connection ends, unless handle_connection returned normally.

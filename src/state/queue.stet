@@ -19,14 +19,18 @@ fn State.available(self) -> Size {
   if start < @saved { 1 } else { 0 }
 }
 
-// Whether a window is ready that nobody is waiting for.
-fn State.has_spare_window(self) -> Bool { @available() == 1 and @waiting.first(queue_name) is none }
+// What there is for a consumer that isn't yet in the queue.
+pub type Supply =
+  | nothing
+  // A window is ready, but others are waiting too, or it can't be offered yet.
+  | uncertain
+  | spare
 
-// Whether any window is waiting for a consumer, even one that can't be offered yet.
-fn State.has_ready_window(self) -> Bool {
-  claim result == any start: Start { @handoff.is_ready(start) }
+fn State.supply(self) -> Supply {
+  claim (result is not :nothing) == any start: Start { @handoff.is_ready(start) }
 
-  @handoff.oldest_ready() is not none
+  if @available() == 1 and @waiting.first(queue_name) is none { return :spare }
+  if @handoff.oldest_ready() is none { :nothing } else { :uncertain }
 }
 
 fn State.wake_waiter(edit self) { @waiting.wake(queue_name, @available()) }

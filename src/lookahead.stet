@@ -5,7 +5,7 @@ import tasks
 import server/listener { Connection, EndReason }
 import ./backlog { Backlog }
 import ./leases { Consumer }
-import ./protocol { max_line_size }
+import ./protocol { Request, max_line_size }
 import ./shape { Start }
 import ./state { Shared }
 
@@ -37,11 +37,24 @@ pub fn Lookahead.finish_ack(edit self, consumer: Consumer, start: Start) {
 
 pub fn Lookahead.has_line(self) -> Bool { @backlog.head().has('\n') }
 
-// Does what the connection's own `read_line` would if nothing had been read ahead. A line that was
-// begun has `timeout` to end.
-pub fn Lookahead.read_line(edit self, edit connection: Connection, timeout: Duration) -> List<u8> {
-  if @backlog.size == 0 { return connection.read_line(max_line_size) }
+// Reads a line as if nothing had been read ahead, and returns none if it isn't a request. A line
+// that began in the backlog has `timeout` to end.
+pub fn Lookahead.read_request(
+  edit self,
+  edit connection: Connection,
+  timeout: Duration,
+) -> Request? {
+  if @backlog.size == 0 { return protocol.parse(connection.read_line(max_line_size)) }
+  request = protocol.parse(@take_line(edit connection, timeout))
 
+  // Other tasks get their turn, as they would in the connection's own read. But on a busy server
+  // that's a long wait, so with an ACK to reach, only a request that can take long itself gives
+  // one.
+  if not @has_ack() or request is some(:command(:reading(_, _, _))) { _ = tasks.yield_now() }
+  request
+}
+
+fn Lookahead.take_line(edit self, edit connection: Connection, timeout: Duration) -> List<u8> {
   (begun, rest) = @backlog.head().first_items(max_line_start).cut('\n')
   var line = copy begun
   has_ended = rest is not none
@@ -54,9 +67,6 @@ pub fn Lookahead.read_line(edit self, edit connection: Connection, timeout: Dura
 
   if line.last() == '\r' { _ = line.pop() }
   if line.size > max_line_size { fail EndReason.too_long }
-
-  // On a busy server each turn is a long wait, and only a reading can take long itself.
-  if not @has_ack() or line.contains("READING") { _ = tasks.yield_now() }
   line
 }
 

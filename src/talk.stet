@@ -7,7 +7,7 @@ import ./lookahead { Lookahead }
 import ./memory
 import ./next
 import ./producers { Name }
-import ./protocol { Reply, Request }
+import ./protocol { Command, Reply, Request }
 import ./state { Shared }
 
 // A batch ends once its replies have this many bytes, which is 4,096 OKs. It's less for a backlog,
@@ -105,47 +105,56 @@ fn run_batch(
   claim if succeeds { replies.size >= old replies.size + Shared.run.calls.size }
 
   while replies.is_empty() or can_add_to_batch(connection, ahead, replies.size) {
-    // A bad line closes the connection, since the client may be speaking some other protocol.
-    request = read_request(edit connection, edit ahead) else {
-      replies.add(Reply.error(:bad_request).line())
-      return :close
-    }
-
-    command = match request {
-      :next(timeout) => {
+    request = read_request(edit connection, edit ahead)
+    reply: Reply? = match request {
+      some(:command(command)) => run_command(command, edit ahead, consumer, edit speaks_for)
+      some(:next(timeout)) => {
         if not next.gets_none_at_once(edit connection, edit ahead, consumer, timeout) {
           return :wait_for_window(timeout)
         }
 
-        replies.add(Reply.no_window.line())
-        continue
+        :no_window
       }
-      :command(given) => given
+      none => :error(:bad_request)
     }
 
-    // A shutdown may not leave time to confirm a reading, and one without a number counts twice
-    // if it's sent again.
-    if command is :reading(_, _, _) and listener.is_draining() { return :close }
-
-    reply = Shared.run(command, consumer, speaks_for)
-    replies.add(reply.line())
-    if command is :ack(start) { ahead.finish_ack(consumer, start) }
-
-    if command is :producer(name) {
-      // The requests behind a refused name would be run for the wrong producer.
-      if reply is :error(_) { return :close }
-      speaks_for = name
-    }
-
-    // A watermark that's next in the input would seal a refused reading's windows without it, and
-    // a higher number would make it a duplicate. One that's too far ahead is different: it's wrong,
-    // and isn't meant to be sent again.
-    if command is :reading(_, _, _) and reply is :error(refusal) and refusal != :too_far {
-      return :close
-    }
+    if reply is some(given) { replies.add(given.line()) }
+    if closes_connection(request, reply) { return :close }
   }
 
   :read_more
+}
+
+// Returns none if the command wasn't run.
+fn run_command(
+  command: Command,
+  edit ahead: Lookahead,
+  consumer: Consumer,
+  edit speaks_for: Name?,
+) -> Reply? {
+  // A shutdown may not leave time to confirm a reading, and one without a number counts twice if
+  // it's sent again.
+  if command is :reading(_, _, _) and listener.is_draining() { return none }
+
+  reply = Shared.run(command, consumer, speaks_for)
+  if command is :ack(start) { ahead.finish_ack(consumer, start) }
+  if command is :producer(name) and reply is not :error(_) { speaks_for = name }
+  reply
+}
+
+table closes_connection(request: Request?, reply: Reply?) -> Bool {
+  // After a bad line, the client may be speaking some other protocol.
+  none                              | _                      => true
+  // After a request with no reply, the client would mistake the next reply for that one.
+  _                                 | none                   => true
+  // The requests behind a refused name would be run for the wrong producer.
+  some(:command(:producer(_)))      | some(:error(_))        => true
+  // A reading that's too far ahead is wrong, and isn't meant to be sent again.
+  some(:command(:reading(_, _, _))) | some(:error(:too_far)) => false
+  // Any other is. A watermark behind it would seal its windows without it, and a higher number
+  // would make it a duplicate.
+  some(:command(:reading(_, _, _))) | some(:error(_))        => true
+  _                                 | _                      => false
 }
 
 fn can_add_to_batch(connection: listener.Connection, ahead: Lookahead, size: Size) -> Bool {
@@ -154,8 +163,7 @@ fn can_add_to_batch(connection: listener.Connection, ahead: Lookahead, size: Siz
 }
 
 fn read_request(edit connection: listener.Connection, edit ahead: Lookahead) -> Request? {
-  line = ahead.read_line(edit connection, line_timeout) catch :too_long { return none }
-  protocol.parse(line)
+  ahead.read_request(edit connection, line_timeout) catch :too_long { none }
 }
 
 // The listener calls this whenever a connection ends, unless handle_connection returned normally.

@@ -16,19 +16,29 @@ type Plan =
   | wait_until_ack
   | wait
 
-// This is rule 8 in NOTES.md. `has_ack` means that an ACK has arrived behind the NEXT, for a window
-// that the consumer holds. `may_get_ack` means that one could arrive during the wait.
-table plan(has_ack: Bool, may_get_ack: Bool, supply: Supply) -> Plan {
-  true  | _     | :nothing => :answer_none
-  true  | _     | _        => :take_at_once
-  false | true  | :spare   => :take_or_wait_until_ack
-  false | true  | _        => :wait_until_ack
-  false | false | _        => :wait
+// Whether there's an ACK behind the NEXT for a window that the consumer holds, or one could arrive
+// during the wait.
+type Ack = arrived | possible | impossible
+
+// This is rule 8 in NOTES.md.
+table plan(ack: Ack, supply: Supply) -> Plan {
+  :arrived    | :nothing => :answer_none
+  :arrived    | _        => :take_at_once
+  :possible   | :spare   => :take_or_wait_until_ack
+  :possible   | _        => :wait_until_ack
+  :impossible | _        => :wait
 }
 
 fn current_plan(ahead: Lookahead, consumer: Consumer, timeout: Duration) -> Plan {
-  may_get_ack = timeout > 0s and Shared.holds_any(consumer)
-  plan(ahead.has_ack(), may_get_ack, Shared.supply())
+  ack: Ack = if ahead.has_ack() {
+    :arrived
+  } else if timeout > 0s and Shared.holds_any(consumer) {
+    :possible
+  } else {
+    :impossible
+  }
+
+  plan(ack, Shared.supply())
 }
 
 // Whether a NEXT gives way, and no sync could bring it a window. Then it needn't end its batch.

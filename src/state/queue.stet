@@ -14,9 +14,11 @@ fn State.available(self) -> Size {
   claim result <= 1
   claim (result == 1) == @can_offer()
 
-  if @handoff.leases.held.size >= @max_out { return 0 }
-  start = @handoff.oldest_ready() else return 0
-  if start < @saved { 1 } else { 0 }
+  if @handoff.oldest_ready() is some(start) and @may_go_out(start) { 1 } else { 0 }
+}
+
+fn State.may_go_out(self, start: Start) -> Bool {
+  @handoff.leases.held.size < @max_out and start < @saved
 }
 
 // What there is for a consumer that isn't yet in the queue.
@@ -29,8 +31,8 @@ pub type Supply =
 fn State.supply(self) -> Supply {
   claim (result is not :nothing) == any start: Start { @handoff.is_ready(start) }
 
-  if @available() == 1 and @waiting.first(queue_name) is none { return :spare }
-  if @handoff.oldest_ready() is none { :nothing } else { :uncertain }
+  start = @handoff.oldest_ready() else return :nothing
+  if @may_go_out(start) and @waiting.first(queue_name) is none { :spare } else { :uncertain }
 }
 
 fn State.wake_waiter(edit self) { @waiting.wake(queue_name, @available()) }

@@ -1,5 +1,6 @@
-// A queue of up to 64 KB that takes about 7 KB of memory. Every connection may have a full one, and
-// they wouldn't all fit beside the windows.
+// The requests that have been read from behind a NEXT, and not yet run. It's a queue of up to 64 KB
+// that takes about 7 KB of memory. Every connection may have a full one, and they wouldn't all fit
+// beside the windows.
 import file_changes
 import io
 
@@ -13,6 +14,8 @@ type Block =
   // It's this, over and over. Thousands of NEXTs need no more, and so don't depend on the disk.
   | repeating(pattern: List<u8>)
   | in_file(offset: Size)
+  // The disk refused it.
+  | in_memory(bytes: List<u8>)
 
 pub type Backlog {
   pub readonly size: Size = 0,
@@ -74,13 +77,12 @@ fn Backlog.add_to_front(edit self, bytes: [u8]) {
   @dropped = 0
 }
 
-// If the disk refuses a block, it stays in memory.
 fn Backlog.store(edit self, take bytes: List<u8>) -> Block {
   for period in 1..=max_period {
     if bytes.starts_with(bytes[period..]) { return :repeating(copy bytes[..period]) }
   }
 
-  :in_file(@write(bytes) catch _ { return :repeating(bytes) })
+  :in_file(@write(bytes) catch _ { return :in_memory(bytes) })
 }
 
 fn Backlog.write(edit self, bytes: [u8]) -> Size {
@@ -96,6 +98,7 @@ fn Backlog.load(self, block: Block) -> List<u8> {
     :repeating(pattern) => List.filled_by(block_size, at => pattern[at % pattern.size])
     :in_file(offset) =>
       @open_file().read_exact(offset, block_size) else panic("the file has what was written")
+    :in_memory(bytes) => bytes
   }
 }
 

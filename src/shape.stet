@@ -39,15 +39,16 @@ pub fn Shape.overlap(self) -> Size { @size / @slide }
 pub fn Shape.end_of(self, start: Start) -> Int { start + @size }
 
 // Whether `watermark` has passed a window's end plus the lateness. It's none until one is sent.
-pub fn Shape.is_sealed(self, start: Start, watermark: Time?) -> Bool {
+// A window that isn't due may have been sealed under an earlier lateness, so ask the Stream that.
+pub fn Shape.is_due(self, start: Start, watermark: Time?) -> Bool {
   claim result == (watermark is some(time) and time > start + @size + @lateness)
 
   watermark is some(time) and time - @lateness > @end_of(start)
 }
 
-// Returns the least start that `watermark` hasn't sealed. It needn't be a multiple of the slide.
-pub fn Shape.first_open(self, watermark: Time?) -> Start {
-  claim every start: Start { @is_sealed(start, watermark) == (start < result) }
+// Returns the least start whose window isn't due. It needn't be a multiple of the slide.
+pub fn Shape.first_not_due(self, watermark: Time?) -> Start {
+  claim every start: Start { @is_due(start, watermark) == (start < result) }
 
   time = watermark else return min_start
   max(time - @lateness - @size, min_start)

@@ -24,7 +24,7 @@ test "the longest window fits at either end of time" {
 
 test "the watermark has to pass the end plus the lateness, and not just reach it" {
   shape = Shape { size: 10, slide: 10, lateness: 5 }
-  expect not shape.is_sealed(0, none)
-  expect not shape.is_sealed(0, 15)
-  expect shape.is_sealed(0, 16)
+  expect not shape.is_due(0, none)
+  expect not shape.is_due(0, 15)
+  expect shape.is_due(0, 16)
 }

@@ -187,14 +187,14 @@ pub fn Stream.is_sealed(self, start: Start) -> Bool {
     == (start < @sealed_before
       or (@watermark is some(time) and time > start + @shape.size + @shape.lateness))
 
-  start < @sealed_before or @shape.is_sealed(start, @watermark)
+  start < @sealed_before or @shape.is_due(start, @watermark)
 }
 
 // Returns the least start that isn't sealed. It needn't be a multiple of the slide.
 pub fn Stream.first_open(self) -> Start {
   claim every start: Start { @is_sealed(start) == (start < result) }
 
-  max(@sealed_before, @shape.first_open(@watermark))
+  max(@sealed_before, @shape.first_not_due(@watermark))
 }
 
 // Adds a reading to each of its windows that's still open, and returns how many were sealed.

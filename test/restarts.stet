@@ -11,8 +11,8 @@ import ./helpers {
 fn main() {
   the_largest_overlap_survives_a_kill()
   the_lateness_goes_from_the_longest_to_none_and_back()
-  a_restart_serves_a_backlog_that_came_in_three_passes("stopped")
-  a_restart_serves_a_backlog_that_came_in_three_passes("killed")
+  a_restart_serves_readings_that_came_in_three_passes("stopped")
+  a_restart_serves_readings_that_came_in_three_passes("killed")
   a_limit_that_is_too_low_loses_nothing()
   var rng = random.new(1)
   for kind in Kind.all {
@@ -73,7 +73,7 @@ fn the_lateness_goes_from_the_longest_to_none_and_back() {
   stop(server)
 }
 
-fn a_restart_serves_a_backlog_that_came_in_three_passes(ending: Literal) {
+fn a_restart_serves_readings_that_came_in_three_passes(ending: Literal) {
   flags: List<Text> = ["--data", ending, "--size", "1s"]
   first = start(flags, "64M")
   name_a_producer()

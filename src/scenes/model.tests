@@ -150,15 +150,15 @@ fn play(edit model: Model, action: Action) {
 
 test "the server agrees with the model" (
   actions: Actions,
-  has_backlog: Bool,
+  has_opening: Bool,
   ends_in_restart: Bool,
 ) {
   with_server("{first_flags} --ack-timeout 15s", () => {
     var model = Model {}
 
     // Random actions seldom seal a window early enough for the consumers to do much with it.
-    backlog: List<Action> = [:reading(-3, 1), :reading(1, 2), :watermark(4), :next(:ann)]
-    for action in (if has_backlog { backlog + actions } else { actions }) {
+    opening: List<Action> = [:reading(-3, 1), :reading(1, 2), :watermark(4), :next(:ann)]
+    for action in (if has_opening { opening + actions } else { actions }) {
       play(edit model, action)
     }
 

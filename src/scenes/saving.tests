@@ -7,13 +7,13 @@ import ./helpers { receive, restart_after, seal_windows, send, window, with_serv
 
 with scenarios
 
-type Backlogs = List<Backlog> where 1 <= it.size <= 3
-data Backlog { after_ms: Millis, hundreds: Hundreds }
+type Bursts = List<Burst> where 1 <= it.size <= 3
+data Burst { after_ms: Millis, hundreds: Hundreds }
 type Millis = Int where 0 <= it <= 1_000
 type Hundreds = Int where 1 <= it <= 50
 
 // Sends `count` readings at once, and returns how many are confirmed before the connection closes.
-fn send_backlog(connection: Str, count: Size) -> Int {
+fn send_burst(connection: Str, count: Size) -> Int {
   lines = "READING 1 1\n".repeat(count)
   replies = write_bytes_until(connection, lines, 1m, reply => reply.is_closed())
   replies.bytes().utf8_lossy().count("OK\n")
@@ -52,11 +52,11 @@ test "a shutdown confirms the changes that are being saved" {
   })
 }
 
-test "a shutdown keeps no reading that it didn't confirm, though a producer has a backlog" {
+test "a shutdown keeps no reading that it didn't confirm, though a producer sent a burst" {
   with_server(() => {
     set_disk_fault(:slow(1s))
     (confirmed, _) = tasks.all(
-      () => send_backlog("producer", 30_000),
+      () => send_burst("producer", 30_000),
       () => {
         wait(100ms)
         send_sigterm()
@@ -71,18 +71,18 @@ test "a shutdown keeps no reading that it didn't confirm, though a producer has 
 }
 
 test "whenever the server is shut down, the readings that it keeps are those that it confirmed" (
-  backlogs: Backlogs,
+  bursts: Bursts,
   disk_ms: Millis,
   stop_ms: Millis,
 ) {
   with_server(() => {
     // The window exists, and the producers are connected, whatever happens next.
-    for i in 0..backlogs.size { expect send("producer-{i}", "READING 1 1") == "OK" }
+    for i in 0..bursts.size { expect send("producer-{i}", "READING 1 1") == "OK" }
     set_disk_fault(:slow(Duration.from_ms(disk_ms)), optional: true)
     (confirmed, _) = tasks.all(
-      () => tasks.map_index(backlogs.size, i => {
-        wait(Duration.from_ms(min(backlogs[i].after_ms, stop_ms)))
-        send_backlog("producer-{i}", backlogs[i].hundreds * 100)
+      () => tasks.map_index(bursts.size, i => {
+        wait(Duration.from_ms(min(bursts[i].after_ms, stop_ms)))
+        send_burst("producer-{i}", bursts[i].hundreds * 100)
       }),
       () => {
         wait(Duration.from_ms(stop_ms + 1))
@@ -92,7 +92,7 @@ test "whenever the server is shut down, the readings that it keeps are those tha
 
     set_disk_fault(:ok)
     start([])
-    count = backlogs.size + confirmed.sum()
+    count = bursts.size + confirmed.sum()
     expect send("ann", "WATERMARK 11\nNEXT 0")
       == "OK 11\nWINDOW 0 10 count={count} sum={count} min=1 max=1"
   })

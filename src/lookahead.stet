@@ -74,6 +74,11 @@ fn Lookahead.take_line(edit self, edit connection: Connection, timeout: Duration
 
 // Looks through what has arrived, and doesn't wait for more.
 pub fn Lookahead.look(edit self, edit connection: Connection, consumer: Consumer) {
+  claim keeps_input()
+  claim before Backlog.extend(_, bytes) { is_next_input(bytes) }
+  claim never uses Net.read except [take_input]
+  claim never uses Connection.skip except [take_input]
+
   if not Shared.holds_any(consumer) { return }
 
   // A system call for each of thousands of NEXTs would slow them down.
@@ -87,13 +92,30 @@ pub fn Lookahead.look(edit self, edit connection: Connection, consumer: Consumer
 // canceled first, and fails if the connection ends. The time limits on silence and on slow lines
 // don't apply.
 pub fn Lookahead.wait_for_ack(edit self, edit connection: Connection, consumer: Consumer) -> Bool {
+  proved require not @has_ack()
+
+  // Only an ACK for a window that the consumer holds ends the wait, since no other window's
+  // deadline can be lifted.
+  claim if succeeds and result { Shared.lift_deadline(consumer, _) returned true }
+  claim if succeeds and not result { is_canceled returned true }
+  claim before Shared.lift_deadline(holder, _) { holder == consumer }
+  claim before Shared.lift_deadline(_, start) {
+    last protocol.parse_ack returned some(parsed) and parsed == start
+  }
+
+  // Looking ahead takes no request away.
+  claim keeps_input()
+  claim before Backlog.extend(_, bytes) { is_next_input(bytes) }
+  claim never uses Net.read except [take_input]
+  claim never uses Connection.skip except [take_input]
+
   // The consumer may have gained a window since its ACK was seen.
   var line = List<u8>()
   @backlog.each_piece(piece => find_acks(piece, consumer, edit line, edit @acks)) catch _ {
-    if not tasks.is_canceled() { fail EndReason.aborted }
+    if not is_canceled() { fail EndReason.aborted }
   }
 
-  while not tasks.is_canceled() {
+  while not is_canceled() {
     progress = @read_ahead(edit connection, consumer)
     if @has_ack() { break }
     match progress {
@@ -108,24 +130,62 @@ pub fn Lookahead.wait_for_ack(edit self, edit connection: Connection, consumer: 
   @has_ack()
 }
 
+// A claim can't ask about the calls of `tasks.is_canceled` itself.
+fn is_canceled() -> Bool { tasks.is_canceled() }
+
+// All that's taken from the connection goes to the backlog, and nothing is dropped from there.
+spec fn keeps_input() -> Bool {
+  Backlog.drop_first never called and after take_input returned some(bytes) {
+    bytes.is_empty() or Backlog.extend(_, bytes) called
+  }
+}
+
+// These bytes were the last to be taken, and haven't gone to the backlog yet.
+spec fn is_next_input(bytes: [u8]) -> Bool {
+  Backlog.extend.calls.size < take_input.calls.size
+    and last take_input returned some(input)
+    and input == bytes
+}
+
 type Progress = caught_up | at_limit | ended
 
-// It reads from the socket itself, since the connection's own buffer would grow to 64 KB.
 fn Lookahead.read_ahead(edit self, edit connection: Connection, consumer: Consumer) -> Progress {
   while @backlog.size < backlog.max_size {
     size = min(read_size, backlog.max_size - @backlog.size)
-    var input = copy connection.buffered().first_items(size)
-    connection.skip(input.size)
-    if input.is_empty() {
-      :ok(count) = Net.read_some(connection.socket, edit input, size) else return :ended
-      if count == 0 { return :caught_up }
-    }
-
+    input = take_input(edit connection, size) else return :ended
+    if input.is_empty() { return :caught_up }
     find_acks(input, consumer, edit @last_line, edit @acks)
     @backlog.extend(input)
   }
 
   :at_limit
+}
+
+// Returns up to `size` of the bytes that have arrived, or none if the connection has ended. It
+// reads from the socket itself, since the connection's own buffer would grow to 64 KB.
+fn take_input(edit connection: Connection, size: Size) -> List<u8>? {
+  require size > 0
+
+  // It returns all that it takes, and the buffer's bytes come before the socket's.
+  claim if (old connection.buffered()).is_empty() {
+    connection.consumed == old connection.consumed
+      and Net.read_some.calls.size == 1
+      and every Net.read_some(_, bytes, _) returned outcome {
+        if outcome is :ok(_) { result == bytes }
+      }
+  } else {
+    Net.read_some never called
+      and result is some(bytes)
+      and connection.consumed == old connection.consumed + bytes
+  }
+
+  var input = copy connection.buffered().first_items(size)
+  connection.skip(input.size)
+  if input.is_empty() and Net.read_some(connection.socket, edit input, size) is not :ok(_) {
+    return none
+  }
+
+  input
 }
 
 // `line` is the start of the line that `input` continues, and then of the one that it ends in.

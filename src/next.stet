@@ -59,6 +59,8 @@ pub fn take_window(
   consumer: Consumer,
   timeout: Duration,
 ) -> Window? {
+  claim before Shared.lift_deadline(holder, _) { holder == consumer }
+
   match current_plan(ahead, consumer, timeout) {
     :answer_none | :take_at_once => take_in_turn(edit connection, consumer, 0s)
     :take_or_wait_until_ack => take_in_turn(edit connection, consumer, 0s)
@@ -75,6 +77,8 @@ fn take_until_ack(
   consumer: Consumer,
   timeout: Duration,
 ) -> Window? {
+  proved require not ahead.has_ack()
+
   socket = connection.socket
   var offered: Window? = none
   has_given_way = tasks.cancel_when_with(

@@ -233,6 +233,19 @@ test "requests that don't repeat are kept in order behind a NEXT, even on a full
   })
 }
 
+// Each of these requests has a reply of its own, and the larger count runs past the 64 KB.
+test "looking ahead takes no request away, whether it's kept in a file or in memory" {
+  (count, fault) = (each(1_000, 5_000), each(scenarios.DiskFault.ok, :full))
+  with_waiting_holder(() => {
+    set_disk_fault(fault)
+    times = List.filled_by(count, i => 100 + i)
+    expect send("ann", times.map(time => "WATERMARK {time}").join("\n")) == ""
+    set_disk_fault(:ok)
+    seal_second_window()
+    expect receive("ann") == "{window(10)}\n{times.map(time => "OK {time}").join("\n")}"
+  })
+}
+
 test "a waiter that holds nothing leaves the queue when it closes, though it had sent more" {
   with_server(() => {
     expect send("gone", "NEXT\n".repeat(10_000) + "NEXT") == "" and send("ann", "NEXT") == ""

@@ -205,7 +205,7 @@ The log and restarts:
 - A `NEXT` gives way to an `ACK` behind it, in time, and to nothing else, even on a server that's full or busy.
 - The requests behind a `NEXT` come back from the backlog unchanged, whether they were in its file or in memory.
 - Waiters are woken and served in order, and the timers run for deadlines, slow lines and silent connections.
-- A connection speaks for the name that it gave last, and is closed after just the errors that the table says.
+- A connection speaks for the name that it gave last, and the table of errors is right about which replies close it.
 - Resends through drops and crashes are counted once, which joins the proofs about producers to those about the log.
 - A shorter lateness has its windows offered at once, and a restart with the same one logs nothing.
 - The options, the exit codes, `ERR full` and `ERR busy` are as this page says, and only the server's user can read the files that it makes.

@@ -74,7 +74,7 @@ fn Lookahead.take_line(edit self, edit connection: Connection, timeout: Duration
 
 // Looks through what has arrived, and doesn't wait for more.
 pub fn Lookahead.look(edit self, edit connection: Connection, consumer: Consumer) {
-  claim keeps_input()
+  claim keeps_input() and @backlog.size >= old @backlog.size
   claim before Backlog.extend(_, bytes) { is_next_input(bytes) }
   claim never uses Net.read except [take_input]
   claim never uses Connection.skip except [take_input]
@@ -104,7 +104,7 @@ pub fn Lookahead.wait_for_ack(edit self, edit connection: Connection, consumer: 
   }
 
   // Looking ahead takes no request away.
-  claim keeps_input()
+  claim keeps_input() and @backlog.size >= old @backlog.size
   claim before Backlog.extend(_, bytes) { is_next_input(bytes) }
   claim never uses Net.read except [take_input]
   claim never uses Connection.skip except [take_input]
@@ -142,7 +142,7 @@ spec fn keeps_input() -> Bool {
 
 // These bytes were the last to be taken, and haven't gone to the backlog yet.
 spec fn is_next_input(bytes: [u8]) -> Bool {
-  Backlog.extend.calls.size < take_input.calls.size
+  (after Backlog.extend returned _ { take_input called })
     and last take_input returned some(input)
     and input == bytes
 }
